@@ -1,0 +1,78 @@
+import unicode
+import ./length { Unit }
+import ./samples { Piece }
+
+// Proposes a name for a file in a folder that also holds `others`.
+fn proposal(
+  name: Str,
+  maximum: length.Maximum?,
+  others: [Text] = [],
+  unit: Unit = :bytes,
+) -> Text? {
+  keys = Set.of(others.map(other => clash_key(other)) + [clash_key(name)])
+  var namer = Namer.new(Limit { maximum, unit }, keys)
+  namer.propose(name, is_folder: false)
+}
+
+test "a clashing name gets the first free number, before its extension" {
+  expect proposal("Bìa.jpg", none) == "Bìa_2.jpg"
+  expect proposal("Bìa.jpg", none, ["BI\u{300}A_2.JPG", "bìa_3.jpg"]) == "Bìa_4.jpg"
+  expect proposal("sách.TAR.gz", none) == "sách_2.TAR.gz"
+  expect proposal(".ghi", none) == ".ghi_2"
+  expect proposal("1. Mở đầu", none) == "1. Mở đầu_2"
+}
+
+test "a folder has no extension" {
+  var namer = Namer.new(Limit {}, Set.of([clash_key("tập 1.2")]))
+  expect namer.propose("Tập 1.2", is_folder: true) == "Tập 1.2_2"
+}
+
+test "a long name is cut between letters, in each unit" {
+  name = each("Việt Nam.txt", "Vie\u{323}\u{302}t Nam.txt")
+  expect proposal(name, each(6, 7, 8)) == "Vi.txt"
+  expect proposal(name, 9) == "Việ.txt"
+  expect proposal(name, 10, unit: :decomposed) == "Vi.txt"
+  expect proposal(name, 11, unit: :decomposed) == "Việ.txt"
+  expect proposal(name, 7, unit: :letters) == "Việ.txt"
+}
+
+test "a cut name makes room for its number" {
+  expect proposal("chapter one.txt", 11, ["CHAPTER.txt"]) == "chapt_2.txt"
+  others: List<Text> = ["abcd"] + List.filled_by(8, index => "ab_{index + 2}")
+  expect proposal("abcdef", 4, others) == "a_10"
+}
+
+test "a cut name is one that Windows can store" {
+  expect proposal("mùa. thu", each(5, 6)) == "mùa"
+  expect proposal("con mèo.txt", 8) == "co_2.txt"
+  expect proposal("COM1 và COM2", 5) == "COM_2"
+  expect proposal("..ẩn", each(1, 2, 3)) is none
+}
+
+test "a numbered name fits on Linux when there's no limit" {
+  expect proposal("ệ".repeat(85), none) == "ệ".repeat(84) + "_2"
+}
+
+test "no name is proposed if it would lose its extension or its first letter" {
+  expect proposal("ảnh.jpeg", each(1, 5, 7)) is none
+  expect proposal("ab.txt", 5, ["a.txt"]) is none
+}
+
+type Small = Int where 1 <= it <= 24
+
+test "a cut never separates a letter from its marks" (
+  pieces: List<Piece>,
+  maximum: Small,
+  unit: Unit,
+) {
+  stem = "x" + samples.text(pieces)
+  proposed = proposal("{stem}.pdf", maximum, unit: unit) else return
+  expect unit.measure(proposed) <= maximum and proposed.ends_with(".pdf")
+
+  // What's kept starts the old stem, and what's dropped doesn't start with a mark.
+  whole = unicode.nfd(stem)
+  kept = unicode.nfd(proposed.trim_suffix(".pdf"))
+  dropped =
+    whole.strip_prefix(kept) else whole.strip_prefix(kept.trim_suffix("_2")) else panic("{kept}")
+  expect not dropped.char_list().first_items(1).any(first => first is '\u{300}'..='\u{36f}')
+}
