@@ -2,8 +2,13 @@
 import unicode
 
 // `decomposed` counts the bytes that a name takes once its accents are stored separately.
-pub type Unit = bytes | decomposed | letters
-pub type Maximum = Int where it >= 1
+pub table Unit | plural: Str {
+  bytes        | "bytes"
+  decomposed   | "bytes when decomposed"
+  letters      | "letters"
+}
+
+pub type Maximum = Int where it >= 1, "must be at least 1"
 pub data Limit { maximum: Maximum? = none, unit: Unit = :bytes }
 
 pub fn Unit.measure(self, name: Str) -> Size {

@@ -1,0 +1,94 @@
+// Words a survey for the editor.
+import system
+import ./length { Limit }
+import ./plan { Finding, Verdict }
+import ./spelling
+import ./survey { Link, Survey }
+
+pub fn of(found: Survey, limit: Limit) -> Text {
+  var text = "", changing = Set<Text>(), rename_count = 0, stuck_count = 0
+  for folder in found.folders {
+    for finding in folder.findings {
+      text.add(describe_finding(folder.path, finding, limit))
+      for verdict in finding.verdicts {
+        if verdict.fate is :stuck { stuck_count += 1 }
+        if verdict.fate is :becomes(_) {
+          rename_count += 1
+          changing.add(system.decode_file_name(verdict.entry.name))
+        }
+      }
+    }
+  }
+
+  for link in found.links { text.add(describe_link(link, changing)) }
+  for unreadable in found.unreadable {
+    text.add(match unreadable {
+      :name(path) => "Unreadable name, which isn't UTF-8: {quote_path(path)}\n"
+      :folder(path, reason) => "Unreadable folder, not checked: {quote_path(path)}: {reason}\n"
+    })
+  }
+
+  text.add("Found {found.name_count.with_noun("name", "names")}: ")
+  if found.is_clean() { return text + "nothing to rename.\n" }
+  text.add("{rename_count.with_noun("rename", "renames")} proposed")
+  by_hand = stuck_count + found.unreadable.size
+  if by_hand > 0 { text.add(", {by_hand} to mend by hand") }
+  text + ".\n"
+}
+
+fn describe_finding(folder: Str, finding: Finding, limit: Limit) -> Text {
+  problem = if finding.verdicts.size > 1 { "Clash" } else { "Too long" }
+  var text = "{problem} in {quote_path(if folder.is_empty() { "." } else { folder })}:\n"
+  for verdict in finding.verdicts { text.add("  {describe_verdict(verdict, limit)}\n") }
+  text
+}
+
+fn describe_verdict(verdict: Verdict, limit: Limit) -> Text {
+  name = verdict.entry.name
+  var details = List<Text>()
+  if verdict.entry.kind is not :file { details.push(verdict.entry.kind.name) }
+
+  // Without this, two names that clash can look exactly alike.
+  if spelling.compose(name) != name { details.push("accents stored separately") }
+  if not limit.allows(name) {
+    details.push("{limit.unit.measure(name)} {limit.unit.plural}")
+  }
+
+  label = quote(name) + if details.is_empty() { "" } else { " ({details.join(", ")})" }
+  match verdict.fate {
+    :stays => "keep    {label}"
+    :becomes(proposed) => "rename  {label} -> {quote(proposed)}"
+    :stuck => "stuck   {label}: the limit leaves no room for a safe name"
+  }
+}
+
+// `changing` has the names that the plan renames, in any folder.
+fn describe_link(link: Link, changing: Set<Text>) -> Text {
+  start = "Link, not followed: {quote_path(link.path)}"
+  target = link.target else return "{start}, whose target can't be read\n"
+  may_break = target.split('/').any(name => changing.has(name))
+  "{start} -> {quote_path(target)}{if may_break { " (a rename may break it)" } else { "" }}\n"
+}
+
+pub fn quote_path(path: Str) -> Text { quote(system.raw_name_bytes(path)) }
+
+// Writes \xNN for each byte that isn't UTF-8, or that could move the cursor or forge a line.
+fn quote(name: [u8]) -> Text {
+  var text = "\"", at = 0
+  while at < name.size {
+    if name.decode_char(at) is some((character, size)) and not character.is_unsafe_to_print() {
+      if character is '"' | '\\' { text.push('\\') }
+      text.push_char(character)
+      at += size
+    } else {
+      text.add("\\x{name[at].hex(2)}")
+      at += 1
+    }
+  }
+
+  text + "\""
+}
+
+expect quote("bìa \"a\\b\"") == `"bìa \"a\\b\""`
+expect quote("a\n\u{1b}[2J\u{202e}") == `"a\x0a\x1b[2J\xe2\x80\xae"`
+expect quote([0x62, 0xe1, 0x6e]) == `"b\xe1n"`
