@@ -1,36 +1,93 @@
 import cli
+import error
 import io
+import system
 import ./length { Limit }
+import ./renaming
 import ./report
-import ./survey
+import ./spelling
+import ./survey { Survey }
 
 // Finds filenames that would clash or be too long on another computer, and renames them safely.
 type Command =
   | check(folder: cli.File, CheckOptions)  // report problems and propose renames, changing nothing
+  | fix(folder: cli.File, FixOptions)      // propose the renames, and make them if you approve
 
 data CheckOptions {
   limit: length.Maximum?,      // the greatest length of a name
   unit: length.Unit = :bytes,  // what the limit counts
 }
 
+data FixOptions {
+  limit: length.Maximum?,      // the greatest length of a name
+  unit: length.Unit = :bytes,  // what the limit counts
+  yes: Bool,                   // approve the renames without being asked
+}
+
 Command is cli.Cli
 CheckOptions is cli.Cli { limit as "-l --limit N", unit as "--unit" }
+FixOptions is cli.Cli { limit as "-l --limit N", unit as "--unit", yes as "-y --yes" }
 
 table Outcome   | exit_code: u8 {
   all_well      | 0
   problems_left | 1
 }
 
-fn check(folder: Path, limit: Limit) -> Outcome {
-  found = survey.of(io.Folder.open_to_read(folder), limit)
-  io.write_stdout(report.of(found, limit))
+fn outcome_of(found: Survey) -> Outcome {
   if found.is_clean() { :all_well } else { :problems_left }
+}
+
+fn check(folder: Path, limit: Limit) -> Outcome {
+  found = survey_between_changes(io.Folder.open_to_read(folder), limit)
+  io.write_stdout(report.of(found, limit))
+  outcome_of(found)
+}
+
+fn fix(folder: Path, limit: Limit, is_preapproved: Bool) -> Outcome {
+  book = io.Folder.open_to_edit(folder)
+  shown = survey_between_changes(book, limit)
+  io.write_stdout(report.of(shown, limit))
+  renames = shown.renames()
+  if renames.is_empty() { return outcome_of(shown) }
+  if not is_preapproved and not ask_approval() {
+    io.write_stdout("Nothing was renamed.\n")
+    return :problems_left
+  }
+
+  // The editor may have taken a long time to answer.
+  _lock = book.lock()
+  if survey.of(book, limit).renames() != renames {
+    fail error.other("the folder has changed since the plan was made, so nothing was renamed")
+  }
+
+  refusals = renaming.apply(book, renames)
+  io.write_stdout(report.of_applied(renames.size, refusals))
+  outcome = outcome_of(survey.of(book, limit))
+  if outcome is :problems_left {
+    io.write_stdout("Problems remain, which `vnclash check` lists.\n")
+  }
+
+  outcome
+}
+
+fn survey_between_changes(book: io.Folder, limit: Limit) -> Survey {
+  _lock = book.lock(shared: true)
+  survey.of(book, limit)
+}
+
+fn ask_approval() -> Bool {
+  io.print_error("Make these renames? [y/N]")
+  line = io.read_stdin_line(system.no_limit) else return false
+  answer = spelling.clash_key(line.trim().utf8_lossy())
+  ["y", "yes", "c", "có"].any(word => spelling.clash_key(word) == answer)
 }
 
 fn run(command: Command) -> Outcome {
   match command {
     :check(folder, options) =>
       check(folder.path(), Limit { maximum: options.limit, unit: options.unit })
+    :fix(folder, options) =>
+      fix(folder.path(), Limit { maximum: options.limit, unit: options.unit }, options.yes)
   }
 }
 

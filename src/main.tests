@@ -1,7 +1,11 @@
 // These tests run the real main on a simulated machine.
 import file_details
+import sim
 import system
-import server/scenarios { CommandResult, main_host, run_command, write_file }
+import server/scenarios {
+  CommandResult, becomes_true, main_host, read_file, run_command, start_command, write_file,
+}
+import ./record
 
 // Runs a scene with these files in the folder "book". Each holds the path that it started with.
 fn with_book(paths: [Text], scene: fn()) {
@@ -12,6 +16,18 @@ fn with_book(paths: [Text], scene: fn()) {
 }
 
 fn add_file(path: Str) { write_file("book/{path}", path) }
+
+// Returns the paths in the book, sorted. A file that has moved is written as "OLD -> NEW".
+fn book_files() -> List<Text> {
+  files = main_host().edit_disk(disk => disk.files)
+  files
+    .filter_map((key, contents) => {
+      path = try key.strip_prefix("book/")
+      origin = contents.utf8_lossy()
+      if path == record.file_name or path == origin { "{path}" } else { "{origin} -> {path}" }
+    })
+    .sorted()
+}
 
 fn printed(exit_code: Int, lines: [Text]) -> CommandResult {
   CommandResult { exit_code, stdout: lines.join("\n") + "\n" }
@@ -94,5 +110,105 @@ test "a wrong command line or folder exits with 2" with scenarios {
     for arguments in ["check book/a", "check book --limit 0", "check book --unit feet", "check"] {
       expect run_command(arguments).exit_code == 2
     }
+  })
+}
+
+const nested: List<Text> = ["D/x", "d/E/y", "d/e/Z", "d/e/z"]
+
+const nested_fixed: List<Text> = [
+  ".vnclash-undo",
+  "D/x",
+  "d/E/y -> d_2/E/y",
+  "d/e/Z -> d_2/e_2/Z",
+  "d/e/z -> d_2/e_2/z_2",
+]
+
+test "fix shows the plan, and on approval renames folders and what's in them" with scenarios {
+  with_book(nested, () => {
+    plan = run_command("check book").stdout
+    expect book_files() == nested
+    expect run_command("fix book", input: each("y\n", " YES\r\n", "Co\u{301}"))
+      == CommandResult { stdout: plan + "Renamed 3 of 3.\n", stderr: "Make these renames? [y/N]\n" }
+    expect book_files() == nested_fixed
+
+    // The record is neither counted nor too long.
+    expect run_command("fix book --limit 3") == printed(0, ["Found 8 names: nothing to rename."])
+  })
+}
+
+test "without approval nothing changes" with scenarios {
+  with_book(nested, () => {
+    result = run_command("fix book", input: each("", "\n", "n\n", "không\n", "yes but\n", "cô\n"))
+    expect result.exit_code == 1 and result.stdout.ends_with("Nothing was renamed.\n")
+    expect book_files() == nested
+  })
+}
+
+test "fix makes the renames that it can, and says that others remain" with scenarios {
+  with_book(["A", "a", "b.jpeg"], () => {
+    result = run_command("fix book --yes --limit 3")
+    expect result.exit_code == 1
+    expect result.stdout.ends_with(
+      "Renamed 1 of 1.\nProblems remain, which `vnclash check` lists.\n"
+    )
+    expect book_files() == [".vnclash-undo", "A", "a -> a_2", "b.jpeg"]
+  })
+}
+
+test "a file that takes or clashes with a new name during the question stops the fix"
+    with scenarios {
+  with_book(["A", "a"], () => {
+    process = start_command("fix book")
+    expect becomes_true(1s, () => process.stderr().contains("[y/N]"))
+    newcomer = each("a_2", "A_2")
+    add_file(newcomer)
+    process.type_text("y\n")
+    expect process.wait_for_exit(1m) == 2
+    expect process.stderr().contains("the folder has changed")
+    expect book_files() == ["A", "a", newcomer].map(name => "{name}").sorted()
+  })
+}
+
+const most_operations = 90
+
+// The second kind of disk is like NFS, which has no rename that refuses to replace.
+test "a file that appears at any moment isn't overwritten" with scenarios {
+  with_book(["A", "a"], () => {
+    has_new_renames = each(true, false)
+    main_host().edit_disk(disk => disk.supports_new_renames = has_new_renames)
+    operation = each(1..=most_operations)
+    (result, appeared) = sim.pause_at_file_operation(
+      operation,
+      1m,
+      () => run_command("fix book -y"),
+      _ => {
+        is_free = read_file("book/a_2") is none
+        if is_free { add_file("a_2") }
+        is_free
+      },
+    )
+
+    if operation == most_operations { expect appeared is none }
+    if appeared != true { return }
+    if result.exit_code == 0 {
+      expect book_files() == [".vnclash-undo", "A", "a -> a_3", "a_2"]
+    } else {
+      expect book_files() == ["A", "a", "a_2"]
+    }
+  })
+}
+
+test "a damaged record is left alone, and nothing is renamed" with scenarios {
+  with_book(["A", "a"], () => {
+    write_file("book/.vnclash-undo", "\{")
+    result = run_command("fix book --yes")
+    expect result.exit_code == 2 and result.stderr.contains("can't be understood")
+    expect book_files() == [".vnclash-undo", "A", "a"] and read_file("book/.vnclash-undo") == "\{"
+  })
+}
+
+test "no name is cut to the record's" with scenarios {
+  with_book([".vnclash-undone"], () => {
+    expect run_command("check book --limit 13").stdout.contains(`-> ".vnclash-un_2"`)
   })
 }

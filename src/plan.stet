@@ -14,11 +14,12 @@ pub data Verdict { entry: Entry, fate: Fate }
 // Either several names that clash, or one that is too long.
 pub data Finding { verdicts: List<Verdict> }
 
-// Returns what's wrong in a folder that holds these entries, and how to mend it.
-pub fn findings(entries: [Entry], limit: Limit) -> List<Finding> {
+// Returns what's wrong in a folder that holds these entries, and how to mend it. No new name
+// clashes with a `reserved` one.
+pub fn findings(entries: [Entry], limit: Limit, reserved: [Text] = []) -> List<Finding> {
   ranked = entries.sorted_by(entry => rank(entry))
   var groups = Map<Text, List<Verdict>>()
-  for index, fate in decide(ranked, limit) {
+  for index, fate in decide(ranked, limit, reserved) {
     entry = ranked[index]
     groups.get_or_insert(clash_key(entry.name), []).push(Verdict { entry, fate })
   }
@@ -37,14 +38,15 @@ fn rank(entry: Entry) -> (Int, Bool, Text) {
 //
 // A new name avoids even the names that are about to change. So the renames can be made in any
 // order, and stopping halfway leaves no new clash.
-fn decide(entries: [Entry], limit: Limit) -> List<Fate> {
+fn decide(entries: [Entry], limit: Limit, reserved: [Text]) -> List<Fate> {
   keys = entries.map(entry => clash_key(entry.name))
   var owners = Map<Text, Int>()
   for index, entry in entries {
     if limit.allows(entry.name) and not owners.has(keys[index]) { owners[keys[index]] = index }
   }
 
-  var namer = Namer.new(limit, Set.of(keys)), fates = List<Fate>()
+  taken_keys = Set.of(keys + reserved.map(name => clash_key(name)))
+  var namer = Namer.new(limit, taken_keys), fates = List<Fate>()
   for index, entry in entries {
     owner = owners.get(keys[index])
     if owner == index {

@@ -2,24 +2,18 @@
 import system
 import ./length { Limit }
 import ./plan { Finding, Verdict }
+import ./renaming { Refusal }
 import ./spelling
 import ./survey { Link, Survey }
 
 pub fn of(found: Survey, limit: Limit) -> Text {
-  var text = "", changing = Set<Text>(), rename_count = 0, stuck_count = 0
+  var text = ""
   for folder in found.folders {
-    for finding in folder.findings {
-      text.add(describe_finding(folder.path, finding, limit))
-      for verdict in finding.verdicts {
-        if verdict.fate is :stuck { stuck_count += 1 }
-        if verdict.fate is :becomes(_) {
-          rename_count += 1
-          changing.add(system.decode_file_name(verdict.entry.name))
-        }
-      }
-    }
+    for finding in folder.findings { text.add(describe_finding(folder.path, finding, limit)) }
   }
 
+  renames = found.renames()
+  changing = Set.of(renames.map(rename => Text(rename.old_name)))
   for link in found.links { text.add(describe_link(link, changing)) }
   for unreadable in found.unreadable {
     text.add(match unreadable {
@@ -30,8 +24,8 @@ pub fn of(found: Survey, limit: Limit) -> Text {
 
   text.add("Found {found.name_count.with_noun("name", "names")}: ")
   if found.is_clean() { return text + "nothing to rename.\n" }
-  text.add("{rename_count.with_noun("rename", "renames")} proposed")
-  by_hand = stuck_count + found.unreadable.size
+  text.add("{renames.size.with_noun("rename", "renames")} proposed")
+  by_hand = found.stuck_count() + found.unreadable.size
   if by_hand > 0 { text.add(", {by_hand} to mend by hand") }
   text + ".\n"
 }
@@ -70,7 +64,17 @@ fn describe_link(link: Link, changing: Set<Text>) -> Text {
   "{start} -> {quote_path(target)}{if may_break { " (a rename may break it)" } else { "" }}\n"
 }
 
-pub fn quote_path(path: Str) -> Text { quote(system.raw_name_bytes(path)) }
+pub fn of_applied(rename_count: Int, refusals: [Refusal]) -> Text {
+  var text = ""
+  for refusal in refusals {
+    (from, to) = (quote_path(refusal.rename.old_path()), quote_path(refusal.rename.new_name))
+    text.add("Couldn't rename {from} to {to}: {refusal.reason}\n")
+  }
+
+  text + "Renamed {rename_count - refusals.size} of {rename_count}.\n"
+}
+
+fn quote_path(path: Str) -> Text { quote(system.raw_name_bytes(path)) }
 
 // Writes \xNN for each byte that isn't UTF-8, or that could move the cursor or forge a line.
 fn quote(name: [u8]) -> Text {

@@ -7,6 +7,7 @@ import io
 import system
 import ./length { Limit }
 import ./plan { Entry, Finding }
+import ./record { Rename }
 
 pub data FolderFindings { path: Text, findings: List<Finding> }
 pub data Link { path: Text, target: Text? }
@@ -21,8 +22,28 @@ pub data Survey {
 
 pub fn Survey.is_clean(self) -> Bool { @folders.is_empty() and @unreadable.is_empty() }
 
-pub fn join(folder: Str, name: Str) -> Text {
-  if folder.is_empty() { name } else { "{folder}/{name}" }
+pub fn Survey.renames(self) -> List<Rename> {
+  var renames = List<Rename>()
+  for folder in @folders {
+    for finding in folder.findings {
+      for verdict in finding.verdicts {
+        :becomes(proposed) = verdict.fate else continue
+        renames.push(Rename {
+          folder: folder.path,
+          old_name: system.decode_file_name(verdict.entry.name),
+          new_name: system.decode_file_name(proposed),
+        })
+      }
+    }
+  }
+
+  renames
+}
+
+pub fn Survey.stuck_count(self) -> Int {
+  @folders.sum(folder => {
+    folder.findings.sum(finding => finding.verdicts.count(verdict => verdict.fate is :stuck))
+  })
 }
 
 // Fails only if the book's own folder can't be read.
@@ -37,7 +58,8 @@ pub fn of(book: io.Folder, limit: Limit) -> Survey {
 
     var entries = List<Entry>(), subfolders = List<Text>()
     for listed in listing {
-      path = join(folder, listed.name)
+      if record.own_names.has(listed.name) { continue }
+      path = record.join(folder, listed.name)
       kind = kind_of(listed.stat)
       survey.name_count += 1
       if kind is :folder { subfolders.push(path) }
@@ -52,7 +74,7 @@ pub fn of(book: io.Folder, limit: Limit) -> Survey {
       }
     }
 
-    findings = plan.findings(entries, limit)
+    findings = plan.findings(entries, limit, reserved: record.own_names)
     if not findings.is_empty() {
       survey.folders.push(FolderFindings { path: folder, findings })
     }

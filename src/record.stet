@@ -1,0 +1,50 @@
+// The undo record, which is a hidden file in the book's folder.
+import io
+import json { Json }
+
+pub const file_name = ".vnclash-undo"
+const draft_name = ".vnclash-undo.new"
+pub const own_names: List<Text> = [file_name, draft_name]
+
+// Names and paths are spelled as io.Folder spells them.
+pub type Name = Text where not it.is_empty() and not it.has('/')
+
+// `folder` is the path that the folder had before its run began.
+pub data Rename { folder: Text, old_name: Name, new_name: Name }
+
+// The renames of one `fix`, with a folder's before those inside it. They're recorded before any is
+// made, so after a crash some may not have been.
+pub data Run { renames: List<Rename> }
+
+// The oldest run comes first.
+pub data Record { runs: List<Run> = [] }
+pub Record is Json { is_saved = true }
+
+pub data Damaged { path: Text, cause: json.Error }
+
+pub Damaged is Shown {
+  fn text(self) -> LogLine { "the undo record {@path} can't be understood: {@cause}" }
+}
+
+pub fn join(folder: Str, name: Str) -> Text {
+  if folder.is_empty() { name } else { "{folder}/{name}" }
+}
+
+pub fn Rename.old_path(self) -> Text { join(@folder, @old_name) }
+pub fn Rename.new_path(self) -> Text { join(@folder, @new_name) }
+
+pub fn load(book: io.Folder) -> Record {
+  saved = book.read(file_name) catch io.Error { reason: :missing, .. } { return Record {} }
+  json.decode_saved<Record>(saved) catch cause {
+    fail Damaged { path: book.name_of(file_name), cause }
+  }
+}
+
+// Replaces the record whole, and durably. An empty record leaves no file. The draft has a fixed
+// name, so that one which a crash has left is cleared away and doesn't go to the printer.
+pub fn save(book: io.Folder, record: Record) {
+  book.remove(draft_name)
+  if record.runs.is_empty() { return book.remove(file_name) }
+  book.stage(file_name, json.pretty(json.encode(record)) + "\n", at: draft_name)
+  book.rename(draft_name, file_name)
+}
