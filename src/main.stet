@@ -3,6 +3,7 @@ import error
 import io
 import system
 import ./length { Limit }
+import ./record
 import ./renaming
 import ./report
 import ./spelling
@@ -11,7 +12,9 @@ import ./survey { Survey }
 // Finds filenames that would clash or be too long on another computer, and renames them safely.
 type Command =
   | check(folder: cli.File, CheckOptions)  // report problems and propose renames, changing nothing
-  | fix(folder: cli.File, FixOptions)      // propose the renames, and make them if you approve
+  | fix(folder: cli.File, FixOptions)  // propose the renames, and make them if you approve
+  | undo(folder: cli.File, UndoOptions)  // give back every name that fix has changed
+  | forget(folder: cli.File, ForgetOptions)  // keep the new names, and delete the undo record
 
 data CheckOptions {
   limit: length.Maximum?,      // the greatest length of a name
@@ -24,9 +27,19 @@ data FixOptions {
   yes: Bool,                   // approve the renames without being asked
 }
 
+data UndoOptions {
+  skip_missing: Bool,  // give up on files that have been deleted or moved since
+}
+
+data ForgetOptions {
+  yes: Bool,  // delete the record without being asked
+}
+
 Command is cli.Cli
 CheckOptions is cli.Cli { limit as "-l --limit N", unit as "--unit" }
 FixOptions is cli.Cli { limit as "-l --limit N", unit as "--unit", yes as "-y --yes" }
+UndoOptions is cli.Cli
+ForgetOptions is cli.Cli { yes as "-y --yes" }
 
 table Outcome   | exit_code: u8 {
   all_well      | 0
@@ -49,7 +62,7 @@ fn fix(folder: Path, limit: Limit, is_preapproved: Bool) -> Outcome {
   io.write_stdout(report.of(shown, limit))
   renames = shown.renames()
   if renames.is_empty() { return outcome_of(shown) }
-  if not is_preapproved and not ask_approval() {
+  if not is_preapproved and not ask_approval("Make these renames?") {
     io.write_stdout("Nothing was renamed.\n")
     return :problems_left
   }
@@ -70,13 +83,34 @@ fn fix(folder: Path, limit: Limit, is_preapproved: Bool) -> Outcome {
   outcome
 }
 
+fn undo(folder: Path, skips_missing: Bool) -> Outcome {
+  book = io.Folder.open_to_edit(folder)
+  _lock = book.lock()
+  undone = renaming.undo(book, skips_missing)
+  io.write_stdout(report.of_undone(undone))
+  if undone.refusals.is_empty() { :all_well } else { :problems_left }
+}
+
+fn forget(folder: Path, is_preapproved: Bool) -> Outcome {
+  book = io.Folder.open_to_edit(folder)
+  if not is_preapproved and not ask_approval("Delete the undo record, and lose the old names?") {
+    io.write_stdout("Nothing was deleted.\n")
+    return :problems_left
+  }
+
+  _lock = book.lock()
+  record.remove(book)
+  io.write_stdout("The folder has no undo record now.\n")
+  :all_well
+}
+
 fn survey_between_changes(book: io.Folder, limit: Limit) -> Survey {
   _lock = book.lock(shared: true)
   survey.of(book, limit)
 }
 
-fn ask_approval() -> Bool {
-  io.print_error("Make these renames? [y/N]")
+fn ask_approval(question: Str) -> Bool {
+  io.print_error("{question} [y/N]")
   line = io.read_stdin_line(system.no_limit) else return false
   answer = spelling.clash_key(line.trim().utf8_lossy())
   ["y", "yes", "c", "có"].any(word => spelling.clash_key(word) == answer)
@@ -88,6 +122,8 @@ fn run(command: Command) -> Outcome {
       check(folder.path(), Limit { maximum: options.limit, unit: options.unit })
     :fix(folder, options) =>
       fix(folder.path(), Limit { maximum: options.limit, unit: options.unit }, options.yes)
+    :undo(folder, options) => undo(folder.path(), options.skip_missing)
+    :forget(folder, options) => forget(folder.path(), options.yes)
   }
 }
 

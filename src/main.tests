@@ -1,9 +1,11 @@
 // These tests run the real main on a simulated machine.
 import file_details
+import io
 import sim
 import system
 import server/scenarios {
-  CommandResult, becomes_true, main_host, read_file, run_command, start_command, write_file,
+  CommandResult, becomes_true, check_concurrent, power_loss, main_host, read_file, remove_file,
+  run_command, start_command, write_file,
 }
 import ./record
 
@@ -113,6 +115,9 @@ test "a wrong command line or folder exits with 2" with scenarios {
   })
 }
 
+const undo_hint =
+  "`vnclash undo` puts the old names back. `vnclash forget` deletes their hidden record.\n"
+
 const nested: List<Text> = ["D/x", "d/E/y", "d/e/Z", "d/e/z"]
 
 const nested_fixed: List<Text> = [
@@ -127,8 +132,11 @@ test "fix shows the plan, and on approval renames folders and what's in them" wi
   with_book(nested, () => {
     plan = run_command("check book").stdout
     expect book_files() == nested
-    expect run_command("fix book", input: each("y\n", " YES\r\n", "Co\u{301}"))
-      == CommandResult { stdout: plan + "Renamed 3 of 3.\n", stderr: "Make these renames? [y/N]\n" }
+    expect run_command("fix book", input: each("y\n", " YES\r\n", "Co\u{301}")) == CommandResult {
+      stdout: plan + "Renamed 3 of 3.\n" + undo_hint,
+      stderr: "Make these renames? [y/N]\n",
+    }
+
     expect book_files() == nested_fixed
 
     // The record is neither counted nor too long.
@@ -149,7 +157,7 @@ test "fix makes the renames that it can, and says that others remain" with scena
     result = run_command("fix book --yes --limit 3")
     expect result.exit_code == 1
     expect result.stdout.ends_with(
-      "Renamed 1 of 1.\nProblems remain, which `vnclash check` lists.\n"
+      "Renamed 1 of 1.\n{undo_hint}Problems remain, which `vnclash check` lists.\n"
     )
     expect book_files() == [".vnclash-undo", "A", "a -> a_2", "b.jpeg"]
   })
@@ -210,5 +218,138 @@ test "a damaged record is left alone, and nothing is renamed" with scenarios {
 test "no name is cut to the record's" with scenarios {
   with_book([".vnclash-undone"], () => {
     expect run_command("check book --limit 13").stdout.contains(`-> ".vnclash-un_2"`)
+  })
+}
+
+test "undo gives back every name, through several fixes, and leaves no record" with scenarios {
+  legacy = system.decode_file_name([0xff])
+  paths = (nested + ["{legacy}/Vie\u{323}\u{302}t", "{legacy}/việt", "d/\n\"long"]).sorted()
+  with_book(paths, () => {
+    expect run_command("fix book -y").stdout.contains("Renamed 4 of 4.")
+    expect run_command("fix book -y --limit 2").stdout.contains("Renamed 5 of 5.")
+    expect run_command("undo book") == printed(0, ["Restored 9 names."])
+    expect book_files() == paths
+    expect run_command("undo book") == printed(0, ["Restored 0 names."])
+  })
+}
+
+test "undo overwrites nothing, stays out of a newcomer's folder, and can be finished"
+    with scenarios {
+  with_book(nested, () => {
+    expect run_command("fix book -y").exit_code == 0
+    add_file("d/e_2/mine")
+    expect run_command("undo book --skip-missing") == printed(1, [
+      `Couldn't rename "d_2" back to "d": both names are in use, so move one of them away`,
+      "Restored 0 names.",
+      "The rest are still in the undo record.",
+    ])
+    expect book_files() == (nested_fixed + ["d/e_2/mine"]).sorted()
+
+    main_host().run_function(() => io.remove_tree("book/d"))
+    expect run_command("undo book") == printed(0, ["Restored 3 names."])
+    expect book_files() == nested
+  })
+}
+
+test "an older run isn't undone on a newcomer that holds up a newer run" with scenarios {
+  with_book(["abc"], () => {
+    expect run_command("fix book -y --limit 2").exit_code == 0
+    expect run_command("fix book -y --limit 1").exit_code == 0
+    add_file("ab")
+    expect run_command("undo book").exit_code == 1
+    expect book_files() == [".vnclash-undo", "ab", "abc -> a"]
+  })
+}
+
+test "a file that's gone stays in the record until it's skipped" with scenarios {
+  with_book(["A", "B", "a", "b"], () => {
+    expect run_command("fix book -y").exit_code == 0
+    remove_file("book/a_2")
+    expect run_command("undo book") == printed(1, [
+      `Couldn't rename "a_2" back to "a": it's gone, so put it back or pass --skip-missing`,
+      "Restored 1 name.",
+      "The rest are still in the undo record.",
+    ])
+    expect run_command("undo book --skip-missing")
+      == printed(0, [`Skipped "a_2", which is gone.`, "Restored 0 names."])
+    expect book_files() == ["A", "B", "b"]
+  })
+}
+
+test "a planted record can't reach outside the book" with scenarios {
+  with_book(["a"], () => {
+    write_file("outside/x", "")
+    main_host().run_function(() => file_details.make_symlink("../outside", "book/link"))
+    rename = each(
+      `"folder":"../outside","old_name":"y","new_name":"x"`,
+      `"folder":"link","old_name":"y","new_name":"x"`,
+      `"folder":"","old_name":"../outside/y","new_name":"a"`,
+    )
+    write_file("book/.vnclash-undo", `{"runs":[{"renames":[{` + rename + "}]}]}")
+    expect run_command("undo book").exit_code == if rename.contains("..") { 2 } else { 1 }
+    expect read_file("outside/x") == "" and read_file("outside/y") is none
+  })
+}
+
+test "forget deletes only the record, on approval" with scenarios {
+  with_book(nested, () => {
+    expect run_command("fix book -y").exit_code == 0
+    expect run_command("forget book", input: "n\n").exit_code == 1
+    expect book_files() == nested_fixed
+    expect run_command("forget book", input: "y\n").exit_code == 0
+    expect book_files() == nested_fixed[1..]
+  })
+}
+
+// `simulate` tries a kill, a power loss and a failing disk at each file operation.
+test "whatever fails in a fix, undo gives back every name" with scenarios {
+  with_book(nested, () => {
+    result = simulate(() => run_command("fix book -y"))
+    if each(false, true) { power_loss() }
+    if result.exit_code == 0 { expect book_files() == nested_fixed }
+    expect run_command("undo book").exit_code == 0
+    power_loss()
+    expect book_files() == nested
+  })
+}
+
+test "whatever fails in a fix, another can follow it, and undo reverses both" with scenarios {
+  with_book(nested, () => {
+    _ = simulate(() => run_command("fix book -y"))
+    expect run_command(each("fix book -y", "fix book -y --limit 2")).stderr == ""
+    power_loss()
+    expect run_command("undo book").exit_code == 0
+    expect book_files() == nested
+  })
+}
+
+test "whatever fails in an undo, the next one finishes it" with scenarios {
+  with_book(nested, () => {
+    expect run_command("fix book -y").exit_code == 0
+    expect run_command("fix book -y --limit 2").exit_code == 0
+    _ = simulate(() => run_command("undo book"))
+    if each(false, true) { expect run_command("fix book -y").stderr == "" }
+    expect run_command("undo book").exit_code == 0
+    power_loss()
+    expect book_files() == nested
+  })
+}
+
+table Concurrent | arguments: Str {
+  check          | "check book"
+  fix            | "fix book -y"
+  shorten        | "fix book -y --limit 3"
+  undo           | "undo book"
+  forget         | "forget book -y"
+}
+
+test "two commands at once act as if one ran after the other" (
+  first: Concurrent,
+  second: Concurrent,
+) with scenarios {
+  with_book(["A", "a"], () => {
+    expect run_command("fix book -y").exit_code == 0
+    for path in ["Long", "long"] { add_file(path) }
+    check_concurrent(first.arguments, second.arguments, busy: ["the folder has changed"])
   })
 }

@@ -40,6 +40,7 @@ test "a cut name makes room for its number" {
   expect proposal("chapter one.txt", 11, ["CHAPTER.txt"]) == "chapt_2.txt"
   others: List<Text> = ["abcd"] + List.filled_by(8, index => "ab_{index + 2}")
   expect proposal("abcdef", 4, others) == "a_10"
+  expect proposal("x_2_2_2", 7) == "x_2_2_3"
 }
 
 test "a cut name is one that Windows can store" {
@@ -69,10 +70,11 @@ test "a cut never separates a letter from its marks" (
   proposed = proposal("{stem}.pdf", maximum, unit: unit) else return
   expect unit.measure(proposed) <= maximum and proposed.ends_with(".pdf")
 
-  // What's kept starts the old stem, and what's dropped doesn't start with a mark.
+  // What's kept, less any number, starts the old stem, and what's dropped doesn't start with a
+  // mark.
   whole = unicode.nfd(stem)
   kept = unicode.nfd(proposed.trim_suffix(".pdf"))
   dropped =
-    whole.strip_prefix(kept) else whole.strip_prefix(kept.trim_suffix("_2")) else panic("{kept}")
+    whole.strip_prefix(kept) else whole.strip_prefix(kept.cut_last('_').0) else panic("{kept}")
   expect not dropped.char_list().first_items(1).any(first => first is '\u{300}'..='\u{36f}')
 }

@@ -7,10 +7,15 @@ const draft_name = ".vnclash-undo.new"
 pub const own_names: List<Text> = [file_name, draft_name]
 
 // Names and paths are spelled as io.Folder spells them.
-pub type Name = Text where not it.is_empty() and not it.has('/')
+pub type Name = Text where is_name(it), "must be one name"
+
+pub type FolderPath = Text
+  where it.is_empty() or it.split('/').all(name => is_name(name)), "must be inside the folder"
+
+fn is_name(text: Str) -> Bool { text is not "" | "." | ".." and not text.has('/') }
 
 // `folder` is the path that the folder had before its run began.
-pub data Rename { folder: Text, old_name: Name, new_name: Name }
+pub data Rename { folder: FolderPath, old_name: Name, new_name: Name }
 
 // The renames of one `fix`, with a folder's before those inside it. They're recorded before any is
 // made, so after a crash some may not have been.
@@ -43,8 +48,12 @@ pub fn load(book: io.Folder) -> Record {
 // Replaces the record whole, and durably. An empty record leaves no file. The draft has a fixed
 // name, so that one which a crash has left is cleared away and doesn't go to the printer.
 pub fn save(book: io.Folder, record: Record) {
+  if record.runs.is_empty() { return remove(book) }
   book.remove(draft_name)
-  if record.runs.is_empty() { return book.remove(file_name) }
   book.stage(file_name, json.pretty(json.encode(record)) + "\n", at: draft_name)
   book.rename(draft_name, file_name)
+}
+
+pub fn remove(book: io.Folder) {
+  for name in own_names { book.remove(name) }
 }

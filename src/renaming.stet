@@ -1,4 +1,4 @@
-// Makes the renames on the disk. The caller holds the lock on the book's folder.
+// Makes and undoes the renames on the disk. The caller holds the lock on the book's folder.
 import io
 import system
 import ./record { Rename, Run }
@@ -35,6 +35,67 @@ pub fn apply(book: io.Folder, renames: [Rename]) -> List<Refusal> {
   }
 
   refusals
+}
+
+pub data Undone {
+  restored_count: Int = 0,
+  skipped: List<Rename> = [],
+  refusals: List<Refusal> = [],  // These stay in the record, for another try.
+}
+
+// Gives the old names back, from the newest run to the oldest. It's safe to repeat after a crash.
+//
+// It stops at a run that it can't wholly undo, since the older runs' paths may depend on that one.
+// `skips_missing` gives up on a file that has neither name, so that it doesn't stop there.
+pub fn undo(book: io.Folder, skips_missing: Bool) -> Undone {
+  var history = record.load(book), undone = Undone {}
+  loop {
+    if history.runs.pop() is some(run) {
+      left = undo_run(book, run, skips_missing, edit undone)
+      if not left.is_empty() { history.runs.push(Run { renames: left }) }
+    }
+
+    record.save(book, history)
+    if history.runs.is_empty() or not undone.refusals.is_empty() { return undone }
+  }
+}
+
+// Returns the renames that are still to be undone. The others are durably undone, or skipped.
+fn undo_run(book: io.Folder, run: Run, skips_missing: Bool, edit undone: Undone) -> List<Rename> {
+  var left = List<Rename>(), done = List<Rename>(), refused_paths = Set<Text>()
+  for rename in run.renames {
+    // If a folder didn't get its old name back, that path may lead into someone else's folder.
+    if folders_above(rename).any(path => refused_paths.has(path)) {
+      left.push(rename)
+      continue
+    }
+
+    has_moved = restore(book, rename) catch e {
+      if skips_missing and e.reason is :missing {
+        undone.skipped.push(rename)
+      } else {
+        undone.refusals.push(Refusal { rename, reason: e.reason })
+        refused_paths.add(rename.old_path())
+        left.push(rename)
+      }
+
+      continue
+    }
+
+    if has_moved { undone.restored_count += 1 }
+    done.push(rename)
+  }
+
+  // This covers the names that were back already, since a killed undo may not have synced them.
+  sync_folders(book, done)
+  left
+}
+
+// Returns false if the file has its old name already, as it may after a crash.
+fn restore(book: io.Folder, rename: Rename) -> Bool {
+  if not book.exists(rename.new_path()) and book.exists(rename.old_path()) { return false }
+  book.rename_new(rename.new_path(), rename.old_path(), durable: false)
+  true
 }
 
 // Makes the names durable in each rename's folder, and in the folders above it.

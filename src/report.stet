@@ -2,7 +2,7 @@
 import system
 import ./length { Limit }
 import ./plan { Finding, Verdict }
-import ./renaming { Refusal }
+import ./renaming { Refusal, Undone }
 import ./spelling
 import ./survey { Link, Survey }
 
@@ -71,7 +71,30 @@ pub fn of_applied(rename_count: Int, refusals: [Refusal]) -> Text {
     text.add("Couldn't rename {from} to {to}: {refusal.reason}\n")
   }
 
-  text + "Renamed {rename_count - refusals.size} of {rename_count}.\n"
+  text.add("Renamed {rename_count - refusals.size} of {rename_count}.\n")
+  if refusals.size == rename_count { return text }
+  text + "`vnclash undo` puts the old names back. `vnclash forget` deletes their hidden record.\n"
+}
+
+pub fn of_undone(undone: Undone) -> Text {
+  var text = ""
+  for rename in undone.skipped {
+    text.add("Skipped {quote_path(rename.new_path())}, which is gone.\n")
+  }
+
+  for refusal in undone.refusals {
+    (from, to) = (quote_path(refusal.rename.new_path()), quote_path(refusal.rename.old_name))
+    why = match refusal.reason {
+      :exists => "both names are in use, so move one of them away"
+      :missing => "it's gone, so put it back or pass --skip-missing"
+      else => "{refusal.reason}"
+    }
+
+    text.add("Couldn't rename {from} back to {to}: {why}\n")
+  }
+
+  text.add("Restored {undone.restored_count.with_noun("name", "names")}.\n")
+  if undone.refusals.is_empty() { text } else { text + "The rest are still in the undo record.\n" }
 }
 
 fn quote_path(path: Str) -> Text { quote(system.raw_name_bytes(path)) }
