@@ -1,0 +1,132 @@
+#!/usr/bin/env python3
+"""Runs the built program, $PROGRAM, on real folders, and judges it by Python's Unicode data."""
+import os
+import random
+import subprocess
+import time
+import unicodedata
+
+PROGRAM = os.environ["PROGRAM"]
+RECORD = b".vnclash-undo"
+WORDS = ["bán", "bàn", "bản", "ban", "Việt", "đường", "Chương", "ảnh", "người", "Müller", "con"]
+
+
+def run(exit_code, *arguments, answer=b""):
+    result = subprocess.run([PROGRAM, *arguments], input=answer, capture_output=True, timeout=120)
+    assert result.returncode == exit_code, (arguments, result.stdout[-500:], result.stderr)
+    return result.stdout.decode()
+
+
+def nfd(text):
+    return unicodedata.normalize("NFD", text)
+
+
+def key(name):
+    return nfd(nfd(name.decode()).casefold())
+
+
+def snapshot(book):
+    """Returns the folder's inode and the name for each inode in the book."""
+    places = {}
+    for _, folders, files, handle in os.fwalk(book.encode()):
+        for name in folders + files:
+            if name != RECORD:
+                inode = os.stat(name, dir_fd=handle, follow_symlinks=False).st_ino
+                places[inode] = (os.fstat(handle).st_ino, name)
+    return places
+
+
+def touch(path):
+    open(path, "w").close()
+
+
+def fill_at_random(folder, rng, depth):
+    os.mkdir(folder)
+    for _ in range(40):
+        name = " ".join(rng.choices(WORDS, k=rng.choice([1, 1, 2, 6])))
+        name = rng.choice([str.lower, str.upper, str.title])(name)
+        name = "".join(rng.choice([letter, nfd(letter)]) for letter in name)
+        path = f"{folder}/{name}{rng.choice(['', '.docx', '.DOCX'])}"
+        if os.path.exists(path):
+            continue
+        if depth > 0 and rng.random() < 0.2:
+            fill_at_random(path, rng, depth - 1)
+        else:
+            touch(path)
+
+
+def fix_and_undo(book, limit):
+    before = snapshot(book)
+    run(1, "check", book, "--limit", str(limit))
+    run(0, "fix", book, "--limit", str(limit), answer=b"y\n")
+    after = snapshot(book)
+
+    assert after.keys() == before.keys()
+    assert all(len(name) <= limit for _, name in after.values())
+    assert len({(folder, key(name)) for folder, name in after.values()}) == len(after)
+    can_stay = {(folder, key(name)) for folder, name in before.values() if len(name) <= limit}
+    assert sum(before[inode] == after[inode] for inode in before) == len(can_stay)
+
+    run(0, "undo", book)
+    assert snapshot(book) == before
+    assert RECORD not in os.listdir(book.encode())
+
+
+def random_books():
+    for limit in [16, 23, 255]:
+        fill_at_random(f"random{limit}", random.Random(limit), 2)
+        fix_and_undo(f"random{limit}", limit)
+
+
+def longest_names_and_paths():
+    """The deepest path here is longer than Linux takes in one call."""
+    os.mkdir("deep")
+    top = os.getcwd()
+    os.chdir("deep")
+    for _ in range(30):
+        touch("Ệ" * 85)
+        os.mkdir("ệ" * 85)
+        os.chdir("ệ" * 85)
+    os.chdir(top)
+    fix_and_undo("deep", 255)
+    fix_and_undo("deep", 200)
+
+
+def odd_entries():
+    os.mkdir("odd")
+    os.symlink(".", "odd/loop")
+    os.mkfifo("odd/LOOP")
+    touch(b"odd/b\xe1n")
+    touch("odd/a\n\U0010fee1")
+    touch("odd/A\n\U0010fee1")
+    before = snapshot("odd")
+    report = run(1, "fix", "odd", "--yes")
+    assert '''isn't UTF-8: "b\\xe1n"''' in report and "Renamed 2 of 2." in report, report
+    assert os.path.islink("odd/loop_2") and os.path.exists("odd/a\n\U0010fee1_2")
+    run(0, "undo", "odd")
+    assert snapshot("odd") == before
+
+
+def large_folder_and_a_kill():
+    """Every name here is cut to the same stem."""
+    os.mkdir("large")
+    for number in range(30_000):
+        touch(f"large/Ảnh minh họa cho chương {number:05}.jpg")
+    fix_and_undo("large", 24)
+
+    before = snapshot("large")
+    command = [PROGRAM, "fix", "large", "--limit", "24", "--yes"]
+    with subprocess.Popen(command, stdout=subprocess.DEVNULL) as process:
+        # The names are renamed from the last to the first.
+        while process.poll() is None and os.path.exists("large/Ảnh minh họa cho chương 29000.jpg"):
+            time.sleep(0.001)
+        process.kill()
+    assert snapshot("large") != before
+    run(0, "undo", "large")
+    assert snapshot("large") == before
+
+
+random_books()
+longest_names_and_paths()
+odd_entries()
+large_folder_and_a_kill()
