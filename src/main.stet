@@ -9,6 +9,17 @@ import ./report
 import ./spelling
 import ./survey { Survey }
 
+// Apart from its own record, the program changes files only by a rename that refuses to replace.
+claim never uses files except [
+  files.read,
+  io.Folder.open_to_edit,
+  io.Folder.lock,
+  io.Folder.sync,
+  io.Folder.rename_new,
+  record.save,
+  record.remove,
+]
+
 // Finds filenames that would clash or be too long on another computer, and renames them safely.
 type Command =
   | check(folder: cli.File, CheckOptions)  // report problems and propose renames, changing nothing
@@ -51,12 +62,26 @@ fn outcome_of(found: Survey) -> Outcome {
 }
 
 fn check(folder: Path, limit: Limit) -> Outcome {
+  claim never uses files except [files.read, io.Folder.lock]
+
   found = survey_between_changes(io.Folder.open_to_read(folder), limit)
   io.write_stdout(report.of(found, limit))
   outcome_of(found)
 }
 
 fn fix(folder: Path, limit: Limit, is_preapproved: Bool) -> Outcome {
+  // Nothing is renamed or recorded until the plan has been printed and approved.
+  claim before renaming.apply(_, _) {
+    io.write_stdout returned _ and (is_preapproved or last ask_approval returned true)
+  }
+
+  // The renames are those of the survey that was reported.
+  claim before renaming.apply(_, made) {
+    any report.of(found, _) returned _ { made == found.renames() }
+  }
+
+  claim never uses files except [files.read, io.Folder.open_to_edit, io.Folder.lock, renaming.apply]
+
   book = io.Folder.open_to_edit(folder)
   shown = survey_between_changes(book, limit)
   io.write_stdout(report.of(shown, limit))

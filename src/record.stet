@@ -48,6 +48,12 @@ pub fn load(book: io.Folder) -> Record {
 // Replaces the record whole, and durably. An empty record leaves no file. The draft has a fixed
 // name, so that one which a crash has left is cleared away and doesn't go to the printer.
 pub fn save(book: io.Folder, record: Record) {
+  // Only the record and its draft are written or removed.
+  claim before io.Folder.remove(_, path) { path == file_name or path == draft_name }
+  claim before io.Folder.stage(_, _, _, at) { at == draft_name }
+  claim before io.Folder.rename(_, from, to) { from == draft_name and to == file_name }
+  claim never uses files except [io.Folder.remove, io.Folder.stage, io.Folder.rename]
+
   if record.runs.is_empty() { return remove(book) }
   book.remove(draft_name)
   book.stage(file_name, json.pretty(json.encode(record)) + "\n", at: draft_name)
@@ -55,5 +61,9 @@ pub fn save(book: io.Folder, record: Record) {
 }
 
 pub fn remove(book: io.Folder) {
-  for name in own_names { book.remove(name) }
+  claim before io.Folder.remove(_, path) { path == file_name or path == draft_name }
+  claim never uses files except [io.Folder.remove]
+
+  book.remove(file_name)
+  book.remove(draft_name)
 }

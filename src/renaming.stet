@@ -7,6 +7,17 @@ pub data Refusal { rename: Rename, reason: system.FsError }
 
 // Records the renames and then makes them. Returns those that the system refused.
 pub fn apply(book: io.Folder, renames: [Rename]) -> List<Refusal> {
+  // Each rename is one of those given, and is in the record that was last saved.
+  claim before io.Folder.rename_new(_, from, to) {
+    any rename in renames { from == rename.old_path() and to == rename.new_path() }
+  }
+
+  claim before io.Folder.rename_new(_, _, _) {
+    last record.save(_, saved) returned _
+      and saved.runs.last() is some(run)
+      and run.renames == renames
+  }
+
   var history = record.load(book)
 
   // A run that was killed may have left these paths unsynced, and the record relies on them.
