@@ -20,6 +20,9 @@ pub fn Unit.measure(self, name: Str) -> Size {
 }
 
 pub fn Limit.allows(self, name: Str) -> Bool {
+  claim if @maximum is none { result }
+  claim if @maximum is some(most) and @unit is :bytes { result == (name.size <= most) }
+
   maximum = @maximum else return true
   @unit.measure(name) <= maximum
 }

@@ -21,12 +21,24 @@ pub fn Namer.new(limit: Limit, take taken_keys: Set<Text>) -> Namer { Namer { li
 
 // Returns a name as close to `name` as is free, or none if the limit leaves no room for one.
 pub fn Namer.propose(edit self, name: Str, is_folder: Bool) -> Text? {
+  claim @limit == old @limit
+  claim every key in old @taken_keys { @taken_keys.has(key) }
+  claim if result is some(new_name) { has_room(@limit, new_name) }
+  claim if result is some(new_name) {
+    not (old @taken_keys).has(clash_key(new_name)) and @taken_keys.has(clash_key(new_name))
+  }
+
   proposed = try @find_free(name, is_folder)
   @taken_keys.add(clash_key(proposed))
   proposed
 }
 
 fn Namer.find_free(edit self, name: Str, is_folder: Bool) -> Text? {
+  claim @limit == old @limit and identical(@taken_keys, old @taken_keys)
+  claim if result is some(free) {
+    has_room(@limit, free) and not @taken_keys.has(clash_key(free))
+  }
+
   composed = spelling.compose(name)
   at = if is_folder { composed.size } else { extension_start(composed) }
   (stem, extension) = (composed[..at], composed[at..])
@@ -57,6 +69,8 @@ pub fn has_room(limit: Limit, name: Str) -> Bool {
 
 // Returns the most whole letters from the start of `stem` that leave room for `ending`.
 fn cut_to_fit(stem: Str, ending: Str, limit: Limit) -> Text? {
+  claim if result is some(kept) { has_room(limit, kept + ending) }
+
   if has_room(limit, stem + ending) { return stem }
 
   // Windows drops a space or a dot from the end of a name, which could make a clash.

@@ -39,20 +39,74 @@ fn rank(entry: Entry) -> (Int, Bool, Text) {
 // A new name avoids even the names that are about to change. So the renames can be made in any
 // order, and stopping halfway leaves no new clash.
 fn decide(entries: [Entry], limit: Limit, reserved: [Text]) -> List<Fate> {
-  keys = entries.map(entry => clash_key(entry.name))
-  var owners = Map<Text, Int>()
-  for index, entry in entries {
-    if limit.allows(entry.name) and not owners.has(keys[index]) { owners[keys[index]] = index }
+  claim result.size == entries.size
+
+  // The names that stay are within the limit, and no two of them clash.
+  claim every i in 0..entries.size {
+    if result[i] is :stays { limit.allows(entries[i].name) }
   }
 
-  taken_keys = Set.of(keys + reserved.map(name => clash_key(name)))
-  var namer = Namer.new(limit, taken_keys), fates = List<Fate>()
+  claim every i in 0..entries.size {
+    every j in 0..i {
+      if result[i] is :stays and result[j] is :stays { not clash(entries[i].name, entries[j].name) }
+    }
+  }
+
+  // A name that's within the limit gives way only to one that stays, so no plan could keep more.
+  claim every i in 0..entries.size {
+    if limit.allows(entries[i].name) {
+      any j in 0..entries.size {
+        result[j] is :stays and clash(entries[i].name, entries[j].name)
+      }
+    }
+  }
+
+  // A new name is within the limit. Afterward, it clashes only with a name that's stuck, and that
+  // the old name clashed with too.
+  claim every i in 0..entries.size {
+    if result[i] is :becomes(name) { limit.allows(name) }
+  }
+
+  claim every i in 0..entries.size {
+    every j in 0..entries.size {
+      if i != j and result[i] is :becomes(name) and clash(name, final_name(entries[j], result[j])) {
+        result[j] is :stuck and clash(entries[i].name, entries[j].name)
+      }
+    }
+  }
+
+  keys = entries.map(entry => clash_key(entry.name))
+  keepers = first_within_limit(entries, keys, limit)
+  var namer = Namer.new(limit, Set.of(keys + reserved.map(name => clash_key(name))))
+  var recomposed_keys = Set<Text>(), fates = List<Fate>()
   for index, entry in entries {
-    owner = owners.get(keys[index])
-    if owner == index {
+    invariant fates.size == index and namer.limit == limit
+    invariant every i in 0..entries.size { namer.taken_keys.has(keys[i]) }
+    invariant every i in 0..index { (fates[i] is :stays) == (keepers.get(keys[i]) == i) }
+    invariant every i in 0..index {
+      if fates[i] is :becomes(name) { limit.allows(name) and namer.taken_keys.has(clash_key(name)) }
+    }
+
+    invariant every i in 0..index {
+      every j in 0..entries.size {
+        if fates[i] is :becomes(name) and clash_key(name) == keys[j] {
+          keys[i] == keys[j] and recomposed_keys.has(keys[j]) and not keepers.has(keys[j])
+        }
+      }
+    }
+
+    invariant every i in 0..index {
+      every j in 0..index {
+        if i != j and fates[i] is :becomes(a) and fates[j] is :becomes(b) { not clash(a, b) }
+      }
+    }
+
+    key = keys[index]
+    is_key_free = not keepers.has(key) and not recomposed_keys.has(key)
+    if keepers.get(key) == index {
       fates.push(:stays)
-    } else if owner is none and same_word_within(entry.name, limit) is some(composed) {
-      owners[keys[index]] = index
+    } else if is_key_free and same_word_within(entry.name, limit) is some(composed) {
+      recomposed_keys.add(key)
       fates.push(:becomes(composed))
     } else if namer.propose(entry.name, is_folder: entry.kind is :folder) is some(proposed) {
       fates.push(:becomes(proposed))
@@ -64,8 +118,35 @@ fn decide(entries: [Entry], limit: Limit, reserved: [Text]) -> List<Fate> {
   fates
 }
 
+// Returns, for each key that has one, the index of its first entry that's within the limit.
+fn first_within_limit(entries: [Entry], keys: [Text], limit: Limit) -> Map<Text, Int> {
+  require keys.size == entries.size
+  claim every key, i in result {
+    0 <= i < entries.size and keys[i] == key and limit.allows(entries[i].name)
+  }
+
+  claim every i in 0..entries.size {
+    if limit.allows(entries[i].name) { result.has(keys[i]) }
+  }
+
+  var first = Map<Text, Int>()
+  for index, entry in entries {
+    if limit.allows(entry.name) and not first.has(keys[index]) { first[keys[index]] = index }
+  }
+
+  first
+}
+
+spec fn clash(a: Str, b: Str) -> Bool { clash_key(a) == clash_key(b) }
+
+spec fn final_name(entry: Entry, fate: Fate) -> Str {
+  if fate is :becomes(name) { name } else { entry.name }
+}
+
 // A name whose accents are stored separately may fit without losing a letter.
 fn same_word_within(name: Str, limit: Limit) -> Text? {
+  claim if result is some(word) { limit.allows(word) and clash(word, name) }
+
   composed = compose(name)
   if has_room(limit, composed) and clash_key(composed) == clash_key(name) { composed } else { none }
 }

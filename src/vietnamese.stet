@@ -56,6 +56,13 @@ pub fn Sound.decomposed(self) -> Text {
   }
 }
 
+// A tone, like any other difference between two letters of the table, always shows in this form.
+claim every a: Sound {
+  every b: Sound {
+    if a != b { a.decomposed() != b.decomposed() }
+  }
+}
+
 fn index_spellings() -> Map<Text, Letter> {
   var index = Map<Text, Letter>()
   for is_upper in [false, true] {
