@@ -57,6 +57,14 @@ table Outcome   | exit_code: u8 {
   problems_left | 1
 }
 
+data Interrupted { cause: io.Error }
+
+Interrupted is Shown {
+  fn text(self) -> LogLine {
+    "{@cause}. If any names have changed, `vnclash undo` puts them back"
+  }
+}
+
 fn outcome_of(found: Survey) -> Outcome {
   if found.is_clean() { :all_well } else { :problems_left }
 }
@@ -98,7 +106,7 @@ fn fix(folder: Path, limit: Limit, is_preapproved: Bool) -> Outcome {
     fail error.other("the folder has changed since the plan was made, so nothing was renamed")
   }
 
-  refusals = renaming.apply(book, renames)
+  refusals = renaming.apply(book, renames) catch io.Error(cause) { fail Interrupted { cause } }
   io.write_stdout(report.of_applied(renames.size, refusals))
   outcome = outcome_of(survey.of(book, limit))
   if outcome is :problems_left {

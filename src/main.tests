@@ -215,6 +215,15 @@ test "a damaged record is left alone, and nothing is renamed" with scenarios {
   })
 }
 
+test "nothing is renamed if the record can't be saved" with scenarios {
+  with_book(["A", "a"], () => {
+    main_host().edit_disk(disk => disk.free_bytes = 0)
+    result = run_command("fix book --yes")
+    expect result.exit_code == 2 and result.stderr.contains("`vnclash undo` puts them back")
+    expect book_files() == ["A", "a"]
+  })
+}
+
 test "no name is cut to the record's" with scenarios {
   with_book([".vnclash-undone"], () => {
     expect run_command("check book --limit 13").stdout.contains(`-> ".vnclash-un_2"`)
