@@ -15,3 +15,26 @@
 5. Shortening a name never separates a letter from its marks.
 6. Nothing is renamed until I approve, and then only what I was shown.
 7. Whenever the program or the computer stops, I can still get every old name back.
+
+## Other rules
+- Names are compared only within one folder. The name of the book's own folder isn't checked.
+- Case is ignored by full case folding, so ß clashes with ss. hòa and hoà don't clash, and nor do đ and d.
+- Of the names that clash and are within the limit, a folder stays before a file, and a file before a
+  link. Then a name with composed accents stays, and then the first in byte order.
+- A new name stores each Vietnamese letter as one character. If that alone makes a long name fit and
+  clash with nothing, no letter is cut.
+- Otherwise a new name avoids every name that's in its folder now, even one that's about to change.
+  It takes the first free number of `_2`, `_3` and so on, if it needs one.
+- A new name keeps its extension and its first letter, and is at most 255 bytes. If there's no such
+  name, the old one is reported as stuck, and the other renames go ahead.
+- An extension is a last dot and 1 to 10 ASCII letters or digits, with any `.tar` before it. A folder
+  has none.
+- A cut never ends on a space or a dot, and never makes a name that Windows reserves, such as con.txt.
+- Approval is y, yes, c or có, in any case. Anything else, or the end of input, declines.
+- If the plan would be different by the time it's approved, nothing is renamed.
+- If the system refuses one rename, it's reported and left out of the record, and the others go ahead.
+- The names `.vnclash-undo` and `.vnclash-undo.new` are the program's own, in any folder, and aren't
+  checked or renamed. A record that can't be understood stops `fix` and `undo`, and is left as it is.
+- Undo goes by name, so it also works on a file that has been edited, or a folder that has been moved.
+  If a name can't be put back, it leaves alone what's inside that folder, and all earlier fixes.
+- Commands on the same folder take turns.
