@@ -41,6 +41,24 @@ test "no two tones of a vowel clash, whatever their case and however they're sto
   }
 }
 
+data Writing { tone: Tone, is_upper: Bool, is_composed: Bool }
+data Syllable { before: Piece, vowel: Vowel, first: Writing, second: Writing }
+
+fn Syllable.text(self, writing: Writing) -> Text {
+  apart = "{@before.text}n{@vowel.base}{@vowel.shape}{writing.tone.mark}"
+  cased = if writing.is_upper { unicode.upper(apart) } else { apart }
+  if writing.is_composed { unicode.nfc(cased) } else { cased }
+}
+
+// The proofs take the library's word for where a letter ends, and this doesn't.
+test "two writings of a title clash only if all their tones agree" (title: List<Syllable>) {
+  first = title.map(it => it.text(it.first)).join("")
+  second = title.map(it => it.text(it.second)).join("")
+  with_first_tones = title.map(it => it.text(Writing { ..it.second, tone: it.first.tone })).join("")
+  expect clash(first, second) == title.all(it => it.first.tone == it.second.tone)
+  expect clash(first, with_first_tones)
+}
+
 test "a key is Unicode's canonical caseless form" (pieces: List<Piece>, other: Text) {
   name = samples.text(pieces) + other
   expect clash_key(name) == samples.unicode_key(name)

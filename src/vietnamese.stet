@@ -34,10 +34,38 @@ pub table Tone | mark: Str | obsolete_mark: Str = "" {
 pub type Sound = vowel(Vowel, Tone) | d_stroke
 pub data Letter { sound: Sound, is_upper: Bool }
 
-const letters_by_spelling: Map<Text, Letter> = index_spellings()
+// The only Index is a constant, so it's the build that tests this condition, for every spelling.
+type Index { letters: Map<Text, Letter> }
+  where every spelling, letter in letters { agrees_with_ascii(spelling, letter.sound) }
+
+const by_spelling = Index { letters: index_spellings() }
+
+// Only a letter that has no marks is spelled in ASCII, and so that needn't be looked up.
+pub fn agrees_with_ascii(spelling: Str, sound: Sound) -> Bool {
+  decomposed = sound.decomposed()
+  if spelling.is_ascii() { decomposed == spelling.lower_ascii() } else { decomposed.size > 1 }
+}
 
 // Returns the letter that all of `spelling` stands for, if it's in the table.
-pub fn Letter.spelled(spelling: Str) -> Letter? { letters_by_spelling.get(spelling) }
+pub fn Letter.spelled(spelling: Str) -> Letter? {
+  claim if result is some(letter) { agrees_with_ascii(spelling, letter.sound) }
+
+  by_spelling.letters.get(spelling)
+}
+
+// Every vowel is known with every tone, in both cases, as one character or with separate marks.
+claim knows_every_vowel
+
+const knows_every_vowel: Bool =
+  Vowel.all.all(vowel => Tone.all.all(tone => is_known(:vowel(vowel, tone))))
+
+fn is_known(sound: Sound) -> Bool {
+  [false, true].all(is_upper => {
+    letter = Letter { sound, is_upper }
+    apart = if is_upper { sound.decomposed().upper_ascii() } else { sound.decomposed() }
+    Letter.spelled(letter.composed()) == letter and Letter.spelled(apart) == letter
+  })
+}
 
 // Returns the letter as one character, as Windows and Linux usually store it.
 pub fn Letter.composed(self) -> Text {
@@ -57,10 +85,8 @@ pub fn Sound.decomposed(self) -> Text {
 }
 
 // A tone, like any other difference between two letters of the table, always shows in this form.
-claim every a: Sound {
-  every b: Sound {
-    if a != b { a.decomposed() != b.decomposed() }
-  }
+pub proof fn sounds_are_distinct(a: Sound, b: Sound) {
+  claim if a != b { a.decomposed() != b.decomposed() }
 }
 
 fn index_spellings() -> Map<Text, Letter> {

@@ -11,7 +11,7 @@ test "each letter is composed and decomposed as Unicode says" {
 
 test "a letter is known by exactly the spellings that Unicode finds equivalent" {
   marks = ["", breve, circumflex, horn, "\u{340}", "\u{341}"] + Tone.all.map(tone => tone.mark)
-  characters = Set.of(letters_by_spelling.values().map(letter => letter.composed()))
+  characters = Set.of(by_spelling.letters.values().map(letter => letter.composed()))
   expect characters.size == 2 * (12 * 6 + 1)
   for character in characters {
     for first in marks {
