@@ -8,6 +8,60 @@ const max_stored_bytes = 255
 // After a last dot, anything longer is taken for part of a title.
 const max_extension_letters = 10
 
+// An old name with its accents composed. Only the stem is ever cut.
+pub data Parts { stem: Text, extension: Text }
+
+pub fn Parts.of(name: Str, is_folder: Bool) -> Parts {
+  claim result.stem + result.extension == spelling.compose(name)
+  claim if is_folder { result.extension.is_empty() }
+  claim result.extension.is_empty() or result.extension[0] == '.'
+
+  composed = spelling.compose(name)
+  at = if is_folder { composed.size } else { extension_start(composed) }
+  Parts { stem: composed[..at], extension: composed[at..] }
+}
+
+pub fn Parts.name(self, end: Size, number: Int?) -> Text {
+  claim end <= @stem.size and result.bytes == @spelled(end, number)
+
+  if number is some(n) { "{@stem[..end]}_{n}{@extension}" } else { @stem[..end] + @extension }
+}
+
+spec fn Parts.spelled(self, end: Int, number: Int?) -> [u8] {
+  tag = if number is some(n) { "_{n}".bytes } else { [] }
+  @stem.bytes[..end.clamp(0, @stem.size)] + tag + @extension.bytes
+}
+
+// The name is whole letters from the start of the stem, then any number, and then the extension.
+pub spec fn is_made_from(parts: Parts, name: Str) -> Bool {
+  any end in 0..=parts.stem.size {
+    keeps_letters_whole(parts.stem, end)
+      and any number: Int? { name.bytes == parts.spelled(end, number) }
+  }
+}
+
+spec fn keeps_letters_whole(stem: Str, end: Int) -> Bool { end == stem.size or is_cut(stem, end) }
+
+// A cut comes after a whole letter, and never before a mark. Nor does it come after a space or a
+// dot, which Windows would drop from the end of a name, and so could make a clash.
+spec fn is_cut(stem: Str, end: Int) -> Bool {
+  0 < end <= stem.size
+    and is_end_of_letter(spelling.letters(stem), end)
+    and not starts_with_mark(stem.bytes[end..])
+    and stem[end - 1] is not ' ' | '.'
+}
+
+spec fn is_end_of_letter(letters: [Str], end: Int) -> Bool {
+  any count in 1..=letters.size { spelling.joined(letters[..count]).size == end }
+}
+
+// These bytes start U+0300 to U+036F, which include every Vietnamese mark.
+spec fn starts_with_mark(text: [u8]) -> Bool {
+  text.size >= 2
+    and ((text[0] == 0xcc and text[1] is 0x80..=0xbf)
+      or (text[0] == 0xcd and text[1] is 0x80..=0xaf))
+}
+
 // Chooses the new names for one folder.
 pub type Namer {
   pub readonly limit: Limit,
@@ -24,38 +78,33 @@ pub fn Namer.propose(edit self, name: Str, is_folder: Bool) -> Text? {
   claim @limit == old @limit
   claim every key in old @taken_keys { @taken_keys.has(key) }
   claim if result is some(new_name) { has_room(@limit, new_name) }
+  claim if result is some(new_name) { is_made_from(Parts.of(name, is_folder), new_name) }
   claim if result is some(new_name) {
     not (old @taken_keys).has(clash_key(new_name)) and @taken_keys.has(clash_key(new_name))
   }
 
-  proposed = try @find_free(name, is_folder)
+  proposed = try @find_free(Parts.of(name, is_folder))
   @taken_keys.add(clash_key(proposed))
   proposed
 }
 
-fn Namer.find_free(edit self, name: Str, is_folder: Bool) -> Text? {
+fn Namer.find_free(edit self, parts: Parts) -> Text? {
   claim @limit == old @limit and identical(@taken_keys, old @taken_keys)
   claim if result is some(free) {
-    has_room(@limit, free) and not @taken_keys.has(clash_key(free))
+    has_room(@limit, free) and not @taken_keys.has(clash_key(free)) and is_made_from(parts, free)
   }
 
-  composed = spelling.compose(name)
-  at = if is_folder { composed.size } else { extension_start(composed) }
-  (stem, extension) = (composed[..at], composed[at..])
-
-  plain = try cut_to_fit(stem, extension, @limit) + extension
+  plain = parts.name(try cut_to_fit(parts, none, @limit), none)
   if not @taken_keys.has(clash_key(plain)) and not is_windows_device(plain) { return plain }
 
   var number = 2
   loop {
-    tag = "_{number}"
-    ending = tag + extension
-    short_stem = try cut_to_fit(stem, ending, @limit)
-    edit next =
-      @next_numbers.get_or_insert((clash_key("{short_stem}/{extension}"), tag.size), number)
+    end = try cut_to_fit(parts, number, @limit)
+    family = clash_key("{parts.stem[..end]}/{parts.extension}")
+    edit next = @next_numbers.get_or_insert((family, "_{number}".size), number)
     if next == number {
       next += 1
-      numbered = short_stem + ending
+      numbered = parts.name(end, number)
       if not @taken_keys.has(clash_key(numbered)) { return numbered }
     }
 
@@ -67,25 +116,45 @@ pub fn has_room(limit: Limit, name: Str) -> Bool {
   name.size <= max_stored_bytes and limit.allows(name)
 }
 
-// Returns the most whole letters from the start of `stem` that leave room for `ending`.
-fn cut_to_fit(stem: Str, ending: Str, limit: Limit) -> Text? {
-  claim if result is some(kept) { has_room(limit, kept + ending) }
-
-  if has_room(limit, stem + ending) { return stem }
-
-  // Windows drops a space or a dot from the end of a name, which could make a clash.
-  var cuts = List<Int>(), end = 0
-  for letter in spelling.letters(stem) {
-    end += letter.size
-    if letter is not " " | "." { cuts.push(end) }
+// Returns where the longest start of the stem ends that leaves room for the number.
+fn cut_to_fit(parts: Parts, number: Int?, limit: Limit) -> Size? {
+  claim if result is some(end) {
+    keeps_letters_whole(parts.stem, end) and has_room(limit, parts.name(end, number))
   }
 
-  fitting = cuts.partition_point(cut => has_room(limit, stem[..cut] + ending))
-  if fitting == 0 { none } else { stem[..cuts[fitting - 1]] }
+  if has_room(limit, parts.name(parts.stem.size, number)) { return parts.stem.size }
+
+  ends = cuts(parts.stem)
+  fitting = ends.partition_point(end => has_room(limit, parts.name(end, number)))
+  if fitting == 0 { none } else { ends[fitting - 1] }
+}
+
+// Returns each place where the stem may be cut, in order.
+fn cuts(stem: Str) -> List<Size> {
+  claim every end in result { is_cut(stem, end) }
+
+  letters = spelling.letters(stem)
+  var ends = List<Size>(), end: Size = 0
+  for index, letter in letters {
+    invariant end == spelling.joined(letters[..index]).size
+    invariant every earlier in ends { is_cut(stem, earlier) }
+
+    end += letter.size
+    prove end == spelling.joined(letters[..index + 1]).size
+
+    // Unicode starts a new letter at a mark that follows an invisible character.
+    is_before_mark =
+      stem.bytes.decode_char(end) is some((next, _)) and next is '\u{300}'..='\u{36f}'
+    if stem[end - 1] is not ' ' | '.' and not is_before_mark { ends.push(end) }
+  }
+
+  ends
 }
 
 // Returns where an ending such as .docx or .tar.gz starts, or else the name's size.
 fn extension_start(name: Str) -> Size {
+  claim result == name.size or name.get(result) == '.'
+
   (stem, some(extension)) = name.cut_last('.') else return name.size
   is_extension = not stem.is_empty()
     and 1 <= extension.size <= max_extension_letters

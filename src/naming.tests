@@ -48,6 +48,13 @@ test "a cut name is one that Windows can store" {
   expect proposal("con mèo.txt", 8) == "co_2.txt"
   expect proposal("COM1 và COM2", 5) == "COM_2"
   expect proposal("..ẩn", each(1, 2, 3)) is none
+
+  // Unicode makes one letter of this sign and the space that follows it.
+  expect proposal("a\u{600} bc", 4) == "a"
+}
+
+test "a cut doesn't come before a mark, even after an invisible space" {
+  expect proposal("ba\u{200b}\u{301}n", 5) == "ba"
 }
 
 test "a numbered name fits on Linux when there's no limit" {
@@ -77,4 +84,57 @@ test "a cut never separates a letter from its marks" (
   dropped =
     whole.strip_prefix(kept) else whole.strip_prefix(kept.cut_last('_').0) else panic("{kept}")
   expect not dropped.char_list().first_items(1).any(first => first is '\u{300}'..='\u{36f}')
+}
+
+// These are whole letters, so a test knows where each ends without asking the program.
+table Whole  | stored: Str        | composed: Str {
+  plain      | "b"                | "b"
+  capital    | "B"                | "B"
+  one_piece  | "ệ"                | "ệ"
+  tone_apart | "a\u{301}"         | "á"
+  all_apart  | "U\u{31b}\u{323}"  | "Ự"
+  half_apart | "ô\u{309}"         | "ổ"
+  two_tones  | "á\u{300}"         | "á\u{300}"
+  foreign    | "n\u{303}\u{20d7}" | "n\u{303}\u{20d7}"
+  flag       | "🇻🇳"               | "🇻🇳"
+  space      | " "                | " "
+}
+
+table Extension | text: Str {
+  absent        | ""
+  short         | ".c"
+  long          | ".docx"
+  archive       | ".tar.gz"
+}
+
+type Title = List<Whole> where 1 <= it.size <= 8
+
+// Returns the names that keep the first one, two or more of these letters.
+fn starts(letters: [Text]) -> List<Text> {
+  List.filled_by(letters.size, index => letters[..=index].join(""))
+}
+
+test "a file or folder keeps whole letters, however much room its number takes" (
+  title: Title,
+  extension: Extension,
+  is_folder: Bool,
+  unit: Unit,
+) {
+  name = title.map(letter => letter.stored).join("") + extension.text
+  ending = if is_folder { "" } else { extension.text }
+  var letters = title.map(letter => "{letter.composed}")
+  if is_folder {
+    letters += extension.text.char_list().map(character => "{character}")
+  }
+
+  for maximum in 1..=unit.measure(name) + 3 {
+    var namer = Namer.new(Limit { maximum, unit }, Set.of([clash_key(name)]))
+
+    // Asking this often reaches numbers of two digits.
+    for _ in 0..11 {
+      proposed = namer.propose(name, is_folder) else break
+      expect unit.measure(proposed) <= maximum and proposed.ends_with(ending)
+      expect starts(letters).has(proposed.trim_suffix(ending).cut('_').0)
+    }
+  }
 }

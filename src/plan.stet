@@ -1,6 +1,6 @@
 // Decides which of a folder's names have to change, and what they become.
 import ./length { Limit }
-import ./naming { Namer, has_room }
+import ./naming { Namer, Parts, has_room }
 import ./spelling { clash_key, compose }
 
 // An earlier kind has the better right to its name. Renaming a folder changes every path in it.
@@ -75,6 +75,11 @@ fn decide(entries: [Entry], limit: Limit, reserved: [Text]) -> List<Fate> {
     }
   }
 
+  // A new name keeps each of its letters whole.
+  claim every i in 0..entries.size {
+    if result[i] is :becomes(name) { has_whole_letters(entries[i], name) }
+  }
+
   keys = entries.map(entry => clash_key(entry.name))
   keepers = first_within_limit(entries, keys, limit)
   var namer = Namer.new(limit, Set.of(keys + reserved.map(name => clash_key(name))))
@@ -99,6 +104,10 @@ fn decide(entries: [Entry], limit: Limit, reserved: [Text]) -> List<Fate> {
       every j in 0..index {
         if i != j and fates[i] is :becomes(a) and fates[j] is :becomes(b) { not clash(a, b) }
       }
+    }
+
+    invariant every i in 0..index {
+      if fates[i] is :becomes(name) { has_whole_letters(entries[i], name) }
     }
 
     key = keys[index]
@@ -139,13 +148,20 @@ fn first_within_limit(entries: [Entry], keys: [Text], limit: Limit) -> Map<Text,
 
 spec fn clash(a: Str, b: Str) -> Bool { clash_key(a) == clash_key(b) }
 
+spec fn has_whole_letters(entry: Entry, name: Str) -> Bool {
+  name == compose(entry.name)
+    or naming.is_made_from(Parts.of(entry.name, entry.kind is :folder), name)
+}
+
 spec fn final_name(entry: Entry, fate: Fate) -> Str {
   if fate is :becomes(name) { name } else { entry.name }
 }
 
 // A name whose accents are stored separately may fit without losing a letter.
 fn same_word_within(name: Str, limit: Limit) -> Text? {
-  claim if result is some(word) { limit.allows(word) and clash(word, name) }
+  claim if result is some(word) {
+    limit.allows(word) and clash(word, name) and word == compose(name)
+  }
 
   composed = compose(name)
   if has_room(limit, composed) and clash_key(composed) == clash_key(name) { composed } else { none }

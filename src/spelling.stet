@@ -89,14 +89,24 @@ fn letter_key(letter: Str) -> Text {
 
 // Stores each Vietnamese letter as one character, and leaves all others as they are.
 pub fn compose(text: Str) -> Text {
+  claim result.bytes == letters(text).flat_map(letter => compose_letter(letter).bytes)
+
   var composed = ""
-  for letter in letters(text) {
-    if not letter.is_ascii() and Letter.spelled(letter) is some(known) {
-      composed.add(known.composed())
-    } else {
-      composed.add(letter)
-    }
+  for letter in letters(text) { composed.add(compose_letter(letter)) }
+  composed
+}
+
+fn compose_letter(letter: Str) -> Text {
+  // It's the same letter, with the same marks and case.
+  claim if Letter.spelled(letter) is some(known) {
+    Letter.spelled(result) == known
+  } else {
+    result == letter
   }
 
-  composed
+  if not letter.is_ascii() and Letter.spelled(letter) is some(known) {
+    known.composed()
+  } else {
+    letter
+  }
 }

@@ -36,22 +36,20 @@ pub data Letter { sound: Sound, is_upper: Bool }
 
 // The only Index is a constant, so it's the build that tests this condition, for every spelling.
 type Index { letters: Map<Text, Letter> }
-  where every spelling, letter in letters { agrees_with_ascii(spelling, letter.sound) }
+  where every spelling, letter in letters {
+    agrees_with_ascii(spelling, letter.sound) and letters.get(letter.composed()) == letter
+  }
 
 const by_spelling = Index { letters: index_spellings() }
 
 // Only a letter that has no marks is spelled in ASCII, and so that needn't be looked up.
-pub fn agrees_with_ascii(spelling: Str, sound: Sound) -> Bool {
+fn agrees_with_ascii(spelling: Str, sound: Sound) -> Bool {
   decomposed = sound.decomposed()
   if spelling.is_ascii() { decomposed == spelling.lower_ascii() } else { decomposed.size > 1 }
 }
 
 // Returns the letter that all of `spelling` stands for, if it's in the table.
-pub fn Letter.spelled(spelling: Str) -> Letter? {
-  claim if result is some(letter) { agrees_with_ascii(spelling, letter.sound) }
-
-  by_spelling.letters.get(spelling)
-}
+pub fn Letter.spelled(spelling: Str) -> Letter? { by_spelling.letters.get(spelling) }
 
 // Every vowel is known with every tone, in both cases, as one character or with separate marks.
 claim knows_every_vowel
