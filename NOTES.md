@@ -24,7 +24,8 @@
 - A new name stores each Vietnamese letter as one character. If that alone makes a long name fit and
   clash with nothing, no letter is cut.
 - Otherwise a new name avoids every name that's in its folder now, even one that's about to change.
-  It takes the first free number of `_2`, `_3` and so on, if it needs one.
+  It takes the first free number of `_2`, `_3` and so on, if it needs one. If there's no room for
+  that number, it's cut further, to the longest name that's free.
 - A new name keeps its extension and its first letter, and is at most 255 bytes. If there's no such
   name, the old one is reported as stuck, and the other renames go ahead.
 - An extension is a last dot and 1 to 10 ASCII letters or digits, with any `.tar` before it. A folder

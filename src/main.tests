@@ -235,8 +235,8 @@ test "undo gives back every name, through several fixes, and leaves no record" w
   paths = (nested + ["{legacy}/Vie\u{323}\u{302}t", "{legacy}/việt", "d/\n\"long"]).sorted()
   with_book(paths, () => {
     expect run_command("fix book -y").stdout.contains("Renamed 4 of 4.")
-    expect run_command("fix book -y --limit 2").stdout.contains("Renamed 5 of 5.")
-    expect run_command("undo book") == printed(0, ["Restored 9 names."])
+    expect run_command("fix book -y --limit 2").stdout.contains("Renamed 6 of 6.")
+    expect run_command("undo book") == printed(0, ["Restored 10 names."])
     expect book_files() == paths
     expect run_command("undo book") == printed(0, ["Restored 0 names."])
   })

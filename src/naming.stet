@@ -94,8 +94,19 @@ fn Namer.find_free(edit self, parts: Parts) -> Text? {
     has_room(@limit, free) and not @taken_keys.has(clash_key(free)) and is_made_from(parts, free)
   }
 
-  plain = parts.name(try cut_to_fit(parts, none, @limit), none)
-  if not @taken_keys.has(clash_key(plain)) and not is_windows_device(plain) { return plain }
+  if cut_to_fit(parts, none, @limit) is some(end) {
+    longest = parts.name(end, none)
+    if is_free(longest, @taken_keys) { return longest }
+  }
+
+  @find_numbered(parts) else find_shorter(parts, @limit, @taken_keys)
+}
+
+fn Namer.find_numbered(edit self, parts: Parts) -> Text? {
+  claim @limit == old @limit and identical(@taken_keys, old @taken_keys)
+  claim if result is some(free) {
+    has_room(@limit, free) and not @taken_keys.has(clash_key(free)) and is_made_from(parts, free)
+  }
 
   var number = 2
   loop {
@@ -110,6 +121,24 @@ fn Namer.find_free(edit self, parts: Parts) -> Text? {
 
     number = next
   }
+}
+
+// A limit that leaves no room for a number may still leave a choice of where to cut.
+fn find_shorter(parts: Parts, limit: Limit, taken_keys: Set<Text>) -> Text? {
+  claim if result is some(free) {
+    has_room(limit, free) and not taken_keys.has(clash_key(free)) and is_made_from(parts, free)
+  }
+
+  for end in reverse cuts(parts.stem) {
+    name = parts.name(end, none)
+    if has_room(limit, name) and is_free(name, taken_keys) { return name }
+  }
+
+  none
+}
+
+fn is_free(name: Str, taken_keys: Set<Text>) -> Bool {
+  not taken_keys.has(clash_key(name)) and not is_windows_device(name)
 }
 
 pub fn has_room(limit: Limit, name: Str) -> Bool {

@@ -66,6 +66,11 @@ test "no name is proposed if it would lose its extension or its first letter" {
   expect proposal("ab.txt", 5, ["a.txt"]) is none
 }
 
+test "a name is cut further if there's no room for a number" {
+  expect proposal("abc.txt", 6, ["AB.txt"]) == "a.txt"
+  expect proposal("ảnh.jpg", 8, ["ẢN.jpg"]) == "ả.jpg"
+}
+
 type Small = Int where 1 <= it <= 24
 
 test "a cut never separates a letter from its marks" (
@@ -135,6 +140,44 @@ test "a file or folder keeps whole letters, however much room its number takes" 
       proposed = namer.propose(name, is_folder) else break
       expect unit.measure(proposed) <= maximum and proposed.ends_with(ending)
       expect starts(letters).has(proposed.trim_suffix(ending).cut('_').0)
+    }
+  }
+}
+
+// This follows NOTES.md, and tries every name in turn.
+fn model_proposal(letters: [Text], ending: Str, limit: Limit, taken: Set<Text>) -> Text? {
+  stems =
+    starts(letters).filter(stem => stem == letters.join("") or not stem.ends_with(" ")).reversed()
+  plain = stems.map(stem => stem + ending).filter(name => limit.allows(name))
+
+  var candidates = copy plain.first_items(1)
+  for number in 2..=taken.size + 2 {
+    numbered = stems.map(stem => "{stem}_{number}{ending}").filter(name => limit.allows(name))
+    candidates.extend(numbered.first_items(1))
+  }
+
+  (candidates + plain).first_where(name => not taken.has(samples.unicode_key(name)))
+}
+
+type Copies = Int where 1 <= it <= 11
+type Requests = List<(Title, Copies)> where it.size <= 4
+
+test "each name is the first that's free, and there's none only if none is" (
+  requests: Requests,
+  extension: Extension,
+  maximum: Small,
+  unit: Unit,
+) {
+  limit = Limit { maximum, unit }
+  names = requests.map(((title, _)) => title.map(letter => letter.stored).join("") + extension.text)
+  var taken = Set.of(names.map(name => samples.unicode_key(name)))
+  var namer = Namer.new(limit, Set.of(names.map(name => clash_key(name))))
+  for index, (title, copies) in requests {
+    for _ in 0..copies {
+      expected =
+        model_proposal(title.map(letter => "{letter.composed}"), extension.text, limit, taken)
+      expect namer.propose(names[index], is_folder: false) == expected
+      if expected is some(name) { taken.add(samples.unicode_key(name)) }
     }
   }
 }

@@ -1,3 +1,4 @@
+import unicode
 import ./length { Unit }
 import ./samples { Piece, unicode_key }
 
@@ -53,6 +54,16 @@ expect summary([file("a.jpeg")], 5) == ["a.jpeg stuck"]
 type Small = Int where 1 <= it <= 16
 type ShortName = List<Piece> where 1 <= it.size <= 4
 
+// Returns the names that keep only the entry's first letter, with no number or one up to `most`.
+fn shortest_names(entry: Entry, most: Int) -> List<Text> {
+  parts = Parts.of(entry.name, is_folder: entry.kind is :folder)
+  letters = unicode.graphemes(parts.stem).list()
+  first = letters.find_where(letter => letter is not " " | ".") else (letters.size - 1)
+  stem = letters[..=first].join("")
+  [stem + parts.extension]
+    + List.filled_by(most - 1, index => "{stem}_{index + 2}{parts.extension}")
+}
+
 test "a plan mends a folder with the fewest renames" (
   drawn: List<(ShortName, Kind)>,
   maximum: Small?,
@@ -72,6 +83,12 @@ test "a plan mends a folder with the fewest renames" (
     if verdict.fate is not :stays { after.swap_remove(verdict.entry.name) }
     if verdict.fate is :becomes(name) { expect not kinds.has(name) and after.add(name) }
     if verdict.fate is :stuck { expect maximum is not none }
+  }
+
+  taken = Set.of((kinds.keys() + after.keys()).map(name => unicode_key(name)))
+  for verdict in verdicts.filter(it => it.fate is :stuck) {
+    expect shortest_names(verdict.entry, taken.size + 2)
+      .all(name => not limit.allows(name) or taken.has(unicode_key(name)))
   }
 
   expect after.all(name => limit.allows(name))
