@@ -27,6 +27,9 @@ pub fn Parts.name(self, end: Size, number: Int?) -> Text {
   if number is some(n) { "{@stem[..end]}_{n}{@extension}" } else { @stem[..end] + @extension }
 }
 
+// Names whose cut stems and extensions clash are one family, and compete for the same numbers.
+fn Parts.family(self, end: Size) -> Text { clash_key("{@stem[..end]}/{@extension}") }
+
 spec fn Parts.spelled(self, end: Int, number: Int?) -> [u8] {
   tag = if number is some(n) { "_{n}".bytes } else { [] }
   @stem.bytes[..end.clamp(0, @stem.size)] + tag + @extension.bytes
@@ -62,14 +65,71 @@ spec fn starts_with_mark(text: [u8]) -> Bool {
       or (text[0] == 0xcd and text[1] is 0x80..=0xaf))
 }
 
+// Every cut that fits is taken, and so is every number, up to one that leaves no room for a letter.
+pub spec fn is_out_of_names(parts: Parts, limit: Limit, taken_keys: Set<Text>) -> Bool {
+  is_out_of_cuts(parts, limit, taken_keys) and is_out_of_numbers(parts, limit, taken_keys)
+}
+
+spec fn is_out_of_cuts(parts: Parts, limit: Limit, taken_keys: Set<Text>) -> Bool {
+  every end in 0..=parts.stem.size {
+    if keeps_letters_whole(parts.stem, end) {
+      is_ruled_out(parts.name(end, none), limit, taken_keys)
+    }
+  }
+}
+
+spec fn is_ruled_out(name: Str, limit: Limit, taken_keys: Set<Text>) -> Bool {
+  not has_room(limit, name) or taken_keys.has(clash_key(name)) or is_windows_device(name)
+}
+
+spec fn is_out_of_numbers(parts: Parts, limit: Limit, taken_keys: Set<Text>) -> Bool {
+  any number: Int {
+    number >= 2
+      and leaves_no_room(parts, number, limit)
+      and every lower in 2..number { is_number_taken(parts, lower, taken_keys) }
+  }
+}
+
+// Neither the whole stem nor its shortest cut fits beside this number.
+spec fn leaves_no_room(parts: Parts, number: Int?, limit: Limit) -> Bool {
+  not has_room(limit, parts.name(parts.stem.size, number)) and every end in 0..=parts.stem.size {
+    if is_first_cut(parts.stem, end) { not has_room(limit, parts.name(end, number)) }
+  }
+}
+
+spec fn is_first_cut(stem: Str, end: Int) -> Bool {
+  is_cut(stem, end) and every earlier in 0..end { not is_cut(stem, earlier) }
+}
+
+spec fn is_number_taken(parts: Parts, number: Int, taken_keys: Set<Text>) -> Bool {
+  any end in 0..=parts.stem.size { family_has(parts.family(end), number, taken_keys) }
+}
+
+spec fn family_has(family: Str, number: Int, taken_keys: Set<Text>) -> Bool {
+  any member: Parts {
+    any end in 0..=member.stem.size {
+      member.family(end) == family and taken_keys.has(clash_key(member.name(end, number)))
+    }
+  }
+}
+
+pub proof fn stays_out_of_names(parts: Parts, limit: Limit, few: Set<Text>, more: Set<Text>) {
+  require every key in few { more.has(key) }
+  claim if is_out_of_names(parts, limit, few) { is_out_of_names(parts, limit, more) }
+}
+
 // Chooses the new names for one folder.
 pub type Namer {
   pub readonly limit: Limit,
   pub readonly taken_keys: Set<Text>,
-  // Where to go on counting, for each stem, extension and size of tag. Without this, a folder of
+  // Where to go on counting, for each family and first number of a width. Without this, a folder of
   // names that are all cut to the same stem would take quadratic time.
-  next_numbers: Map<(Text, Size), Int> = Map(),
+  next_numbers: Map<(Text, Int), Int> = Map(),
 }
+  // Only numbers that are taken are passed over.
+  claim every start, next in @next_numbers {
+    next >= start.1 and every number in start.1..next { family_has(start.0, number, @taken_keys) }
+  }
 
 pub fn Namer.new(limit: Limit, take taken_keys: Set<Text>) -> Namer { Namer { limit, taken_keys } }
 
@@ -83,6 +143,14 @@ pub fn Namer.propose(edit self, name: Str, is_folder: Bool) -> Text? {
     not (old @taken_keys).has(clash_key(new_name)) and @taken_keys.has(clash_key(new_name))
   }
 
+  claim if result is none {
+    is_out_of_names(Parts.of(name, is_folder), @limit, @taken_keys)
+  }
+
+  claim every key in @taken_keys {
+    (old @taken_keys).has(key) or (result is some(new_name) and key == clash_key(new_name))
+  }
+
   proposed = try @find_free(Parts.of(name, is_folder))
   @taken_keys.add(clash_key(proposed))
   proposed
@@ -93,6 +161,8 @@ fn Namer.find_free(edit self, parts: Parts) -> Text? {
   claim if result is some(free) {
     has_room(@limit, free) and not @taken_keys.has(clash_key(free)) and is_made_from(parts, free)
   }
+
+  claim if result is none { is_out_of_names(parts, @limit, @taken_keys) }
 
   if cut_to_fit(parts, none, @limit) is some(end) {
     longest = parts.name(end, none)
@@ -108,19 +178,33 @@ fn Namer.find_numbered(edit self, parts: Parts) -> Text? {
     has_room(@limit, free) and not @taken_keys.has(clash_key(free)) and is_made_from(parts, free)
   }
 
+  claim if result is none { is_out_of_numbers(parts, @limit, @taken_keys) }
+
   var number = 2
   loop {
+    invariant number >= 2
+      and every lower in 2..number { is_number_taken(parts, lower, @taken_keys) }
+
     end = try cut_to_fit(parts, number, @limit)
-    family = clash_key("{parts.stem[..end]}/{parts.extension}")
-    edit next = @next_numbers.get_or_insert((family, "_{number}".size), number)
+    first = first_of_width(number)
+    edit next = @next_numbers.get_or_insert((parts.family(end), first), first)
     if next == number {
-      next += 1
       numbered = parts.name(end, number)
       if not @taken_keys.has(clash_key(numbered)) { return numbered }
+      next += 1
     }
 
     number = next
   }
+}
+
+// Returns the first number that a name can take with as many digits: 2, 10, 100 and so on.
+fn first_of_width(number: Int) -> Int {
+  claim if number >= 2 { 2 <= result <= number }
+
+  var first = 1
+  while first <= number / 10 { first *= 10 }
+  max(first, 2)
 }
 
 // A limit that leaves no room for a number may still leave a choice of where to cut.
@@ -129,7 +213,18 @@ fn find_shorter(parts: Parts, limit: Limit, taken_keys: Set<Text>) -> Text? {
     has_room(limit, free) and not taken_keys.has(clash_key(free)) and is_made_from(parts, free)
   }
 
-  for end in reverse cuts(parts.stem) {
+  claim if result is none {
+    every end in 0..=parts.stem.size {
+      if is_cut(parts.stem, end) { is_ruled_out(parts.name(end, none), limit, taken_keys) }
+    }
+  }
+
+  ends = cuts(parts.stem)
+  for index, end in reverse ends {
+    invariant every i in index..ends.size {
+      is_ruled_out(parts.name(ends[i], none), limit, taken_keys)
+    }
+
     name = parts.name(end, none)
     if has_room(limit, name) and is_free(name, taken_keys) { return name }
   }
@@ -151,6 +246,8 @@ fn cut_to_fit(parts: Parts, number: Int?, limit: Limit) -> Size? {
     keeps_letters_whole(parts.stem, end) and has_room(limit, parts.name(end, number))
   }
 
+  claim if result is none { leaves_no_room(parts, number, limit) }
+
   if has_room(limit, parts.name(parts.stem.size, number)) { return parts.stem.size }
 
   ends = cuts(parts.stem)
@@ -161,12 +258,21 @@ fn cut_to_fit(parts: Parts, number: Int?, limit: Limit) -> Size? {
 // Returns each place where the stem may be cut, in order.
 fn cuts(stem: Str) -> List<Size> {
   claim every end in result { is_cut(stem, end) }
+  claim every end in 0..=stem.size {
+    if is_cut(stem, end) { result.has(end) }
+  }
+
+  claim every end in result { result[0] <= end }
 
   letters = spelling.letters(stem)
   var ends = List<Size>(), end: Size = 0
   for index, letter in letters {
     invariant end == spelling.joined(letters[..index]).size
-    invariant every earlier in ends { is_cut(stem, earlier) }
+    invariant every earlier in ends { is_cut(stem, earlier) and ends[0] <= earlier <= end }
+    invariant every count in 1..=index {
+      at = spelling.joined(letters[..count]).size
+      if is_cut(stem, at) { ends.has(at) }
+    }
 
     end += letter.size
     prove end == spelling.joined(letters[..index + 1]).size
@@ -174,6 +280,8 @@ fn cuts(stem: Str) -> List<Size> {
     // Unicode starts a new letter at a mark that follows an invisible character.
     is_before_mark =
       stem.bytes.decode_char(end) is some((next, _)) and next is '\u{300}'..='\u{36f}'
+    prove is_before_mark == starts_with_mark(stem.bytes[end..])
+    prove is_end_of_letter(letters, end)
     if stem[end - 1] is not ' ' | '.' and not is_before_mark { ends.push(end) }
   }
 

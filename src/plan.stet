@@ -7,6 +7,8 @@ import ./spelling { clash_key, compose }
 pub type Kind = folder | file | link
 pub data Entry { name: Text, kind: Kind }
 
+fn Entry.parts(self) -> Parts { Parts.of(@name, is_folder: @kind is :folder) }
+
 // A name is `stuck` if it has to change, and the limit leaves no room for a new one.
 pub type Fate = stays | becomes(Text) | stuck
 pub data Verdict { entry: Entry, fate: Fate }
@@ -80,6 +82,16 @@ fn decide(entries: [Entry], limit: Limit, reserved: [Text]) -> List<Fate> {
     if result[i] is :becomes(name) { has_whole_letters(entries[i], name) }
   }
 
+  // A name is stuck only if the names in use leave none for it.
+  claim any taken_keys: Set<Text> {
+    (every key in taken_keys { is_in_use(key, entries, reserved, result) })
+      and every i in 0..entries.size {
+        if result[i] is :stuck {
+          naming.is_out_of_names(entries[i].parts(), limit, taken_keys)
+        }
+      }
+  }
+
   keys = entries.map(entry => clash_key(entry.name))
   keepers = first_within_limit(entries, keys, limit)
   var namer = Namer.new(limit, Set.of(keys + reserved.map(name => clash_key(name))))
@@ -110,6 +122,14 @@ fn decide(entries: [Entry], limit: Limit, reserved: [Text]) -> List<Fate> {
       if fates[i] is :becomes(name) { has_whole_letters(entries[i], name) }
     }
 
+    invariant every taken in namer.taken_keys { is_in_use(taken, entries, reserved, fates) }
+    invariant every i in 0..index {
+      if fates[i] is :stuck {
+        naming.is_out_of_names(entries[i].parts(), limit, namer.taken_keys)
+      }
+    }
+
+    spec taken_before = namer.taken_keys
     key = keys[index]
     is_key_free = not keepers.has(key) and not recomposed_keys.has(key)
     if keepers.get(key) == index {
@@ -121,6 +141,14 @@ fn decide(entries: [Entry], limit: Limit, reserved: [Text]) -> List<Fate> {
       fates.push(:becomes(proposed))
     } else {
       fates.push(:stuck)
+    }
+
+    prove every i in 0..index {
+      if fates[i] is :stuck {
+        naming.is_out_of_names(entries[i].parts(), limit, namer.taken_keys)
+      }
+    } by {
+      naming.stays_out_of_names(entries[i].parts(), limit, taken_before, namer.taken_keys)
     }
   }
 
@@ -149,8 +177,13 @@ fn first_within_limit(entries: [Entry], keys: [Text], limit: Limit) -> Map<Text,
 spec fn clash(a: Str, b: Str) -> Bool { clash_key(a) == clash_key(b) }
 
 spec fn has_whole_letters(entry: Entry, name: Str) -> Bool {
-  name == compose(entry.name)
-    or naming.is_made_from(Parts.of(entry.name, entry.kind is :folder), name)
+  name == compose(entry.name) or naming.is_made_from(entry.parts(), name)
+}
+
+spec fn is_in_use(key: Str, entries: [Entry], reserved: [Text], fates: [Fate]) -> Bool {
+  (any entry in entries { clash_key(entry.name) == key })
+    or (any name in reserved { clash_key(name) == key })
+    or any fate in fates { fate is :becomes(name) and clash_key(name) == key }
 }
 
 spec fn final_name(entry: Entry, fate: Fate) -> Str {

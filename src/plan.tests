@@ -56,7 +56,7 @@ type ShortName = List<Piece> where 1 <= it.size <= 4
 
 // Returns the names that keep only the entry's first letter, with no number or one up to `most`.
 fn shortest_names(entry: Entry, most: Int) -> List<Text> {
-  parts = Parts.of(entry.name, is_folder: entry.kind is :folder)
+  parts = entry.parts()
   letters = unicode.graphemes(parts.stem).list()
   first = letters.find_where(letter => letter is not " " | ".") else (letters.size - 1)
   stem = letters[..=first].join("")
