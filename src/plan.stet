@@ -1,6 +1,7 @@
 // Decides which of a folder's names have to change, and what they become.
+import ./cutting { Parts, has_room }
 import ./length { Limit }
-import ./naming { Namer, Parts, has_room }
+import ./naming { Namer }
 import ./spelling { clash_key, compose }
 
 // An earlier kind has the better right to its name. Renaming a folder changes every path in it.
@@ -177,7 +178,7 @@ fn first_within_limit(entries: [Entry], keys: [Text], limit: Limit) -> Map<Text,
 spec fn clash(a: Str, b: Str) -> Bool { clash_key(a) == clash_key(b) }
 
 spec fn has_whole_letters(entry: Entry, name: Str) -> Bool {
-  name == compose(entry.name) or naming.is_made_from(entry.parts(), name)
+  name == compose(entry.name) or cutting.is_made_from(entry.parts(), name)
 }
 
 spec fn is_in_use(key: Str, entries: [Entry], reserved: [Text], fates: [Fate]) -> Bool {

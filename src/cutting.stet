@@ -1,0 +1,150 @@
+// Shortens a name, keeping its extension and each of its letters whole.
+import ./length { Limit }
+import ./spelling
+
+// Linux can't store a longer name, whatever the editor's limit is.
+const max_stored_bytes = 255
+
+// After a last dot, anything longer is taken for part of a title.
+const max_extension_letters = 10
+
+// An old name with its accents composed. Only the stem is ever cut.
+pub type Parts {
+  pub readonly stem: Text,
+  pub readonly extension: Text,
+  pub readonly cuts: List<Size>,
+}
+  claim are_all_cuts(@stem, @cuts)
+
+pub fn Parts.of(name: Str, is_folder: Bool) -> Parts {
+  claim result.stem + result.extension == spelling.compose(name)
+  claim if is_folder { result.extension.is_empty() }
+  claim result.extension.is_empty() or result.extension[0] == '.'
+  claim result.extension.size <= ".tar.".size + 10
+
+  composed = spelling.compose(name)
+  at = if is_folder { composed.size } else { extension_start(composed) }
+  Parts { stem: composed[..at], extension: composed[at..], cuts: find_cuts(composed[..at]) }
+}
+
+pub fn Parts.name(self, end: Size, number: Int?) -> Text {
+  claim end <= @stem.size and result.bytes == @spelled(end, number)
+
+  if number is some(n) { "{@stem[..end]}_{n}{@extension}" } else { @stem[..end] + @extension }
+}
+
+pub fn has_room(limit: Limit, name: Str) -> Bool {
+  name.size <= max_stored_bytes and limit.allows(name)
+}
+
+// Returns where the longest start of the stem ends that leaves room for the number.
+pub fn cut_to_fit(parts: Parts, number: Int?, limit: Limit) -> Size? {
+  claim if result is some(end) {
+    keeps_letters_whole(parts.stem, end) and has_room(limit, parts.name(end, number))
+  }
+
+  claim if result is none { leaves_no_room(parts, number, limit) }
+
+  if has_room(limit, parts.name(parts.stem.size, number)) { return parts.stem.size }
+
+  fitting = parts.cuts.partition_point(end => has_room(limit, parts.name(end, number)))
+  if fitting == 0 { none } else { parts.cuts[fitting - 1] }
+}
+
+// Returns each place where the stem may be cut, in order.
+fn find_cuts(stem: Str) -> List<Size> {
+  claim are_all_cuts(stem, result)
+
+  letters = spelling.letters(stem)
+  var ends = List<Size>(), end: Size = 0
+  for index, letter in letters {
+    invariant end == spelling.joined(letters[..index]).size
+    invariant every earlier in ends { is_cut(stem, earlier) and ends[0] <= earlier <= end }
+    invariant every count in 1..=index {
+      at = spelling.joined(letters[..count]).size
+      if is_cut(stem, at) { ends.has(at) }
+    }
+
+    end += letter.size
+    prove end == spelling.joined(letters[..index + 1]).size
+
+    // Unicode starts a new letter at a mark that follows an invisible character.
+    is_before_mark =
+      stem.bytes.decode_char(end) is some((next, _)) and next is '\u{300}'..='\u{36f}'
+    prove is_before_mark == starts_with_mark(stem.bytes[end..])
+    prove is_end_of_letter(letters, end)
+    if stem[end - 1] is not ' ' | '.' and not is_before_mark { ends.push(end) }
+  }
+
+  ends
+}
+
+// Returns where an ending such as .docx or .tar.gz starts, or else the name's size.
+fn extension_start(name: Str) -> Size {
+  claim result == name.size or name.get(result) == '.'
+  claim name.size - result <= ".tar.".size + max_extension_letters
+
+  (stem, some(extension)) = name.cut_last('.') else return name.size
+  is_extension = not stem.is_empty()
+    and 1 <= extension.size <= max_extension_letters
+    and extension.bytes.all(byte => byte.is_letter() or byte.is_digit())
+  if not is_extension { return name.size }
+
+  (archive, inner) = stem.cut_last('.')
+  is_tar = inner is some(format) and format.equals_no_case_ascii("tar")
+  if is_tar and not archive.is_empty() { archive.size } else { stem.size }
+}
+
+spec fn Parts.spelled(self, end: Int, number: Int?) -> [u8] {
+  tag = if number is some(n) { "_{n}".bytes } else { [] }
+  @stem.bytes[..end.clamp(0, @stem.size)] + tag + @extension.bytes
+}
+
+// The name is whole letters from the start of the stem, then any number, and then the extension.
+pub spec fn is_made_from(parts: Parts, name: Str) -> Bool {
+  any end in 0..=parts.stem.size {
+    keeps_letters_whole(parts.stem, end)
+      and any number: Int? { name.bytes == parts.spelled(end, number) }
+  }
+}
+
+pub spec fn keeps_letters_whole(stem: Str, end: Int) -> Bool {
+  end == stem.size or is_cut(stem, end)
+}
+
+// A cut comes after a whole letter, and never before a mark. Nor does it come after a space or a
+// dot, which Windows would drop from the end of a name, and so could make a clash.
+pub spec fn is_cut(stem: Str, end: Int) -> Bool {
+  0 < end <= stem.size
+    and is_end_of_letter(spelling.letters(stem), end)
+    and not starts_with_mark(stem.bytes[end..])
+    and stem[end - 1] is not ' ' | '.'
+}
+
+spec fn are_all_cuts(stem: Str, ends: [Size]) -> Bool {
+  (every end in ends { is_cut(stem, end) and ends[0] <= end }) and every end in 0..=stem.size {
+    if is_cut(stem, end) { ends.has(end) }
+  }
+}
+
+spec fn is_end_of_letter(letters: [Str], end: Int) -> Bool {
+  any count in 1..=letters.size { spelling.joined(letters[..count]).size == end }
+}
+
+// These bytes start U+0300 to U+036F, which include every Vietnamese mark.
+spec fn starts_with_mark(text: [u8]) -> Bool {
+  text.size >= 2
+    and ((text[0] == 0xcc and text[1] is 0x80..=0xbf)
+      or (text[0] == 0xcd and text[1] is 0x80..=0xaf))
+}
+
+// Neither the whole stem nor its shortest cut fits beside this number.
+pub spec fn leaves_no_room(parts: Parts, number: Int?, limit: Limit) -> Bool {
+  not has_room(limit, parts.name(parts.stem.size, number)) and every end in 0..=parts.stem.size {
+    if is_first_cut(parts.stem, end) { not has_room(limit, parts.name(end, number)) }
+  }
+}
+
+spec fn is_first_cut(stem: Str, end: Int) -> Bool {
+  is_cut(stem, end) and every earlier in 0..end { not is_cut(stem, earlier) }
+}
