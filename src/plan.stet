@@ -20,16 +20,126 @@ pub data Finding { verdicts: List<Verdict> }
 // Returns what's wrong in a folder that holds these entries, and how to mend it. No new name
 // clashes with a `reserved` one.
 pub fn findings(entries: [Entry], limit: Limit, reserved: [Text] = []) -> List<Finding> {
-  ranked = entries.sorted_by(entry => rank(entry))
-  var groups = Map<Text, List<Verdict>>()
-  for index, fate in decide(ranked, limit, reserved) {
-    entry = ranked[index]
-    groups.get_or_insert(clash_key(entry.name), []).push(Verdict { entry, fate })
+  // The findings have every verdict that changes a name, each once, and make none up.
+  claim are_findings_of(judge(entries, limit, reserved), result)
+
+  // Every name that's too long is reported, and any two that clash are reported together.
+  claim every entry in entries {
+    if not limit.allows(entry.name) {
+      any finding in result { finding.lists(entry) }
+    }
   }
 
-  groups.filter_map((_, verdicts) => {
-    if verdicts.all(verdict => verdict.fate is :stays) { none } else { Finding { verdicts } }
+  claim every a in entries {
+    every b in entries {
+      if a != b and clash(a.name, b.name) {
+        any finding in result { finding.lists(a) and finding.lists(b) }
+      }
+    }
+  }
+
+  // No names are reported together unless they clash.
+  claim every finding in result {
+    every verdict in finding.verdicts { clash_key(verdict.entry.name) == finding.key() }
+  }
+
+  verdicts = judge(entries, limit, reserved)
+  found = group(verdicts)
+  prove every a in verdicts {
+    every b in verdicts {
+      if a.fate is not :stays and clash(a.entry.name, b.entry.name) {
+        any finding in found { finding.lists(a.entry) and finding.lists(b.entry) }
+      }
+    }
+  }
+
+  found
+}
+
+// Returns each group of clashing names in which one has to change.
+fn group(verdicts: [Verdict]) -> List<Finding> {
+  claim are_findings_of(verdicts, result)
+
+  groups = verdicts.group_by(verdict => clash_key(verdict.entry.name))
+  var found = List<Finding>()
+  for _, members in groups {
+    invariant every finding in found {
+      is_whole_group(finding, verdicts)
+        and finding.has_change()
+        and finding.key() is some(key)
+        and not _rest.has(key)
+    }
+
+    invariant every key, done in groups {
+      _rest.has(key)
+        or done.all(verdict => verdict.fate is :stays)
+        or any finding in found { finding.verdicts == done }
+    }
+
+    invariant have_different_keys(found)
+
+    if members.any(verdict => verdict.fate is not :stays) {
+      found.push(Finding { verdicts: members })
+    }
+  }
+
+  found
+}
+
+spec fn are_findings_of(all: [Verdict], found: [Finding]) -> Bool {
+  (every verdict in all {
+    verdict.fate is :stays or any finding in found { finding.verdicts.has(verdict) }
   })
+    and (every finding in found { is_whole_group(finding, all) and finding.has_change() })
+    and have_different_keys(found)
+}
+
+spec fn have_different_keys(found: [Finding]) -> Bool {
+  every i in 0..found.size {
+    every j in 0..i { found[i].key() != found[j].key() }
+  }
+}
+
+spec fn Finding.key(self) -> Text? {
+  if @verdicts.first() is some(first) { clash_key(first.entry.name) } else { none }
+}
+
+spec fn Finding.lists(self, entry: Entry) -> Bool {
+  any verdict in @verdicts { verdict.entry == entry }
+}
+
+spec fn Finding.has_change(self) -> Bool {
+  any verdict in @verdicts { verdict.fate is not :stays }
+}
+
+spec fn is_whole_group(finding: Finding, all: [Verdict]) -> Bool {
+  finding.key() is some(key)
+    and finding.verdicts == all.filter(verdict => clash_key(verdict.entry.name) == key)
+}
+
+// Returns each entry with the fate that `decide` gives it.
+fn judge(entries: [Entry], limit: Limit, reserved: [Text]) -> List<Verdict> {
+  spec judged = result.map(verdict => verdict.entry)
+  claim is_permutation(judged, entries)
+  claim result.map(verdict => verdict.fate) == decide(judged, limit, reserved)
+  claim every entry in entries {
+    any verdict in result { verdict.entry == entry }
+  }
+
+  claim every a in result {
+    if a.fate is :stays {
+      limit.allows(a.entry.name) and every b in result {
+        if b.fate is :stays and clash(a.entry.name, b.entry.name) { a == b }
+      }
+    }
+  }
+
+  ranked = entries.sorted_by(entry => rank(entry))
+  fates = decide(ranked, limit, reserved)
+  verdicts =
+    List.filled_by(ranked.size, index => Verdict { entry: ranked[index], fate: fates[index] })
+  prove verdicts.map(verdict => verdict.entry) == ranked
+  verdicts
 }
 
 // Of the names that clash, the one with the lowest rank stays.
