@@ -6,7 +6,7 @@ import file_details
 import io
 import system
 import ./length { Limit }
-import ./plan { Entry, Finding }
+import ./plan { Entry, Finding, Verdict }
 import ./record { Rename }
 
 pub data FolderFindings { path: Text, findings: List<Finding> }
@@ -23,21 +23,56 @@ pub data Survey {
 pub fn Survey.is_clean(self) -> Bool { @folders.is_empty() and @unreadable.is_empty() }
 
 pub fn Survey.renames(self) -> List<Rename> {
-  var renames = List<Rename>()
-  for folder in @folders {
-    for finding in folder.findings {
-      for verdict in finding.verdicts {
-        :becomes(proposed) = verdict.fate else continue
-        renames.push(Rename {
-          folder: folder.path,
-          old_name: system.decode_file_name(verdict.entry.name),
-          new_name: system.decode_file_name(proposed),
-        })
+  // There's one rename for each new name in the findings, and there are no others.
+  claim every folder in @folders {
+    every finding in folder.findings {
+      every verdict in finding.verdicts {
+        if verdict.fate is :becomes(_) {
+          any rename in result { carries_out(rename, folder.path, verdict) }
+        }
       }
     }
   }
 
-  renames
+  claim every rename in result {
+    any folder in @folders {
+      any finding in folder.findings {
+        any verdict in finding.verdicts { carries_out(rename, folder.path, verdict) }
+      }
+    }
+  }
+
+  claim result.size == @folders.sum(folder => {
+    folder.findings.sum(finding => finding.verdicts.count(verdict => verdict.fate is :becomes(_)))
+  })
+
+  @folders.flat_map(folder => {
+    folder.findings.flat_map(
+      finding => finding.verdicts.filter_map(verdict => rename_for(folder.path, verdict))
+    )
+  })
+}
+
+pub spec fn carries_out(rename: Rename, folder: Str, verdict: Verdict) -> Bool {
+  verdict.fate is :becomes(proposed)
+    and rename.folder == folder
+    and rename.old_name.bytes == system.escaped_name(verdict.entry.name)
+    and rename.new_name.bytes == system.escaped_name(proposed)
+}
+
+fn rename_for(folder: Str, verdict: Verdict) -> Rename? {
+  claim if result is some(rename) {
+    carries_out(rename, folder, verdict)
+  } else {
+    verdict.fate is not :becomes(_)
+  }
+
+  :becomes(proposed) = verdict.fate else return none
+  Rename {
+    folder,
+    old_name: system.decode_file_name(verdict.entry.name),
+    new_name: system.decode_file_name(proposed),
+  }
 }
 
 pub fn Survey.stuck_count(self) -> Int {
@@ -48,41 +83,126 @@ pub fn Survey.stuck_count(self) -> Int {
 
 // Fails only if the book's own folder can't be read.
 pub fn of(book: io.Folder, limit: Limit) -> Survey {
+  claim never uses files except [files.read]
+
+  // It tries the book's folder, and every folder that it finds.
+  claim if succeeds {
+    io.Folder.list(path: "") called and every io.Folder.list(_, folder) returned listing {
+      every path in subfolders(folder, listing) { io.Folder.list(path: path) called }
+    }
+  }
+
+  claim if succeeds { result.tells_what_was_listed(limit) }
+
   var survey = Survey {}, waiting: List<Text> = [""]
   while waiting.pop() is some(folder) {
+    invariant waiting.has("") or io.Folder.list(path: "") called
+    invariant every io.Folder.list(_, parent) returned listing {
+      every path in subfolders(parent, listing) {
+        waiting.has(path) or io.Folder.list(path: path) called
+      }
+    }
+
+    invariant survey.tells_what_was_listed(limit)
+
     listing = book.list(folder) catch e {
       if folder.is_empty() { fail e }
       survey.unreadable.push(:folder(folder, e.reason))
       continue
     }
 
-    var entries = List<Entry>(), subfolders = List<Text>()
-    for listed in listing {
-      if record.own_names.has(listed.name) { continue }
-      path = record.join(folder, listed.name)
-      kind = kind_of(listed.stat)
-      survey.name_count += 1
-      if kind is :folder { subfolders.push(path) }
-      if kind is :link {
-        survey.links.push(Link { path, target: link_target(book, path) })
-      }
-
-      if system.raw_name_bytes(listed.name).into_text() is some(name) {
-        entries.push(Entry { name, kind })
-      } else {
-        survey.unreadable.push(:name(path))
-      }
-    }
-
-    findings = plan.findings(entries, limit, reserved: record.own_names)
+    survey.note_names(book, folder, listing)
+    findings = findings_in(listing, limit)
     if not findings.is_empty() {
       survey.folders.push(FolderFindings { path: folder, findings })
     }
 
-    waiting.append(subfolders.reversed())
+    waiting.append(subfolders(folder, listing).reversed())
   }
 
   survey
+}
+
+// The survey has the findings of each listing so far and no others, and all that couldn't be read.
+spec fn Survey.tells_what_was_listed(self, limit: Limit) -> Bool {
+  (every io.Folder.list(_, path) returned listing {
+    findings = findings_in(listing, limit)
+    (findings.is_empty()
+        or any folder in @folders { folder.path == path and folder.findings == findings })
+      and has_unreadable_names(@unreadable, path, listing)
+  })
+    and (every folder in @folders {
+      any io.Folder.list(_, path) returned listing {
+        folder.path == path and folder.findings == findings_in(listing, limit)
+      }
+    })
+    and every io.Folder.list(_, path) failed e { @unreadable.has(:folder(path, e.reason)) }
+}
+
+spec fn has_unreadable_names(unreadable: [Unreadable], folder: Str, listing: [io.Entry]) -> Bool {
+  every listed in listing {
+    if is_checked(listed) and not is_utf8(system.raw_name_bytes(listed.name)) {
+      unreadable.has(:name(record.join(folder, listed.name)))
+    }
+  }
+}
+
+fn is_checked(listed: io.Entry) -> Bool { not record.own_names.has(listed.name) }
+
+// Counts a folder's names, and notes its links and the names that aren't UTF-8.
+fn Survey.note_names(edit self, book: io.Folder, folder: Str, listing: [io.Entry]) {
+  claim @folders == old @folders and (old @unreadable).is_prefix_of(@unreadable)
+  claim has_unreadable_names(@unreadable, folder, listing)
+
+  for index, listed in listing {
+    invariant (old @unreadable).is_prefix_of(@unreadable)
+    invariant has_unreadable_names(@unreadable, folder, listing[..index])
+
+    if not is_checked(listed) { continue }
+    path = record.join(folder, listed.name)
+    @name_count += 1
+    if listed.stat.kind is :link { @links.push(Link { path, target: link_target(book, path) }) }
+    if system.raw_name_bytes(listed.name).utf8() is none { @unreadable.push(:name(path)) }
+  }
+}
+
+fn subfolders(folder: Str, listing: [io.Entry]) -> List<Text> {
+  claim every listed in listing {
+    if is_checked(listed) and listed.stat.kind is :folder {
+      result.has(record.join(folder, listed.name))
+    }
+  }
+
+  listing.filter_map(listed => if is_checked(listed) and listed.stat.kind is :folder {
+    record.join(folder, listed.name)
+  } else {
+    none
+  })
+}
+
+fn findings_in(listing: [io.Entry], limit: Limit) -> List<Finding> {
+  plan.findings(entries_in(listing), limit, reserved: record.own_names)
+}
+
+fn entries_in(listing: [io.Entry]) -> List<Entry> {
+  // The plan is given exactly the names that are UTF-8, byte for byte.
+  claim every listed in listing {
+    name = system.raw_name_bytes(listed.name)
+    if is_checked(listed) and is_utf8(name) {
+      any entry in result { entry.name.bytes == name }
+    }
+  }
+
+  claim every entry in result {
+    any listed in listing {
+      is_checked(listed) and entry.name.bytes == system.raw_name_bytes(listed.name)
+    }
+  }
+
+  listing.filter_map(listed => {
+    if not is_checked(listed) { return none }
+    Entry { name: try system.raw_name_bytes(listed.name).into_text(), kind: kind_of(listed.stat) }
+  })
 }
 
 fn kind_of(stat: io.Stat) -> plan.Kind {
