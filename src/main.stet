@@ -69,8 +69,15 @@ fn outcome_of(found: Survey) -> Outcome {
   if found.is_clean() { :all_well } else { :problems_left }
 }
 
+spec fn has_printed_survey(limit: Limit) -> Bool {
+  any survey.of(_, used) returned found {
+    used == limit and io.write_stdout(report.of(found, limit).bytes) returned _
+  }
+}
+
 fn check(folder: Path, limit: Limit) -> Outcome {
   claim never uses files except [files.read, io.Folder.lock]
+  claim if succeeds { has_printed_survey(limit) }
 
   found = survey_between_changes(io.Folder.open_to_read(folder), limit)
   io.write_stdout(report.of(found, limit))
@@ -87,6 +94,20 @@ fn fix(folder: Path, limit: Limit, is_preapproved: Bool) -> Outcome {
   claim before renaming.apply(_, made) {
     any report.of(found, _) returned _ { made == found.renames() }
   }
+
+  // They're also those of the latest survey, with the editor's limit.
+  claim before renaming.apply(_, made) {
+    last survey.of(_, used) returned found and used == limit and made == found.renames()
+  }
+
+  // Each of them is in a text that has been printed, and the question comes after that text.
+  claim before renaming.apply(_, made) {
+    any io.write_stdout(text) returned _ {
+      every rename in made { report.shows(text, rename, limit) }
+    }
+  }
+
+  claim before ask_approval(_) { has_printed_survey(limit) }
 
   claim never uses files except [files.read, io.Folder.open_to_edit, io.Folder.lock, renaming.apply]
 

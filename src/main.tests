@@ -3,11 +3,14 @@ import file_details
 import io
 import sim
 import system
+import unicode
 import server/scenarios {
   CommandResult, becomes_true, check_concurrent, power_loss, main_host, read_file, remove_file,
   run_command, start_command, write_file,
 }
+import ./reading
 import ./record
+import ./samples { Piece, unicode_key }
 
 // Runs a scene with these files in the folder "book". Each holds the path that it started with.
 fn with_book(paths: [Text], scene: fn()) {
@@ -141,6 +144,66 @@ test "fix shows the plan, and on approval renames folders and what's in them" wi
 
     // The record is neither counted nor too long.
     expect run_command("fix book --limit 3") == printed(0, ["Found 8 names: nothing to rename."])
+  })
+}
+
+type DrawnName = List<Piece> where 1 <= it.size <= 3
+type DrawnPath = List<DrawnName> where 1 <= it.size <= 3
+type DrawnBook = List<DrawnPath> where it.size <= 6
+type Small = Int where 1 <= it <= 10
+
+// Returns those of the paths that one disk can hold, with twins that differ in the case of a name.
+fn paths_of(drawn: DrawnBook) -> List<Text> {
+  var paths = Set<Text>()
+  for path in drawn {
+    names = path.map(pieces => samples.text(pieces))
+    if names.any(name => name is "." | "..") { continue }
+    paths.add(names.join("/"))
+    for index, name in names {
+      var twin = copy names
+      twin[index] = unicode.upper(name)
+      paths.add(twin.join("/"))
+    }
+  }
+
+  paths.keys().filter(path => not paths.any(other => other.starts_with("{path}/"))).sorted()
+}
+
+test "a fix makes exactly the renames that it shows, and undo reverses them" (
+  drawn: DrawnBook,
+  maximum: Small?,
+) with scenarios {
+  paths = ["+"] + paths_of(drawn)
+  options = if maximum is some(most) { "--limit {most}" } else { "" }
+  with_book(paths, () => {
+    printed_plan = run_command("fix book {options}", input: "y\n").stdout
+    shown = reading.shown_renames(printed_plan)
+    var expected = List<Text>(), final_paths = Set<Text>()
+    if not shown.is_empty() { expected.push(record.file_name) }
+    for path in paths {
+      var old_path = ".", new_path = ""
+      for name in path.split('/') {
+        old_path = "{old_path}/{name}"
+        new_path = record.join(new_path, shown.get(old_path) else name)
+        final_paths.add(new_path)
+      }
+
+      expected.push(if new_path == path { path } else { "{path} -> {new_path}" })
+    }
+
+    expect book_files() == expected.sorted()
+
+    // Each name that's still too long, or still clashes, was shown as stuck.
+    good = Set.of(final_paths.filter_map(path => {
+      (folder, name) = "/{path}".cut_last('/')
+      last = try name
+      if last.size > (maximum else 255) { none } else { "{folder}/{unicode_key(last)}" }
+    }))
+
+    expect final_paths.size - good.size == printed_plan.count("\n  stuck ")
+
+    expect run_command("undo book").exit_code == 0
+    expect book_files() == paths.sorted()
   })
 }
 

@@ -2,16 +2,84 @@
 import system
 import ./length { Limit }
 import ./plan { Finding, Verdict }
+import ./record { Rename }
 import ./renaming { Refusal, Undone }
 import ./spelling
-import ./survey { Link, Survey }
+import ./survey { FolderFindings, Link, Survey }
 
 pub fn of(found: Survey, limit: Limit) -> Text {
-  var text = ""
-  for folder in found.folders {
-    for finding in folder.findings { text.add(describe_finding(folder.path, finding, limit)) }
+  claim every folder in found.folders {
+    every finding in folder.findings {
+      result.contains(describe_finding(folder.path, finding, limit))
+    }
   }
 
+  claim every rename in found.renames() { shows(result, rename, limit) }
+
+  describe_folders(found.folders, limit) + describe_rest(found)
+}
+
+// The text has a finding for the rename's folder, with a line that gives both of its names.
+pub spec fn shows(text: [u8], rename: Rename, limit: Limit) -> Bool {
+  any finding: Finding {
+    text.contains(describe_finding(rename.folder, finding, limit))
+      and any verdict in finding.verdicts {
+        is_rename_line(
+          describe_verdict(verdict, limit),
+          system.raw_name_bytes(rename.old_name),
+          system.raw_name_bytes(rename.new_name),
+        )
+      }
+  }
+}
+
+spec fn is_rename_line(line: Str, old_name: [u8], new_name: [u8]) -> Bool {
+  line.bytes.starts_with("rename  ".bytes + quote(old_name).bytes)
+    and line.bytes.ends_with(" -> ".bytes + quote(new_name).bytes)
+}
+
+fn describe_folders(folders: [FolderFindings], limit: Limit) -> Text {
+  claim every folder in folders {
+    every finding in folder.findings { describes(result, folder.path, finding, limit) }
+  }
+
+  var text = ""
+  for index, folder in folders {
+    invariant every done in folders[..index] {
+      every finding in done.findings { describes(text, done.path, finding, limit) }
+    }
+
+    for at, finding in folder.findings {
+      invariant every done in folders[..index] {
+        every earlier in done.findings { describes(text, done.path, earlier, limit) }
+      }
+
+      invariant every earlier in folder.findings[..at] {
+        describes(text, folder.path, earlier, limit)
+      }
+
+      text.add(describe_finding(folder.path, finding, limit))
+    }
+  }
+
+  text
+}
+
+spec fn describes(text: Str, folder: Str, finding: Finding, limit: Limit) -> Bool {
+  text.bytes.contains(describe_finding(folder, finding, limit)) and has_rename_lines(finding, limit)
+}
+
+spec fn has_rename_lines(finding: Finding, limit: Limit) -> Bool {
+  every verdict in finding.verdicts {
+    if verdict.fate is :becomes(name) {
+      is_rename_line(describe_verdict(verdict, limit), verdict.entry.name, name)
+    }
+  }
+}
+
+// Lists the links and what couldn't be read, and sums up.
+fn describe_rest(found: Survey) -> Text {
+  var text = ""
   renames = found.renames()
   changing = Set.of(renames.map(rename => Text(rename.old_name)))
   for link in found.links { text.add(describe_link(link, changing)) }
@@ -31,6 +99,16 @@ pub fn of(found: Survey, limit: Limit) -> Text {
 }
 
 fn describe_finding(folder: Str, finding: Finding, limit: Limit) -> Text {
+  // It's a heading that names the folder, and then a line for each verdict.
+  claim result.bytes.ends_with(
+    " in {quote_path(if folder.is_empty() { "." } else { folder })}:\n".bytes
+      + finding.verdicts.flat_map(
+        verdict => "  ".bytes + describe_verdict(verdict, limit).bytes + "\n".bytes
+      )
+  )
+
+  claim has_rename_lines(finding, limit)
+
   problem = if finding.verdicts.size > 1 { "Clash" } else { "Too long" }
   var text = "{problem} in {quote_path(if folder.is_empty() { "." } else { folder })}:\n"
   for verdict in finding.verdicts { text.add("  {describe_verdict(verdict, limit)}\n") }
@@ -38,6 +116,10 @@ fn describe_finding(folder: Str, finding: Finding, limit: Limit) -> Text {
 }
 
 fn describe_verdict(verdict: Verdict, limit: Limit) -> Text {
+  claim if verdict.fate is :becomes(proposed) {
+    is_rename_line(result, verdict.entry.name, proposed)
+  }
+
   name = verdict.entry.name
   var details = List<Text>()
   if verdict.entry.kind is not :file { details.push(verdict.entry.kind.name) }
