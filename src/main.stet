@@ -20,6 +20,12 @@ claim never uses files except [
   record.remove,
 ]
 
+// No command can go round the claims on these functions.
+claim never uses io.Folder.rename_new except [renaming.apply, renaming.undo]
+claim never uses renaming.apply except [fix]
+claim never uses record.save except [renaming.apply, renaming.undo]
+claim never uses record.remove except [record.save, forget]
+
 // Finds filenames that would clash or be too long on another computer, and renames them safely.
 type Command =
   | check(folder: cli.File, CheckOptions)  // report problems and propose renames, changing nothing
@@ -146,6 +152,8 @@ fn undo(folder: Path, skips_missing: Bool) -> Outcome {
 }
 
 fn forget(folder: Path, is_preapproved: Bool) -> Outcome {
+  claim before record.remove(_) { is_preapproved or last ask_approval returned true }
+
   book = io.Folder.open_to_edit(folder)
   if not is_preapproved and not ask_approval("Delete the undo record, and lose the old names?") {
     io.write_stdout("Nothing was deleted.\n")

@@ -39,6 +39,16 @@ pub fn Rename.old_path(self) -> Text { join(@folder, @old_name) }
 pub fn Rename.new_path(self) -> Text { join(@folder, @new_name) }
 
 pub fn load(book: io.Folder) -> Record {
+  // It's what the file says. Only a missing file is taken for an empty record.
+  claim if succeeds {
+    (any io.Folder.read(_, path, _) returned saved {
+      path == file_name and json.decode_saved<Record>(saved) == result
+    })
+      or any io.Folder.read(_, path, _) failed e {
+        path == file_name and e.reason is :missing and result.runs.is_empty()
+      }
+  }
+
   saved = book.read(file_name) catch io.Error { reason: :missing, .. } { return Record {} }
   json.decode_saved<Record>(saved) catch cause {
     fail Damaged { path: book.name_of(file_name), cause }
@@ -53,6 +63,16 @@ pub fn save(book: io.Folder, record: Record) {
   claim before io.Folder.stage(_, _, _, at) { at == draft_name }
   claim before io.Folder.rename(_, from, to) { from == draft_name and to == file_name }
   claim never uses files except [io.Folder.remove, io.Folder.stage, io.Folder.rename]
+
+  // A record that has runs is never removed. It's replaced by a draft that has all of them.
+  claim before io.Folder.remove(_, path) { path != file_name or record.runs.is_empty() }
+  claim before io.Folder.rename(_, _, _, durable) {
+    durable
+      and last io.Folder.stage(data: draft, durable: true) returned _
+      and json.means_as_saved(draft, record)
+  }
+
+  claim if succeeds and not record.runs.is_empty() { io.Folder.rename returned _ }
 
   if record.runs.is_empty() { return remove(book) }
   book.remove(draft_name)

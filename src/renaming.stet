@@ -1,7 +1,7 @@
 // Makes and undoes the renames on the disk. The caller holds the lock on the book's folder.
 import io
 import system
-import ./record { Rename, Run }
+import ./record { Record, Rename, Run }
 
 pub data Refusal { rename: Rename, reason: system.FsError }
 
@@ -18,6 +18,21 @@ pub fn apply(book: io.Folder, renames: [Rename]) -> List<Refusal> {
       and run.renames == renames
   }
 
+  // Every save keeps the earlier runs, and each of these renames unless the system refused it.
+  claim record.load.calls.size <= 1
+  claim before record.save(_, saved) {
+    last record.load returned loaded
+      and loaded.runs.is_prefix_of(saved.runs)
+      and every rename in renames {
+        is_recorded(saved, loaded.runs.size, rename) or was_refused(rename)
+      }
+  }
+
+  // No rename is left out.
+  claim if succeeds {
+    every rename in renames { was_tried(rename) }
+  }
+
   var history = record.load(book)
 
   // A run that was killed may have left these paths unsynced, and the record relies on them.
@@ -28,6 +43,9 @@ pub fn apply(book: io.Folder, renames: [Rename]) -> List<Refusal> {
   // Going backward renames what's in a folder while the folder still has its old path.
   var refusals = List<Refusal>()
   for index, rename in reverse renames {
+    invariant every tried in renames[index..] { was_tried(tried) }
+    invariant every refusal in refusals { refusal.reason is :other or was_refused(refusal.rename) }
+
     book.rename_new(rename.old_path(), rename.new_path(), durable: false) catch e {
       refusals.push(Refusal { rename, reason: e.reason })
     }
@@ -46,6 +64,20 @@ pub fn apply(book: io.Folder, renames: [Rename]) -> List<Refusal> {
   }
 
   refusals
+}
+
+spec fn is_recorded(saved: Record, run: Int, rename: Rename) -> Bool {
+  0 <= run < saved.runs.size and saved.runs[run].renames.has(rename)
+}
+
+spec fn was_tried(rename: Rename) -> Bool {
+  io.Folder.rename_new(from: rename.old_path(), to: rename.new_path()) called
+}
+
+spec fn was_refused(rename: Rename) -> Bool {
+  any io.Folder.rename_new(_, from, to) failed e {
+    from == rename.old_path() and to == rename.new_path() and e.reason is not :other
+  }
 }
 
 pub data Undone {
