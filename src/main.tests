@@ -385,6 +385,25 @@ test "whatever fails in a fix, undo gives back every name" with scenarios {
   })
 }
 
+// There a rename is a link and then a removal, so a crash can leave a file with both names.
+test "whatever fails in a fix on a disk like NFS, undo gives back every name" with scenarios {
+  with_book(["D/x", "d/Z", "d/z"], () => {
+    main_host().edit_disk(disk => disk.supports_new_renames = false)
+    _ = simulate(() => run_command("fix book -y"))
+    result = run_command("undo book")
+    if read_file("book/d/z_2") is some(contents) {
+      expect contents == "d/z" and result.exit_code == 1
+      expect result.stdout.contains("both names are in use")
+      main_host().run_function(() => io.remove("book/d/z_2"))
+      expect run_command("undo book").exit_code == 0
+    } else {
+      expect result.exit_code == 0
+    }
+
+    expect book_files() == ["D/x", "d/Z", "d/z"]
+  })
+}
+
 test "whatever fails in a fix, another can follow it, and undo reverses both" with scenarios {
   with_book(nested, () => {
     _ = simulate(() => run_command("fix book -y"))

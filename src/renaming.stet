@@ -91,8 +91,32 @@ pub data Undone {
 // It stops at a run that it can't wholly undo, since the older runs' paths may depend on that one.
 // `skips_missing` gives up on a file that has neither name, so that it doesn't stop there.
 pub fn undo(book: io.Folder, skips_missing: Bool) -> Undone {
+  // A rename leaves the record only once its old name is back, or it has been skipped.
+  claim record.load.calls.size <= 1
+  claim before record.save(_, saved) {
+    last record.load returned loaded and keeps_what_is_owed(loaded, saved, skips_missing)
+  }
+
+  // Two runs may have the same rename, so this says too that each run has a turn of its own.
+  claim before record.save(_, saved) {
+    last record.load returned loaded
+      and loaded.runs[..max(loaded.runs.size - undo_run.calls.size, 0)].is_prefix_of(saved.runs)
+  }
+
+  // It only reverses what's in the record.
+  claim before io.Folder.rename_new(_, from, to) {
+    last record.load returned loaded and any run in loaded.runs {
+      any rename in run.renames { from == rename.new_path() and to == rename.old_path() }
+    }
+  }
+
   var history = record.load(book), undone = Undone {}
+  spec at_first = history
   loop {
+    invariant history.runs.is_prefix_of(at_first.runs)
+    invariant history.runs.size + undo_run.calls.size == at_first.runs.size
+    invariant keeps_what_is_owed(at_first, history, skips_missing)
+
     if history.runs.pop() is some(run) {
       left = undo_run(book, run, skips_missing, edit undone)
       if not left.is_empty() { history.runs.push(Run { renames: left }) }
@@ -103,10 +127,41 @@ pub fn undo(book: io.Folder, skips_missing: Bool) -> Undone {
   }
 }
 
+spec fn keeps_what_is_owed(loaded: Record, saved: Record, skips_missing: Bool) -> Bool {
+  every index, run in loaded.runs {
+    every rename in run.renames {
+      is_recorded(saved, index, rename) or is_settled(rename, skips_missing)
+    }
+  }
+}
+
+spec fn is_settled(rename: Rename, skips_missing: Bool) -> Bool {
+  is_back(rename)
+    or (skips_missing
+      and any restore(_, tried) failed e { tried == rename and e.reason is :missing })
+}
+
+spec fn is_back(rename: Rename) -> Bool {
+  io.Folder.rename_new(from: rename.new_path(), to: rename.old_path()) returned _
+    or (io.Folder.exists(path: rename.old_path()) returned true
+      and io.Folder.exists(path: rename.new_path()) returned false)
+}
+
 // Returns the renames that are still to be undone. The others are durably undone, or skipped.
 fn undo_run(book: io.Folder, run: Run, skips_missing: Bool, edit undone: Undone) -> List<Rename> {
+  claim if succeeds {
+    every rename in run.renames { result.has(rename) or is_settled(rename, skips_missing) }
+  }
+
+  claim if succeeds and not result.is_empty() { not undone.refusals.is_empty() }
+
   var left = List<Rename>(), done = List<Rename>(), refused_paths = Set<Text>()
-  for rename in run.renames {
+  for index, rename in run.renames {
+    invariant if undone.refusals.is_empty() { left.is_empty() and refused_paths.is_empty() }
+    invariant every earlier in run.renames[..index] {
+      left.has(earlier) or is_settled(earlier, skips_missing)
+    }
+
     // If a folder didn't get its old name back, that path may lead into someone else's folder.
     if folders_above(rename).any(path => refused_paths.has(path)) {
       left.push(rename)

@@ -25,3 +25,28 @@ test "only a refused rename is left out of the record" {
   expect apply(book, [numbered("c")]) == [refusal]
   expect recorded(book) == ["a", "b d"]
 }
+
+test "undo keeps what it couldn't put back, and every earlier run" {
+  book = book_with(["a", "b", "c", "d"])
+  expect apply(book, [numbered("a")]).is_empty()
+  expect apply(book, [numbered("b"), numbered("c"), numbered("d")]).is_empty()
+  Fs.files["book/b"] = []
+  book.remove("d_2")
+
+  expect undo(book, skips_missing: false).restored_count == 1
+  expect recorded(book) == ["a", "b d"]
+  expect undo(book, skips_missing: true).skipped == [numbered("d")]
+  expect recorded(book) == ["a", "b"]
+}
+
+test "a rename that two runs made is undone for each of them" {
+  book = book_with(["a"])
+  expect apply(book, [numbered("a")]).is_empty()
+  expect apply(book, [numbered("a_2")]).is_empty()
+  Fs.files["book/a"] = []
+  expect apply(book, [numbered("a")]).is_empty()
+
+  undone = undo(book, skips_missing: false)
+  expect undone.refusals == [Refusal { rename: numbered("a"), reason: :exists }]
+  expect undone.restored_count == 2 and recorded(book) == ["a"]
+}
