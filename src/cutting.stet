@@ -34,6 +34,9 @@ pub fn Parts.name(self, end: Size, number: Int?) -> Text {
 }
 
 pub fn has_room(limit: Limit, name: Str) -> Bool {
+  // The claims about stuck names rest on this, so it mustn't refuse more than NOTES.md does.
+  claim if name.size <= 255 { result == limit.allows(name) } else { not result }
+
   name.size <= max_stored_bytes and limit.allows(name)
 }
 

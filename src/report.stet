@@ -183,11 +183,21 @@ fn quote_path(path: Str) -> Text { quote(system.raw_name_bytes(path)) }
 
 // Writes \xNN for each byte that isn't UTF-8, or that could move the cursor or forge a line.
 fn quote(name: [u8]) -> Text {
+  // The claims about what's shown rest on this, so a name that needs no escape is shown as it is.
+  claim if is_plain(name) { result.bytes == ['"'] + name + ['"'] }
+
   var text = "\"", at = 0
   while at < name.size {
+    invariant 0 <= at <= name.size
+    invariant if is_plain(name) { is_utf8(name[at..]) }
+    invariant if is_plain(name) { text.bytes == ['"'] + name[..at] }
+
+    prove if is_plain(name) { name.decode_char(at) is not none }
     if name.decode_char(at) is some((character, size)) and not character.is_unsafe_to_print() {
       if character is '"' | '\\' { text.push('\\') }
+      spec before = text
       text.push_char(character)
+      prove text.bytes == before.bytes + name[at..at + size]
       at += size
     } else {
       text.add("\\x{name[at].hex(2)}")
@@ -196,6 +206,14 @@ fn quote(name: [u8]) -> Text {
   }
 
   text + "\""
+}
+
+spec fn is_plain(name: [u8]) -> Bool {
+  is_utf8(name) and every at in 0..name.size {
+    if name.decode_char(at) is some((character, _)) {
+      not character.is_unsafe_to_print() and character is not '"' | '\\'
+    }
+  }
 }
 
 expect quote("bìa \"a\\b\"") == `"bìa \"a\\b\""`

@@ -147,7 +147,12 @@ spec fn has_unreadable_names(unreadable: [Unreadable], folder: Str, listing: [io
   }
 }
 
-fn is_checked(listed: io.Entry) -> Bool { not record.own_names.has(listed.name) }
+fn is_checked(listed: io.Entry) -> Bool {
+  // The claims about the walk rest on this, so it mustn't leave out any of the editor's names.
+  claim result or listed.name is ".vnclash-undo" | ".vnclash-undo.new"
+
+  not record.own_names.has(listed.name)
+}
 
 // Counts a folder's names, and notes its links and the names that aren't UTF-8.
 fn Survey.note_names(edit self, book: io.Folder, folder: Str, listing: [io.Entry]) {
