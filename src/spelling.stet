@@ -54,10 +54,8 @@ pub proof fn a_tone_is_never_ignored(a: Str, b: Str, at: Size, one: Letter, othe
   require Letter.spelled(letters(a)[at]) == one, Letter.spelled(letters(b)[at]) == other
   claim (clash_key(a) == clash_key(b)) == (one.sound == other.sound)
 
-  spec before = letters(a)[..at].flat_map(letter => letter_key(letter).bytes)
-  spec after = letters(a)[at + 1..].flat_map(letter => letter_key(letter).bytes)
-  prove clash_key(a).bytes == before + one.sound.decomposed().bytes + after
-  prove clash_key(b).bytes == before + other.sound.decomposed().bytes + after
+  key_around(a, at, one)
+  key_around(b, at, other)
   vietnamese.sounds_are_distinct(one.sound, other.sound)
 }
 

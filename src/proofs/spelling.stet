@@ -73,3 +73,16 @@ proof fn keys_tell_letters(a: [Str], b: [Str]) {
       == (is_same_letter(a[0], b[0]) and are_same_letters(a[1..], b[1..]))
   }
 }
+
+proof fn key_around(name: Str, at: Size, known: Letter) {
+  require clash_key(name) returns _
+  require at < letters(name).size, Letter.spelled(letters(name)[at]) == known
+  claim clash_key(name).bytes
+    == letters(name)[..at].flat_map(letter => letter_key(letter).bytes)
+      + known.sound.decomposed().bytes
+      + letters(name)[at + 1..].flat_map(letter => letter_key(letter).bytes)
+
+  spec word = letters(name)
+  prove letter_key(word[at]) == known.sound.decomposed()
+  prove word == word[..at] + [word[at]] + word[at + 1..]
+}
