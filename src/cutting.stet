@@ -75,7 +75,6 @@ fn find_cuts(stem: Str) -> List<Size> {
     is_before_mark =
       stem.bytes.decode_char(end) is some((next, _)) and next is '\u{300}'..='\u{36f}'
     prove is_before_mark == starts_with_mark(stem.bytes[end..])
-    prove is_end_of_letter(letters, end)
     if stem[end - 1] is not ' ' | '.' and not is_before_mark { ends.push(end) }
   }
 

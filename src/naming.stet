@@ -170,8 +170,3 @@ spec fn family_has(family: Str, number: Int, taken_keys: Set<Text>) -> Bool {
     }
   }
 }
-
-pub proof fn stays_out_of_names(parts: Parts, limit: Limit, few: Set<Text>, more: Set<Text>) {
-  require every key in few { more.has(key) }
-  claim if is_out_of_names(parts, limit, few) { is_out_of_names(parts, limit, more) }
-}

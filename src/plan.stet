@@ -136,10 +136,7 @@ fn judge(entries: [Entry], limit: Limit, reserved: [Text]) -> List<Verdict> {
 
   ranked = entries.sorted_by(entry => rank(entry))
   fates = decide(ranked, limit, reserved)
-  verdicts =
-    List.filled_by(ranked.size, index => Verdict { entry: ranked[index], fate: fates[index] })
-  prove verdicts.map(verdict => verdict.entry) == ranked
-  verdicts
+  List.filled_by(ranked.size, index => Verdict { entry: ranked[index], fate: fates[index] })
 }
 
 // Of the names that clash, the one with the lowest rank stays.
@@ -240,7 +237,6 @@ fn decide(entries: [Entry], limit: Limit, reserved: [Text]) -> List<Fate> {
       }
     }
 
-    spec taken_before = namer.taken_keys
     key = keys[index]
     is_key_free = not keepers.has(key) and not recomposed_keys.has(key)
     if keepers.get(key) == index {
@@ -258,8 +254,6 @@ fn decide(entries: [Entry], limit: Limit, reserved: [Text]) -> List<Fate> {
       if fates[i] is :stuck {
         naming.is_out_of_names(entries[i].parts(), limit, namer.taken_keys)
       }
-    } by {
-      naming.stays_out_of_names(entries[i].parts(), limit, taken_before, namer.taken_keys)
     }
   }
 

@@ -50,10 +50,6 @@ fn describe_folders(folders: [FolderFindings], limit: Limit) -> Text {
     }
 
     for at, finding in folder.findings {
-      invariant every done in folders[..index] {
-        every earlier in done.findings { describes(text, done.path, earlier, limit) }
-      }
-
       invariant every earlier in folder.findings[..at] {
         describes(text, folder.path, earlier, limit)
       }
@@ -190,7 +186,6 @@ fn quote(name: [u8]) -> Text {
   while at < name.size {
     invariant 0 <= at <= name.size
     invariant if is_plain(name) { is_utf8(name[at..]) }
-    invariant if is_plain(name) { text.bytes == ['"'] + name[..at] }
 
     prove if is_plain(name) { name.decode_char(at) is not none }
     if name.decode_char(at) is some((character, size)) and not character.is_unsafe_to_print() {

@@ -159,10 +159,7 @@ fn Survey.note_names(edit self, book: io.Folder, folder: Str, listing: [io.Entry
   claim @folders == old @folders and (old @unreadable).is_prefix_of(@unreadable)
   claim has_unreadable_names(@unreadable, folder, listing)
 
-  for index, listed in listing {
-    invariant (old @unreadable).is_prefix_of(@unreadable)
-    invariant has_unreadable_names(@unreadable, folder, listing[..index])
-
+  for listed in listing {
     if not is_checked(listed) { continue }
     path = record.join(folder, listed.name)
     @name_count += 1

@@ -38,6 +38,7 @@ proof fn splits_one_way(a: [u8], a_rest: [u8], b: [u8], b_rest: [u8]) {
   require is_one_letter(b), b_rest.is_empty() or not continues_letter(b_rest[0])
   claim (a + a_rest == b + b_rest) == (a == b and a_rest == b_rest)
 
+  // Where the shorter letter ends, one side would start a letter and the other continue one.
   if a + a_rest == b + b_rest and a.size != b.size {
     spec at = min(a.size, b.size)
     prove (a + a_rest)[at] != (b + b_rest)[at]
@@ -62,15 +63,10 @@ proof fn keys_tell_letters(a: [Str], b: [Str]) {
   claim (known_keys(a) == known_keys(b)) == are_same_letters(a, b)
 
   starts_with_first_key(a)
-  starts_with_first_key(b)
   if a.size > 0 and b.size > 0 {
-    starts_with_first_key(a[1..])
-    starts_with_first_key(b[1..])
     splits_one_way(known_key(a[0]), known_keys(a[1..]), known_key(b[0]), known_keys(b[1..]))
     key_tells_letter(a[0], b[0])
     keys_tell_letters(a[1..], b[1..])
-    prove are_same_letters(a, b)
-      == (is_same_letter(a[0], b[0]) and are_same_letters(a[1..], b[1..]))
   }
 }
 
@@ -81,8 +77,4 @@ proof fn key_around(name: Str, at: Size, known: Letter) {
     == letters(name)[..at].flat_map(letter => letter_key(letter).bytes)
       + known.sound.decomposed().bytes
       + letters(name)[at + 1..].flat_map(letter => letter_key(letter).bytes)
-
-  spec word = letters(name)
-  prove letter_key(word[at]) == known.sound.decomposed()
-  prove word == word[..at] + [word[at]] + word[at + 1..]
 }
