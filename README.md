@@ -39,22 +39,52 @@ that isn't UTF-8 and a folder that can't be opened are listed for you to mend by
 The exit code is 0 if all is well, 1 if problems remain or you declined, and 2 after an error.
 
 ## What's proved
-- In the plan for a folder, the names that stay are within the limit and don't clash, and a name within
-  the limit changes only if one that it clashes with stays. So no plan could rename fewer.
-- Every new name in that plan is within the limit, and makes no new clash.
+The proofs cover the answers that the program gives. They don't show that it never panics or hangs.
+
+**Tones.** Names made of Vietnamese letters and printable ASCII clash exactly when they have the same
+letters with the same marks, whatever their case and however they're stored. In any other name, changing
+the tone of one Vietnamese letter never gives a name that clashes with it.
+
+**The plan for a folder.**
+- Every name over the limit is reported, any two that clash are reported together, and no others are
+  reported together.
+- The names that stay are within the limit and don't clash, and a name within the limit changes only if
+  one that it clashes with stays. So no plan could rename fewer.
+- Every new name is within the limit, and makes no new clash.
+- A new name is whole letters from the start of the old one, with its accents composed, then any number
+  and the extension. A cut never comes before a Vietnamese mark, or after a space or a dot.
+- A name is stuck only if every cut that fits is in use or reserved, and the numbers are in use up to
+  one that leaves no room for its shortest cut. A number counts as in use if it's on any cut of that
+  name, or on a stem that clashes with one.
+
+**From the folder to the renames.**
+- The walk tries every folder that it finds, and plans for every UTF-8 name but the record's own. It
+  notes each name or folder that it can't read. Every folder's findings are printed.
+- `fix` prints the plan before it asks, and renames only after approval, or with `--yes`. Each rename was
+  printed under its folder with both names, and is still in the plan when the folder is read again.
 - Your files are changed only by the kind of rename that refuses to replace. `check` changes nothing.
-- `fix` renames only after its question was answered with approval, or with `--yes`. It makes only
-  the renames of the survey that it reported, and saves them in the undo record first.
-- Two Vietnamese letters in the table that differ by a tone, or by any other mark, compare as different.
+
+**The undo record.**
+- `fix` saves its renames before it makes any. Each of its saves keeps the earlier runs, and leaves out
+  only renames that the system refused.
+- `undo` reverses only recorded renames. It drops one only once the old name is back, or if you passed
+  `--skip-missing` and the system said that the file is missing.
+- A record that has runs is replaced by a synced draft that holds all of them, and is deleted only by
+  `forget`, on approval. One that can't be read is never taken for an empty one.
 
 ## What's only tested
-- Which whole names clash. The proofs above take the program's word for that, and for lengths that
-  aren't in bytes. The table and the comparison are tested against Unicode's data, and Python's.
-- That shortening never separates a letter from its marks, and that a new name is found if there's room.
-- The walk, the way from each folder's plan to the report and the renames, and reading your answer.
-- That undo restores every name after a kill, a power cut or a disk error at each file operation.
+- Where one letter ends, which letters outside the table clash, and lengths that aren't in bytes. The
+  proofs take the Unicode library's word for those. The table is proved to have every vowel with every
+  tone, and that its spellings are the right ones is tested against Unicode's data, and Python's.
+- Which name of a group stays, what counts as an extension or as reserved by Windows, and that a new
+  name is the longest cut with the first free number.
+- The report's escapes, its lines about links and what couldn't be read, its totals and the exit code.
+- Reading the command line and your answer.
+- The order of the renames and syncs, and so that undo restores every name after a kill, a power cut or
+  a disk error at each file operation.
 - That a file which appears at any moment isn't overwritten, and that two commands can run at once.
 
 Refusing to replace is the file system's job. Linux's usual ones do it in one step, and on NFS a hard
-link stands in. On one that offers neither, as some shared folders don't, the name is looked up just
-before the rename, and a file that arrives in that instant could be replaced. Fix a local copy instead.
+link stands in. There a crash can leave a file with both names, and `undo` asks you to move one away.
+On a file system that offers neither, as some shared folders don't, the name is looked up just before
+the rename, and a file that arrives in that instant could be replaced. Fix a local copy instead.
