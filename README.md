@@ -53,13 +53,13 @@ the tone of one Vietnamese letter never gives a name that clashes with it.
 - Every new name is within the limit, and makes no new clash.
 - A new name is whole letters from the start of the old one, with its accents composed, then any number
   and the extension. A cut never comes before a Vietnamese mark, or after a space or a dot.
-- A name is stuck only if every cut that fits is in use or reserved, and the numbers are in use up to
-  one that leaves no room for its shortest cut. A number counts as in use if it's on any cut of that
-  name, or on a stem that clashes with one.
+- A name is stuck only if every cut that fits is in use or reserved by Windows, and the numbers are in
+  use up to one that leaves no room for its shortest cut. A number counts as in use if it's on any cut
+  of that name, or on a stem that clashes with one.
 
 **From the folder to the renames.**
 - The walk tries every folder that it finds, and plans for every UTF-8 name but the record's own. It
-  notes each name or folder that it can't read. Every folder's findings are printed.
+  notes each name or folder that it can't read. `check` prints every folder's findings.
 - `fix` prints the plan before it asks, and renames only after approval, or with `--yes`. Each rename was
   printed under its folder with both names, and is still in the plan when the folder is read again.
 - Your files are changed only by the kind of rename that refuses to replace. `check` changes nothing.
@@ -69,15 +69,15 @@ the tone of one Vietnamese letter never gives a name that clashes with it.
   only renames that the system refused.
 - `undo` reverses only recorded renames. It drops one only once the old name is back, or if you passed
   `--skip-missing` and the system said that the file is missing.
-- A record that has runs is replaced by a synced draft that holds all of them, and is deleted only by
-  `forget`, on approval. One that can't be read is never taken for an empty one.
+- A record that still has runs is replaced by a synced draft that holds them all, and is deleted only
+  by `forget`, on approval. One that can't be read is never taken for an empty one.
 
 ## What's only tested
 - Where one letter ends, which letters outside the table clash, and lengths that aren't in bytes. The
   proofs take the Unicode library's word for those. The table is proved to have every vowel with every
   tone, and that its spellings are the right ones is tested against Unicode's data, and Python's.
 - Which name of a group stays, what counts as an extension or as reserved by Windows, and that a new
-  name is the longest cut with the first free number.
+  name is the longest cut with the first free number, and isn't the undo record's.
 - The report's escapes, its lines about links and what couldn't be read, its totals and the exit code.
 - Reading the command line and your answer.
 - The order of the renames and syncs, and so that undo restores every name after a kill, a power cut or
