@@ -121,6 +121,9 @@ test "a wrong command line or folder exits with 2" with scenarios {
 const undo_hint =
   "`vnclash undo` puts the old names back. `vnclash forget` deletes their hidden record.\n"
 
+const later_fix_hint =
+  "If you've since fixed a folder around or inside this one, undo that before you skip anything."
+
 const nested: List<Text> = ["D/x", "d/E/y", "d/e/Z", "d/e/z"]
 
 const nested_fixed: List<Text> = [
@@ -370,6 +373,36 @@ test "forget deletes only the record, on approval" with scenarios {
     expect book_files() == nested_fixed
     expect run_command("forget book", input: "y\n").exit_code == 0
     expect book_files() == nested_fixed[1..]
+  })
+}
+
+fn inner_record_line(folder: Str) -> Text {
+  "\"{folder}\" has its own undo record, so run `vnclash undo` or `vnclash forget` on it too."
+}
+
+test "undo and forget point to a folder inside that was fixed by itself" with scenarios {
+  with_book(["d/A", "d/a"], () => {
+    expect run_command("fix book/d -y").exit_code == 0
+    expect run_command("undo book") == printed(1, ["Restored 0 names.", inner_record_line("d")])
+    expect run_command("forget book -y")
+      == printed(1, ["The folder has no undo record now.", inner_record_line("d")])
+
+    expect run_command("undo book/d") == printed(0, ["Restored 1 name."])
+    expect book_files() == ["d/A", "d/a"]
+  })
+}
+
+test "undo doesn't just say to skip a file that another folder's fix has renamed" with scenarios {
+  with_book(["d/abc"], () => {
+    (earlier, later) = each(("book/d", "book"), ("book", "book/d"))
+    expect run_command("fix {earlier} -y --limit 2").exit_code == 0
+    expect run_command("fix {later} -y --limit 1").exit_code == 0
+    result = run_command("undo {earlier}")
+    expect result.exit_code == 1 and result.stdout.contains(later_fix_hint)
+
+    expect run_command("undo {later}").stdout.starts_with("Restored 1 name.")
+    expect run_command("undo {earlier}") == printed(0, ["Restored 1 name."])
+    expect book_files() == ["d/abc"]
   })
 }
 
