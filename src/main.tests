@@ -406,6 +406,45 @@ test "undo doesn't just say to skip a file that another folder's fix has renamed
   })
 }
 
+table Place | path: Str {
+  book      | "book"
+  chapter   | "book/d"
+  pictures  | "book/d/e"
+  twin      | "book/D"
+}
+
+type Fixes = List<(Place, Small?)> where it.size <= 3
+
+// Returns the folders in the book that hold a record, with "" for the book's own.
+fn folders_with_records() -> List<Text> {
+  book_files().filter_map(line => {
+    path = line.split_text(" -> ").last() else panic("a line has a last part")
+    (try path.strip_suffix(record.file_name)).trim_suffix("/")
+  })
+}
+
+test "whichever folders were fixed, undo and forget finish or name each one that's left" (
+  fixes: Fixes,
+  forgets: Bool,
+) with scenarios {
+  paths: List<Text> = ["A", "D/long", "a", "d/B", "d/b", "d/e/C", "d/e/c"]
+  with_book(paths, () => {
+    for (place, maximum) in fixes {
+      options = if maximum is some(most) { "--limit {most}" } else { "" }
+      _ = run_command("fix {place.path} -y {options}")
+    }
+
+    result = run_command(if forgets { "forget book -y" } else { "undo book" })
+    left = folders_with_records()
+    expect result.exit_code == if left.is_empty() { 0 } else { 1 }
+    for folder in left.filter(it => not it.is_empty()) {
+      expect result.stdout.contains(inner_record_line(folder))
+    }
+
+    if left.is_empty() and not forgets { expect book_files() == paths }
+  })
+}
+
 // `simulate` tries a kill, a power loss and a failing disk at each file operation.
 test "whatever fails in a fix, undo gives back every name" with scenarios {
   with_book(nested, () => {
