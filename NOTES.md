@@ -38,4 +38,6 @@
   checked or renamed. A record that can't be understood stops `fix` and `undo`, and is left as it is.
 - Undo goes by name, so it also works on a file that has been edited, or a folder that has been moved.
   If a name can't be put back, it leaves alone what's inside that folder, and all earlier fixes.
+- `undo` and `forget` exit with 1 while a folder inside has its own record. They don't look for one in
+  a folder that the editor may not open.
 - Commands on the same folder take turns.

@@ -27,7 +27,7 @@ Build it on Linux with `stet release -o out/vnclash`, and put out/ on your PATH.
 |-|-|
 | `check FOLDER` | Prints the problems and the plan, and changes nothing. |
 | `fix FOLDER` | Prints the same, and makes the renames if you approve. `--yes` approves in advance. |
-| `undo FOLDER` | Gives back every name that `fix` has changed, even after a crash. `--skip-missing` gives up on files that are gone. |
+| `undo FOLDER` | Gives back every name that `fix FOLDER` has changed, even after a crash. `--skip-missing` gives up on files that are gone. |
 | `forget FOLDER` | Deletes the undo record, `FOLDER/.vnclash-undo`, so that it doesn't go to the printer. |
 
 `--limit N` is the greatest length of a name. It counts bytes, unless you pass `--unit letters`, for
@@ -35,6 +35,9 @@ letters as you see them, or `--unit decomposed`, for bytes on a computer that st
 
 Links are listed, and never followed or rewritten, with a warning if a rename may break one. A name
 that isn't UTF-8 and a folder that can't be opened are listed for you to mend by hand.
+
+Each folder that you pass to `fix` has its own undo record. If you've also fixed a folder inside the
+book, `undo` and `forget` name it, so that you can run them there too. Undo the latest fix first.
 
 The exit code is 0 if all is well, 1 if problems remain or you declined, and 2 after an error.
 

@@ -148,7 +148,8 @@ fn undo(folder: Path, skips_missing: Bool) -> Outcome {
   _lock = book.lock()
   undone = renaming.undo(book, skips_missing)
   io.write_stdout(report.of_undone(undone))
-  if undone.refusals.is_empty() { :all_well } else { :problems_left }
+  inner = report_inner_records(book)
+  if undone.refusals.is_empty() { inner } else { :problems_left }
 }
 
 fn forget(folder: Path, is_preapproved: Bool) -> Outcome {
@@ -163,7 +164,15 @@ fn forget(folder: Path, is_preapproved: Bool) -> Outcome {
   _lock = book.lock()
   record.remove(book)
   io.write_stdout("The folder has no undo record now.\n")
-  :all_well
+  report_inner_records(book)
+}
+
+// Undo and forget only use the book's own record, so the editor has to be told of any other.
+fn report_inner_records(book: io.Folder) -> Outcome {
+  folders = record.find_inner(book)
+  if folders.is_empty() { return :all_well }
+  io.write_stdout(report.of_inner_records(folders))
+  :problems_left
 }
 
 fn survey_between_changes(book: io.Folder, limit: Limit) -> Survey {

@@ -342,6 +342,7 @@ test "a file that's gone stays in the record until it's skipped" with scenarios 
     remove_file("book/a_2")
     expect run_command("undo book") == printed(1, [
       `Couldn't rename "a_2" back to "a": it's gone, so put it back or pass --skip-missing`,
+      later_fix_hint,
       "Restored 1 name.",
       "The rest are still in the undo record.",
     ])
@@ -403,6 +404,15 @@ test "undo doesn't just say to skip a file that another folder's fix has renamed
     expect run_command("undo {later}").stdout.starts_with("Restored 1 name.")
     expect run_command("undo {earlier}") == printed(0, ["Restored 1 name."])
     expect book_files() == ["d/abc"]
+  })
+}
+
+test "a folder that can't be opened doesn't stop undo from finding an inner record" with scenarios {
+  with_book(["closed/x", "d/A", "d/a"], () => {
+    main_host().run_function(() => file_details.chmod("book/closed", 0))
+    expect run_command("undo book") == printed(0, ["Restored 0 names."])
+    expect run_command("fix book/d -y").exit_code == 0
+    expect run_command("undo book") == printed(1, ["Restored 0 names.", inner_record_line("d")])
   })
 }
 

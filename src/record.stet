@@ -87,3 +87,19 @@ pub fn remove(book: io.Folder) {
   book.remove(file_name)
   book.remove(draft_name)
 }
+
+// Returns the folders below the book's that were fixed by themselves, and so have their own record
+// or draft. It passes over a folder that the editor may not open, such as lost+found.
+pub fn find_inner(book: io.Folder) -> List<Text> {
+  entries = book.walk(enter: _ => true, on_failure: (_, e) => {
+    if e.reason is not :denied | :missing { fail e }
+  })
+
+  var folders = Set<Text>()
+  for entry in entries {
+    (folder, some(name)) = entry.name.cut_last('/') else continue
+    if entry.stat.kind is :file and own_names.has(name) { folders.add(folder) }
+  }
+
+  folders.keys()
+}

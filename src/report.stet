@@ -171,8 +171,18 @@ pub fn of_undone(undone: Undone) -> Text {
     text.add("Couldn't rename {from} back to {to}: {why}\n")
   }
 
+  if undone.refusals.any(refusal => refusal.reason is :missing) {
+    text.add("If you've since fixed a folder around or inside this one, ")
+    text.add("undo that before you skip anything.\n")
+  }
+
   text.add("Restored {undone.restored_count.with_noun("name", "names")}.\n")
   if undone.refusals.is_empty() { text } else { text + "The rest are still in the undo record.\n" }
+}
+
+pub fn of_inner_records(folders: [Text]) -> Text {
+  advice = "has its own undo record, so run `vnclash undo` or `vnclash forget` on it too."
+  folders.map(folder => "{quote_path(folder)} {advice}\n").join("")
 }
 
 fn quote_path(path: Str) -> Text { quote(system.raw_name_bytes(path)) }
