@@ -1,5 +1,7 @@
 import system { FakeDisk }
+import ./reading
 import ./report
+import ./samples { Piece }
 
 with Fs, Disk, FileInfo, FileControl = FakeDisk.new()
 
@@ -20,4 +22,23 @@ test "a name that's listed but can't be looked up is reported, and so is its cla
     `Unreadable name, which the disk lists but can't find: "bìa"`,
     "Found 2 names: 1 rename proposed, 1 to mend by hand.",
   ]
+}
+
+type DrawnName = List<Piece> where 1 <= it.size <= 3
+
+test "whichever names can't be looked up, each is counted, planned for and reported" (
+  drawn: List<(DrawnName, Bool)>,
+) {
+  is_lost = Map.of(drawn, ((pieces, lost)) => (samples.text(pieces), lost))
+  names = is_lost.keys().filter(name => name is not "." | "..")
+  lost = names.filter(name => is_lost.get(name) == true)
+  found = survey_with_lost(names.filter(name => not lost.has(name)), lost)
+
+  clash_count = names.size - Set.of(names.map(name => samples.unicode_key(name))).size
+  expect found.name_count == names.size and found.renames().size == clash_count
+  expect found.is_clean() == (lost.is_empty() and clash_count == 0)
+
+  lines = report.of(found, Limit {}).lines().filter(line => line.starts_with("Unreadable"))
+  expect lines.flat_map(line => reading.quoted_names(line)).map(name => name.utf8_lossy()).sorted()
+    == lost.sorted()
 }
