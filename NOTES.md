@@ -21,6 +21,8 @@
 - Case is ignored by full case folding, so ß clashes with ss. hòa and hoà don't clash, and nor do đ and d.
 - Of the names that clash and are within the limit, a folder stays before a file, and a file before a
   link. Then a name with composed accents stays, and then the first in byte order.
+- A name that the disk lists but can't find is planned for as a file. One that's deleted just as its
+  folder is read is reported in the same way.
 - A new name stores each Vietnamese letter as one character. If that alone makes a long name fit and
   clash with nothing, no letter is cut.
 - Otherwise a new name avoids every name that's in its folder now, even one that's about to change.

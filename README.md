@@ -34,7 +34,8 @@ Build it on Linux with `stet release -o out/vnclash`, and put out/ on your PATH.
 letters as you see them, or `--unit decomposed`, for bytes on a computer that stores accents separately.
 
 Links are listed, and never followed or rewritten, with a warning if a rename may break one. A name
-that isn't UTF-8 and a folder that can't be opened are listed for you to mend by hand.
+that isn't UTF-8, one that the disk lists but can't find, and a folder that can't be opened are
+reported for you to mend by hand.
 
 Each folder that you pass to `fix` has its own undo record. If you've also fixed a folder inside the
 book, `undo` and `forget` name it, so that you can run them there too. Undo the latest fix first.

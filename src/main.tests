@@ -108,6 +108,16 @@ test "what can't be read is reported, and the rest is still checked" with scenar
   })
 }
 
+test "fix still checks a folder that it may not change" with scenarios {
+  with_book(["A", "a", "fixed/B", "fixed/b"], () => {
+    main_host().run_function(() => file_details.chmod("book/fixed", 0o555))
+    result = run_command("fix book -y")
+    expect result.exit_code == 1
+    expect result.stdout.contains(`Couldn't rename "fixed/b" to "b_2": access is denied`)
+    expect book_files() == [".vnclash-undo", "A", "a -> a_2", "fixed/B", "fixed/b"]
+  })
+}
+
 test "a wrong command line or folder exits with 2" with scenarios {
   with_book(["a"], () => {
     expect run_command("check nowhere")

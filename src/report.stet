@@ -82,6 +82,7 @@ fn describe_rest(found: Survey) -> Text {
   for unreadable in found.unreadable {
     text.add(match unreadable {
       :name(path) => "Unreadable name, which isn't UTF-8: {quote_path(path)}\n"
+      :lost(path) => "Unreadable name, which the disk lists but can't find: {quote_path(path)}\n"
       :folder(path, reason) => "Unreadable folder, not checked: {quote_path(path)}: {reason}\n"
     })
   }

@@ -11,7 +11,14 @@ import ./record { Rename }
 
 pub data FolderFindings { path: Text, findings: List<Finding> }
 pub data Link { path: Text, target: Text? }
-pub type Unreadable = name(path: Text) | folder(path: Text, reason: system.FsError)
+
+pub type Unreadable =
+  | name(path: Text)  // It isn't UTF-8.
+  | lost(path: Text)  // The disk lists it, and then says that it doesn't exist.
+  | folder(path: Text, reason: system.FsError)
+
+// A name in a folder. It has no `stat` if it's lost.
+data Listed { name: Text, stat: io.Stat? }
 
 pub data Survey {
   name_count: Int = 0,
@@ -87,8 +94,8 @@ pub fn of(book: io.Folder, limit: Limit) -> Survey {
 
   // It tries the book's folder, and every folder that it finds.
   claim if succeeds {
-    io.Folder.list(path: "") called and every io.Folder.list(_, folder) returned listing {
-      every path in subfolders(folder, listing) { io.Folder.list(path: path) called }
+    list(folder: "") called and every list(_, folder) returned listing {
+      every path in subfolders(folder, listing) { list(folder: path) called }
     }
   }
 
@@ -96,16 +103,14 @@ pub fn of(book: io.Folder, limit: Limit) -> Survey {
 
   var survey = Survey {}, waiting: List<Text> = [""]
   while waiting.pop() is some(folder) {
-    invariant waiting.has("") or io.Folder.list(path: "") called
-    invariant every io.Folder.list(_, parent) returned listing {
-      every path in subfolders(parent, listing) {
-        waiting.has(path) or io.Folder.list(path: path) called
-      }
+    invariant waiting.has("") or list(folder: "") called
+    invariant every list(_, parent) returned listing {
+      every path in subfolders(parent, listing) { waiting.has(path) or list(folder: path) called }
     }
 
     invariant survey.tells_what_was_listed(limit)
 
-    listing = book.list(folder) catch e {
+    listing = list(book, folder) catch e {
       if folder.is_empty() { fail e }
       survey.unreadable.push(:folder(folder, e.reason))
       continue
@@ -123,39 +128,76 @@ pub fn of(book: io.Folder, limit: Limit) -> Survey {
   survey
 }
 
+fn list(book: io.Folder, folder: Str) -> List<Listed> {
+  claim if succeeds {
+    any look_up_names returned listing { listing == result }
+  }
+
+  claim if succeeds {
+    folder.is_empty() or io.Folder.subfolder(path: folder) returned _
+  }
+
+  if folder.is_empty() { look_up_names(book) } else { look_up_names(book.subfolder(folder)) }
+}
+
+// io.Folder.list would leave out a lost name without a word.
+fn look_up_names(folder: io.Folder) -> List<Listed> {
+  // It has every name that the disk lists, with what the disk says of that name.
+  claim if succeeds {
+    any io.Folder.list_names(_, path) returned names {
+      path.is_empty() and result.map(listed => listed.name) == names
+    }
+  }
+
+  claim if succeeds {
+    every listed in result {
+      any io.Folder.stat(_, name) returned stat { name == listed.name and stat == listed.stat }
+    }
+  }
+
+  var listing = List<Listed>()
+  for name in folder.list_names() { listing.push(Listed { name, stat: folder.stat(name) }) }
+  listing
+}
+
 // The survey has the findings of each listing so far and no others, and all that couldn't be read.
 spec fn Survey.tells_what_was_listed(self, limit: Limit) -> Bool {
-  (every io.Folder.list(_, path) returned listing {
+  (every list(_, path) returned listing {
     findings = findings_in(listing, limit)
     (findings.is_empty()
         or any folder in @folders { folder.path == path and folder.findings == findings })
       and has_unreadable_names(@unreadable, path, listing)
   })
     and (every folder in @folders {
-      any io.Folder.list(_, path) returned listing {
+      any list(_, path) returned listing {
         folder.path == path and folder.findings == findings_in(listing, limit)
       }
     })
-    and every io.Folder.list(_, path) failed e { @unreadable.has(:folder(path, e.reason)) }
+    and every list(_, path) failed e { @unreadable.has(:folder(path, e.reason)) }
 }
 
-spec fn has_unreadable_names(unreadable: [Unreadable], folder: Str, listing: [io.Entry]) -> Bool {
+spec fn has_unreadable_names(unreadable: [Unreadable], folder: Str, listing: [Listed]) -> Bool {
   every listed in listing {
-    if is_checked(listed) and not is_utf8(system.raw_name_bytes(listed.name)) {
-      unreadable.has(:name(record.join(folder, listed.name)))
+    path = record.join(folder, listed.name)
+    if is_checked(listed) {
+      if not is_utf8(system.raw_name_bytes(listed.name)) {
+        unreadable.has(:name(path))
+      } else {
+        listed.stat is not none or unreadable.has(:lost(path))
+      }
     }
   }
 }
 
-fn is_checked(listed: io.Entry) -> Bool {
+fn is_checked(listed: Listed) -> Bool {
   // The claims about the walk rest on this, so it mustn't leave out any of the editor's names.
   claim result or listed.name is ".vnclash-undo" | ".vnclash-undo.new"
 
   not record.own_names.has(listed.name)
 }
 
-// Counts a folder's names, and notes its links and the names that aren't UTF-8.
-fn Survey.note_names(edit self, book: io.Folder, folder: Str, listing: [io.Entry]) {
+// Counts a folder's names, and notes its links and the names that can't be read.
+fn Survey.note_names(edit self, book: io.Folder, folder: Str, listing: [Listed]) {
   claim @folders == old @folders and (old @unreadable).is_prefix_of(@unreadable)
   claim has_unreadable_names(@unreadable, folder, listing)
 
@@ -163,30 +205,34 @@ fn Survey.note_names(edit self, book: io.Folder, folder: Str, listing: [io.Entry
     if not is_checked(listed) { continue }
     path = record.join(folder, listed.name)
     @name_count += 1
-    if listed.stat.kind is :link { @links.push(Link { path, target: link_target(book, path) }) }
-    if system.raw_name_bytes(listed.name).utf8() is none { @unreadable.push(:name(path)) }
+    if listed.stat?.kind == :link { @links.push(Link { path, target: link_target(book, path) }) }
+    if system.raw_name_bytes(listed.name).utf8() is none {
+      @unreadable.push(:name(path))
+    } else if listed.stat is none {
+      @unreadable.push(:lost(path))
+    }
   }
 }
 
-fn subfolders(folder: Str, listing: [io.Entry]) -> List<Text> {
+fn subfolders(folder: Str, listing: [Listed]) -> List<Text> {
   claim every listed in listing {
-    if is_checked(listed) and listed.stat.kind is :folder {
+    if is_checked(listed) and listed.stat?.kind == :folder {
       result.has(record.join(folder, listed.name))
     }
   }
 
-  listing.filter_map(listed => if is_checked(listed) and listed.stat.kind is :folder {
+  listing.filter_map(listed => if is_checked(listed) and listed.stat?.kind == :folder {
     record.join(folder, listed.name)
   } else {
     none
   })
 }
 
-fn findings_in(listing: [io.Entry], limit: Limit) -> List<Finding> {
+fn findings_in(listing: [Listed], limit: Limit) -> List<Finding> {
   plan.findings(entries_in(listing), limit, reserved: record.own_names)
 }
 
-fn entries_in(listing: [io.Entry]) -> List<Entry> {
+fn entries_in(listing: [Listed]) -> List<Entry> {
   // The plan is given exactly the names that are UTF-8, byte for byte.
   claim every listed in listing {
     name = system.raw_name_bytes(listed.name)
@@ -207,8 +253,8 @@ fn entries_in(listing: [io.Entry]) -> List<Entry> {
   })
 }
 
-fn kind_of(stat: io.Stat) -> plan.Kind {
-  match stat.kind {
+fn kind_of(stat: io.Stat?) -> plan.Kind {
+  match stat?.kind else :unknown {
     :folder => :folder
     :link => :link
     :file | :pipe | :socket | :char_device | :block_device | :unknown => :file
