@@ -1,6 +1,21 @@
 # Notes
 
 ## Open questions
+- **Should `fix` refuse a disk that can't rename safely?** Rule 1 fails on a disk that has neither hard
+  links nor a rename that refuses to replace: a file that arrives in the instant before a rename is
+  overwritten. On NFS, a save of the old name in that instant is lost, and a crash can leave both names.
+  `fix` goes ahead with no warning, because Stet doesn't tell it which kind of rename a disk has. It could
+  refuse any disk that it can't show to be safe, but that would take in safe ones, such as exFAT sticks.
+- **Should a book have only one undo record?** Each folder that's passed to `fix` has its own, and they
+  have to be undone latest first. In another order, undo usually says that a file is gone. But if the
+  later fixes happen to bring an old name back, it counts that as undone, and undoing them then loses the
+  name. Keeping one record would mean letting the program look above the folder that it's given.
+- **Should other names that Windows can't store be reported?** They aren't, since the spec asks only
+  about case, accents and length. So `aux.txt` and `hỏi?.txt` pass, as does `x.` beside `x`, which
+  Windows takes for the same name. `con. mèo.txt` is reserved already, and still is once it's cut.
+- **May a cut change what a name says?** It may: `Chương 12.docx` can become `Chương 1.docx`, and a Mac
+  document that's really a folder loses its `.pages`. The editor sees this before she approves. A cut
+  could keep numbers whole, and folders could have extensions, at the cost of more stuck names.
 - **What does the length limit count?** The spec doesn't say. It counts the bytes of one name as it's
   stored, and not of a whole path. `--unit` chooses another way to count.
 - **Should letters that aren't Vietnamese clash too?** They do, since the printer's computer would
@@ -37,8 +52,10 @@
 - If the plan would be different by the time it's approved, nothing is renamed.
 - If the system refuses one rename, it's reported and left out of the record, and the others go ahead.
 - The names `.vnclash-undo` and `.vnclash-undo.new` are the program's own, in any folder, and aren't
-  checked or renamed. A record that can't be understood stops `fix` and `undo`, and is left as it is.
-- Undo goes by name, so it also works on a file that has been edited, or a folder that has been moved.
+  checked or renamed. Nor is anything in a folder of that name. The second is a draft, which is deleted
+  unread. A record that can't be understood stops `fix` and `undo`, and is left as it is.
+- Undo goes by name, so it also works on a file that has been edited, or a book that has been moved.
+  A rename counts as undone if anything has the old name and nothing has the new one.
   If a name can't be put back, it leaves alone what's inside that folder, and all earlier fixes.
 - `undo` and `forget` exit with 1 while a folder inside has its own record. They don't look for one in
   a folder that the editor may not open.

@@ -66,13 +66,15 @@ the tone of one Vietnamese letter never gives a name that clashes with it.
   notes each name or folder that it can't read. `check` prints every folder's findings.
 - `fix` prints the plan before it asks, and renames only after approval, or with `--yes`. Each rename was
   printed under its folder with both names, and is still in the plan when the folder is read again.
-- Your files are changed only by the kind of rename that refuses to replace. `check` changes nothing.
+- Your files are changed only by asking the disk for a rename that refuses to replace. Not every disk
+  has one, as the end of this page explains. `check` changes nothing.
 
 **The undo record.**
 - `fix` saves its renames before it makes any. Each of its saves keeps the earlier runs, and leaves out
   only renames that the system refused.
-- `undo` reverses only recorded renames. It drops one only once the old name is back, or if you passed
-  `--skip-missing` and the system said that the file is missing.
+- `undo` reverses only recorded renames. It drops one only if it has reversed it, if it found the old
+  name in use and the new one free, or if you passed `--skip-missing` and the file was missing. It goes by
+  names, so it can't tell whether the same file has them.
 - A record that still has runs is replaced by a synced draft that holds them all, and is deleted only
   by `forget`, on approval. One that can't be read is never taken for an empty one.
 
@@ -83,12 +85,14 @@ the tone of one Vietnamese letter never gives a name that clashes with it.
 - Which name of a group stays, what counts as an extension or as reserved by Windows, and that a new
   name is the longest cut with the first free number, and isn't the undo record's.
 - The report's escapes, its lines about links and what couldn't be read, its totals and the exit code.
-- Reading the command line and your answer.
+- Reading the command line and your answer, and finding the records of folders inside the book.
 - The order of the renames and syncs, and so that undo restores every name after a kill, a power cut or
   a disk error at each file operation.
 - That a file which appears at any moment isn't overwritten, and that two commands can run at once.
 
 Refusing to replace is the file system's job. Linux's usual ones do it in one step, and on NFS a hard
 link stands in. There a crash can leave a file with both names, and `undo` asks you to move one away.
-On a file system that offers neither, as some shared folders don't, the name is looked up just before
-the rename, and a file that arrives in that instant could be replaced. Fix a local copy instead.
+A save of the file in the instant that it's renamed can also be lost. On a file system that offers
+neither, as some shared folders don't, the name is looked up just before the rename, and a file that
+arrives in that instant could be replaced. The program can't tell these disks apart, and doesn't warn
+you. Fix a local copy instead.
