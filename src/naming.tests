@@ -57,6 +57,10 @@ test "a cut doesn't come before a mark, even after an invisible space" {
   expect proposal("ba\u{200b}\u{301}n", 5) == "ba"
 }
 
+test "a number may look like the letters that were cut to make room for it" {
+  expect proposal("xß_2\u{301}.pdf", 8, unit: :letters) == "xß_2.pdf"
+}
+
 test "a numbered name fits on Linux when there's no limit" {
   expect proposal("ệ".repeat(85), none) == "ệ".repeat(84) + "_2"
 }
@@ -82,12 +86,14 @@ test "a cut never separates a letter from its marks" (
   proposed = proposal("{stem}.pdf", maximum, unit: unit) else return
   expect unit.measure(proposed) <= maximum and proposed.ends_with(".pdf")
 
-  // What's kept, less any number, starts the old stem, and what's dropped doesn't start with a
-  // mark.
+  // Only the name itself is taken, so it gets a number just when it would fit without a cut.
+  is_numbered = has_room(Limit { maximum, unit }, spelling.compose("{stem}.pdf"))
+  new_stem = unicode.nfd(proposed.trim_suffix(".pdf"))
+  kept = if is_numbered { new_stem.cut_last('_').0 } else { new_stem[..] }
+
+  // What's kept starts the old stem, and what's dropped doesn't start with a mark.
   whole = unicode.nfd(stem)
-  kept = unicode.nfd(proposed.trim_suffix(".pdf"))
-  dropped =
-    whole.strip_prefix(kept) else whole.strip_prefix(kept.cut_last('_').0) else panic("{kept}")
+  dropped = whole.strip_prefix(kept) else panic("{kept}")
   expect not dropped.char_list().first_items(1).any(first => first is '\u{300}'..='\u{36f}')
 }
 
