@@ -426,6 +426,18 @@ test "a folder that can't be opened doesn't stop undo from finding an inner reco
   })
 }
 
+test "fixes of a folder and the book around it lose no old name" with scenarios {
+  with_book(["s/AB", "s/ab"], () => {
+    for command in ["fix book/s", "fix book --limit 1", "fix book --limit 2"] {
+      _ = run_command(command, input: "y\n")
+    }
+
+    expect run_command("undo book/s").exit_code == 0
+    expect run_command("undo book").exit_code == 0
+    expect book_files() == ["s/AB", "s/ab"]
+  })
+}
+
 table Place | path: Str {
   book      | "book"
   chapter   | "book/d"
