@@ -477,6 +477,40 @@ test "whichever folders were fixed, undo and forget finish or name each one that
   })
 }
 
+type Action = fix(maximum: Small?) | undo(skips_missing: Bool)
+type Steps = List<(Place, Action)> where it.size <= 8
+
+// A fix may have renamed the place, so this finds it by the file "+" that it holds.
+fn Place.path_now(self) -> Text {
+  files = main_host().edit_disk(disk => disk.files)
+  markers = files.filter((_, contents) => "book/{contents.utf8_lossy()}" == "{@path}/+")
+  markers.keys()[0].trim_suffix("/+")
+}
+
+test "in whatever order folders are fixed and undone, every old name can be had back" (steps: Steps)
+    with scenarios {
+  paths: List<Text> = ["+", "D/+", "D/long", "d/+", "d/AB", "d/ab", "d/e/+", "d/e/CD", "d/e/cd"]
+  with_book(paths, () => {
+    for (place, action) in steps {
+      folder = place.path_now()
+      _ = run_command(match action {
+        :fix(none) => "fix {folder} -y"
+        :fix(some(most)) => "fix {folder} -y --limit {most}"
+        :undo(false) => "undo {folder}"
+        :undo(true) => "undo {folder} --skip-missing"
+      })
+    }
+
+    // The editor doesn't remember the order, so she goes round the folders until no record is left.
+    for _ in steps {
+      if folders_with_records().is_empty() { break }
+      for place in Place.all { _ = run_command("undo {place.path_now()}") }
+    }
+
+    expect book_files() == paths
+  })
+}
+
 // `simulate` tries a kill, a power loss and a failing disk at each file operation.
 test "whatever fails in a fix, undo gives back every name" with scenarios {
   with_book(nested, () => {
