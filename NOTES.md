@@ -6,10 +6,6 @@
   overwritten. On NFS, a save of the old name in that instant is lost, and a crash can leave both names.
   `fix` goes ahead with no warning, because Stet doesn't tell it which kind of rename a disk has. It could
   refuse any disk that it can't show to be safe, but that would take in safe ones, such as exFAT sticks.
-- **Should a book have only one undo record?** Each folder that's passed to `fix` has its own, and they
-  have to be undone latest first. In another order, undo usually says that a file is gone. But if the
-  later fixes happen to bring an old name back, it counts that as undone, and undoing them then loses the
-  name. Keeping one record would mean letting the program look above the folder that it's given.
 - **Should other names that Windows can't store be reported?** They aren't, since the spec asks only
   about case, accents and length. So `aux.txt` and `hỏi?.txt` pass, as does `x.` beside `x`, which
   Windows takes for the same name. `con. mèo.txt` is reserved already, and still is once it's cut.
@@ -30,6 +26,8 @@
 5. Shortening a name never separates a letter from its marks.
 6. Nothing is renamed until I approve, and then only what I was shown.
 7. Whenever the program or the computer stops, I can still get every old name back.
+8. In whatever order I fix and undo a book and the folders inside it, I can still get every old name back.
+9. The program never looks above the folder that it's given.
 
 ## Other rules
 - Names are compared only within one folder. The name of the book's own folder isn't checked.
@@ -57,6 +55,8 @@
 - Undo goes by name, so it also works on a file that has been edited, or a book that has been moved.
   A rename counts as undone if anything has the old name and nothing has the new one.
   If a name can't be put back, it leaves alone what's inside that folder, and all earlier fixes.
-- `undo` and `forget` exit with 1 while a folder inside has its own record. They don't look for one in
-  a folder that the editor may not open.
-- Commands on the same folder take turns.
+- A draft in a folder inside counts as that folder's own record. No command looks for a record in a
+  folder that the editor may not open. Any other error in looking for one stops the command.
+- Commands on the same folder take turns, but those on a folder and one inside it don't. If a folder
+  inside is fixed during an `undo`, which then can't find a name, the undo stops and names that folder.
+  What it was undoing stays in the record, even with `--skip-missing`.

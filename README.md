@@ -37,8 +37,9 @@ Links are listed, and never followed or rewritten, with a warning if a rename ma
 that isn't UTF-8, one that the disk lists but can't find, and a folder that can't be opened are
 reported for you to mend by hand.
 
-Each folder that you pass to `fix` has its own undo record. If you've also fixed a folder inside the
-book, `undo` and `forget` name it, so that you can run them there too. Undo the latest fix first.
+Each folder that you pass to `fix` has its own undo record, and you needn't remember their order. While
+a folder inside has one, `fix` and `undo` change nothing, and name that folder so that you can run `undo`
+or `forget` there first. `forget` names it too, after it has deleted the book's own record.
 
 The exit code is 0 if all is well, 1 if problems remain or you declined, and 2 after an error.
 
@@ -77,6 +78,8 @@ the tone of one Vietnamese letter never gives a name that clashes with it.
   names, so it can't tell whether the same file has them.
 - A record that still has runs is replaced by a synced draft that holds them all, and is deleted only
   by `forget`, on approval. One that can't be read is never taken for an empty one.
+- `fix` and `undo` change a name or save a record only if their latest search found no record in a folder
+  inside. The search is only tested, and so is that any order of fixes and undos keeps every old name.
 
 ## What's only tested
 - Where one letter ends, which letters outside the table clash, and lengths that aren't in bytes. The
@@ -85,7 +88,7 @@ the tone of one Vietnamese letter never gives a name that clashes with it.
 - Which name of a group stays, what counts as an extension or as reserved by Windows, and that a new
   name is the longest cut with the first free number, and isn't the undo record's.
 - The report's escapes, its lines about links and what couldn't be read, its totals and the exit code.
-- Reading the command line and your answer, and finding the records of folders inside the book.
+- Reading the command line and your answer.
 - The order of the renames and syncs, and so that undo restores every name after a kill, a power cut or
   a disk error at each file operation.
 - That a file which appears at any moment isn't overwritten, and that two commands can run at once.

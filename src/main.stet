@@ -26,6 +26,15 @@ claim never uses renaming.apply except [fix]
 claim never uses record.save except [renaming.apply, renaming.undo]
 claim never uses record.remove except [record.save, forget]
 
+// A folder's names and record stay as they are while one inside it has its own record. So an inner
+// record is always the newer, and is undone first.
+claim before io.Folder.rename_new(_, _, _) { has_found_no_inner_record() }
+claim before record.save(_, _) { has_found_no_inner_record() }
+
+spec fn has_found_no_inner_record() -> Bool {
+  last record.find_inner returned folders and folders.is_empty()
+}
+
 // Finds filenames that would clash or be too long on another computer, and renames them safely.
 type Command =
   | check(folder: cli.File, CheckOptions)  // report problems and propose renames, changing nothing
@@ -113,7 +122,7 @@ fn fix(folder: Path, limit: Limit, is_preapproved: Bool) -> Outcome {
     }
   }
 
-  claim before ask_approval(_) { has_printed_survey(limit) }
+  claim before ask_approval(_) { has_printed_survey(limit) and has_found_no_inner_record() }
 
   claim never uses files except [files.read, io.Folder.open_to_edit, io.Folder.lock, renaming.apply]
 
@@ -122,14 +131,16 @@ fn fix(folder: Path, limit: Limit, is_preapproved: Bool) -> Outcome {
   io.write_stdout(report.of(shown, limit))
   renames = shown.renames()
   if renames.is_empty() { return outcome_of(shown) }
-  if not is_preapproved and not ask_approval("Make these renames?") {
-    io.write_stdout("Nothing was renamed.\n")
-    return :problems_left
+  if not is_preapproved {
+    if report_inner_records(book, :first) is :problems_left { return rename_nothing() }
+    if not ask_approval("Make these renames?") { return rename_nothing() }
   }
 
   // The editor may have taken a long time to answer.
   _lock = book.lock()
-  if survey.of(book, limit).renames() != renames {
+  latest = survey.of(book, limit)
+  if report_inner_records(book, :first) is :problems_left { return rename_nothing() }
+  if latest.renames() != renames {
     fail error.other("the folder has changed since the plan was made, so nothing was renamed")
   }
 
@@ -143,13 +154,21 @@ fn fix(folder: Path, limit: Limit, is_preapproved: Bool) -> Outcome {
   outcome
 }
 
+fn rename_nothing() -> Outcome {
+  io.write_stdout("Nothing was renamed.\n")
+  :problems_left
+}
+
 fn undo(folder: Path, skips_missing: Bool) -> Outcome {
   book = io.Folder.open_to_edit(folder)
   _lock = book.lock()
   undone = renaming.undo(book, skips_missing)
   io.write_stdout(report.of_undone(undone))
-  inner = report_inner_records(book)
-  if undone.refusals.is_empty() { inner } else { :problems_left }
+  if undone.refusals.is_empty() and undone.waits_for.is_empty() {
+    :all_well
+  } else {
+    :problems_left
+  }
 }
 
 fn forget(folder: Path, is_preapproved: Bool) -> Outcome {
@@ -164,14 +183,14 @@ fn forget(folder: Path, is_preapproved: Bool) -> Outcome {
   _lock = book.lock()
   record.remove(book)
   io.write_stdout("The folder has no undo record now.\n")
-  report_inner_records(book)
+  report_inner_records(book, :too)
 }
 
-// Undo and forget only use the book's own record, so the editor has to be told of any other.
-fn report_inner_records(book: io.Folder) -> Outcome {
+// A command only uses the book's own record, so the editor has to be told of any other.
+fn report_inner_records(book: io.Folder, when: report.When) -> Outcome {
   folders = record.find_inner(book)
   if folders.is_empty() { return :all_well }
-  io.write_stdout(report.of_inner_records(folders))
+  io.write_stdout(report.of_inner_records(folders, when))
   :problems_left
 }
 

@@ -387,8 +387,8 @@ test "forget deletes only the record, on approval" with scenarios {
   })
 }
 
-fn inner_record_line(folder: Str) -> Text {
-  "\"{folder}\" has its own undo record, so run `vnclash undo` or `vnclash forget` on it too."
+fn inner_record_line(folder: Str, when: Str = "first") -> Text {
+  "\"{folder}\" has its own undo record, so run `vnclash undo` or `vnclash forget` on it {when}."
 }
 
 test "undo and forget point to a folder inside that was fixed by itself" with scenarios {
@@ -396,24 +396,86 @@ test "undo and forget point to a folder inside that was fixed by itself" with sc
     expect run_command("fix book/d -y").exit_code == 0
     expect run_command("undo book") == printed(1, ["Restored 0 names.", inner_record_line("d")])
     expect run_command("forget book -y")
-      == printed(1, ["The folder has no undo record now.", inner_record_line("d")])
+      == printed(1, ["The folder has no undo record now.", inner_record_line("d", "too")])
 
     expect run_command("undo book/d") == printed(0, ["Restored 1 name."])
     expect book_files() == ["d/A", "d/a"]
   })
 }
 
+// An earlier version would fix a book while a folder inside it had a record.
 test "undo doesn't just say to skip a file that another folder's fix has renamed" with scenarios {
   with_book(["d/abc"], () => {
-    (earlier, later) = each(("book/d", "book"), ("book", "book/d"))
-    expect run_command("fix {earlier} -y --limit 2").exit_code == 0
-    expect run_command("fix {later} -y --limit 1").exit_code == 0
-    result = run_command("undo {earlier}")
+    expect run_command("fix book/d -y --limit 2").exit_code == 0
+    expect run_with_inner_record_away("fix book -y --limit 1").exit_code == 0
+    result = run_command("undo book/d")
     expect result.exit_code == 1 and result.stdout.contains(later_fix_hint)
 
-    expect run_command("undo {later}").stdout.starts_with("Restored 1 name.")
-    expect run_command("undo {earlier}") == printed(0, ["Restored 1 name."])
+    expect run_with_inner_record_away("undo book") == printed(0, ["Restored 1 name."])
+    expect run_command("undo book/d") == printed(0, ["Restored 1 name."])
     expect book_files() == ["d/abc"]
+  })
+}
+
+fn run_with_inner_record_away(arguments: Str) -> CommandResult {
+  main_host().run_function(() => io.rename("book/d/.vnclash-undo", "away"))
+  result = run_command(arguments)
+  main_host().run_function(() => io.rename("away", "book/d/.vnclash-undo"))
+  result
+}
+
+test "fix and undo change nothing until a folder inside has been undone" with scenarios {
+  paths: List<Text> = ["Bìa.jpg", "bìa.jpg", "s/AB", "s/ab"]
+  with_book(paths, () => {
+    expect run_command("fix book/s --yes").exit_code == 0
+    fixed_inside = book_files()
+    expect run_command(each("fix book --yes", "fix book"), input: "y\n") == printed(1, [
+      `Clash in ".":`,
+      `  keep    "Bìa.jpg"`,
+      `  rename  "bìa.jpg" -> "bìa_2.jpg"`,
+      "Found 5 names: 1 rename proposed.",
+      inner_record_line("s"),
+      "Nothing was renamed.",
+    ])
+    expect book_files() == fixed_inside
+    expect run_command("undo book/s") == printed(0, ["Restored 1 name."])
+
+    expect run_command("fix book --yes").stdout.ends_with("Renamed 2 of 2.\n{undo_hint}")
+    expect run_command("fix book/s --limit 3 --yes").exit_code == 0
+    fixed_twice = book_files()
+    expect run_command(each("undo book", "undo book --skip-missing"))
+      == printed(1, ["Restored 0 names.", inner_record_line("s")])
+    expect book_files() == fixed_twice
+
+    expect run_command("undo book/s") == printed(0, ["Restored 1 name."])
+    expect run_command("undo book") == printed(0, ["Restored 2 names."])
+    expect book_files() == paths
+  })
+}
+
+test "fix names inner records at every depth, but only if it has renames" with scenarios {
+  with_book(["d/e/A", "d/e/a", "s/B", "s/b", "long", "x.jpeg"], () => {
+    for folder in ["d/e", "s"] { expect run_command("fix book/{folder} -y").exit_code == 0 }
+    expect run_command("fix book") == printed(0, ["Found 9 names: nothing to rename."])
+    expect run_command("fix book --limit 5") == run_command("check book --limit 5")
+
+    plan = run_command("check book --limit 3").stdout
+    expect run_command("fix book --limit 3").stdout
+      == "{plan}{inner_record_line("d/e")}\n{inner_record_line("s")}\nNothing was renamed.\n"
+  })
+}
+
+test "a record that appears inside during the question stops the fix" with scenarios {
+  // Only with the second of these does the inner fix change the book's plan too.
+  with_book(["A", "a", "s/LONG", each("s/x", "s/long")], () => {
+    process = start_command("fix book")
+    expect becomes_true(1s, () => process.stderr().contains("[y/N]"))
+    expect run_command("fix book/s -y --limit 3").exit_code == 0
+    fixed_inside = book_files()
+    process.type_text("y\n")
+    expect process.wait_for_exit(1m) == 1
+    expect process.stdout().ends_with("{inner_record_line("s")}\nNothing was renamed.\n")
+    expect book_files() == fixed_inside
   })
 }
 
@@ -470,7 +532,9 @@ test "whichever folders were fixed, undo and forget finish or name each one that
     left = folders_with_records()
     expect result.exit_code == if left.is_empty() { 0 } else { 1 }
     for folder in left.filter(it => not it.is_empty()) {
-      expect result.stdout.contains(inner_record_line(folder))
+      expect result.stdout.contains(
+        inner_record_line(folder, if forgets { "too" } else { "first" })
+      )
     }
 
     if left.is_empty() and not forgets { expect book_files() == paths }
@@ -580,5 +644,23 @@ test "two commands at once act as if one ran after the other" (
     expect run_command("fix book -y").exit_code == 0
     for path in ["Long", "long"] { add_file(path) }
     check_concurrent(first.arguments, second.arguments, busy: ["the folder has changed"])
+  })
+}
+
+test "a folder that's fixed during a command on the book loses no old name" with scenarios {
+  with_book(["s/AB", "s/ab"], () => {
+    expect run_command("fix book -y").exit_code == 0
+    outer = each("fix book -y --limit 3", "undo book", "undo book --skip-missing")
+    operation = each(1..=150)
+    (_, inner) = sim.pause_at_file_operation(
+      operation,
+      1m,
+      () => run_command(outer),
+      _ => run_command("fix book/s -y --limit 3"),
+    )
+
+    if operation == 150 { expect inner is none }
+    for folder in ["book/s", "book"] { expect run_command("undo {folder}").exit_code == 0 }
+    expect book_files() == ["s/AB", "s/ab"]
   })
 }

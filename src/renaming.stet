@@ -56,9 +56,11 @@ pub fn apply(book: io.Folder, renames: [Rename]) -> List<Refusal> {
   // An undo mustn't take someone else's file for one that was renamed. After `other`, the rename
   // may have been made, so it stays in the record.
   not_made = Set.of(refusals.filter(refusal => refusal.reason is not :other).map(it => it.rename))
+  prove every rename in not_made { was_refused(rename) }
   if not not_made.is_empty() {
     _ = history.runs.pop()
     made = renames.filter(rename => not not_made.has(rename))
+    prove every rename in renames { made.has(rename) or was_refused(rename) }
     if not made.is_empty() { history.runs.push(Run { renames: made }) }
     record.save(book, history)
   }
@@ -84,6 +86,7 @@ pub data Undone {
   restored_count: Int = 0,
   skipped: List<Rename> = [],
   refusals: List<Refusal> = [],  // These stay in the record, for another try.
+  waits_for: List<Text> = [],    // These folders have their own records, which are undone first.
 }
 
 // Gives the old names back, from the newest run to the oldest. It's safe to repeat after a crash.
@@ -110,7 +113,10 @@ pub fn undo(book: io.Folder, skips_missing: Bool) -> Undone {
     }
   }
 
-  var history = record.load(book), undone = Undone {}
+  var undone = Undone { waits_for: record.find_inner(book) }
+  if not undone.waits_for.is_empty() { return undone }
+
+  var history = record.load(book)
   spec at_first = history
   loop {
     invariant history.runs.is_prefix_of(at_first.runs)
@@ -118,8 +124,16 @@ pub fn undo(book: io.Folder, skips_missing: Bool) -> Undone {
     invariant keeps_what_is_owed(at_first, history, skips_missing)
 
     if history.runs.pop() is some(run) {
+      restored_before = undone.restored_count
       left = undo_run(book, run, skips_missing, edit undone)
       if not left.is_empty() { history.runs.push(Run { renames: left }) }
+
+      // A fix of a folder inside doesn't wait for the book's lock, so it may just have changed a
+      // name that wasn't found. Then the whole run stays in the record, as it does after a crash.
+      if undone.restored_count - restored_before < run.renames.size {
+        undone.waits_for = record.find_inner(book)
+        if not undone.waits_for.is_empty() { return undone }
+      }
     }
 
     record.save(book, history)

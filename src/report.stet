@@ -178,11 +178,15 @@ pub fn of_undone(undone: Undone) -> Text {
   }
 
   text.add("Restored {undone.restored_count.with_noun("name", "names")}.\n")
+  text.add(of_inner_records(undone.waits_for, :first))
   if undone.refusals.is_empty() { text } else { text + "The rest are still in the undo record.\n" }
 }
 
-pub fn of_inner_records(folders: [Text]) -> Text {
-  advice = "has its own undo record, so run `vnclash undo` or `vnclash forget` on it too."
+// Whether a folder inside has to be dealt with before this one, or just as well as it.
+pub type When = first | too
+
+pub fn of_inner_records(folders: [Text], when: When) -> Text {
+  advice = "has its own undo record, so run `vnclash undo` or `vnclash forget` on it {when.name}."
   folders.map(folder => "{quote_path(folder)} {advice}\n").join("")
 }
 
