@@ -49,6 +49,12 @@ test "names that are cut to the same stem don't clash" {
     == ["Chapter 2 -> Chapter", "chapter 1 -> chapt_2", "chapter 3 -> chapt_3"]
 }
 
+test "chapters keep their numbers when they're cut" {
+  chapters = List.filled_by(24, index => file("Chương {index + 1}.docx"))
+  expect summary(chapters, 15)
+    == List.filled_by(15, index => "Chương {index + 10}.docx -> Chươn {index + 10}.docx")
+}
+
 expect summary([file("a.jpeg")], 5) == ["a.jpeg stuck"]
 
 type Small = Int where 1 <= it <= 16
