@@ -100,3 +100,63 @@ test "a plan mends a folder with the fewest renames" (
   expect after.all(name => limit.allows(name))
   expect Set.of(after.map(name => unicode_key(name))).size == after.size
 }
+
+// Returns each run of digits in the text, in order.
+fn digit_runs(text: Str) -> List<Text> {
+  spaced = text.bytes.map(byte => if byte.is_digit() { byte } else { ' ' })
+  spaced.words().map(run => run.utf8_lossy())
+}
+
+// This follows the owner's words, and tries every ending in turn.
+fn model_serial(title: Str) -> Text {
+  if title.bytes.last() is not some('0'..='9') { return "" }
+  endings = List.filled_by(title.size, at => title.bytes[at..].utf8_lossy())
+  endings.filter(ending => ending.bytes.all(byte => "0123456789 .-_".bytes.has(byte)))[0]
+}
+
+table Numbered | text: Str {
+  letter       | "a"
+  tone_apart   | "e\u{301}"
+  digit        | "7"
+  digits       | "10"
+  wide_digit   | "５"
+  space        | " "
+  dot          | "."
+  hyphen       | "-"
+  underscore   | "_"
+}
+
+type NumberedTitle = List<Numbered> where 1 <= it.size <= 8
+
+test "a new name keeps its serial, and shows no part of a number, nor two joined" (
+  titles: List<NumberedTitle>,
+  kind: Kind,
+  unit: Unit,
+) {
+  extension = if kind is :folder { "" } else { ".c" }
+  names = titles.map(pieces => pieces.map(piece => piece.text).join("") + extension)
+  with_twins = Set.of(names + names.map(name => unicode.upper(name)))
+  entries = with_twins.map(name => Entry { name, kind })
+  for maximum in 1..=16 {
+    for verdict in findings(entries, Limit { maximum, unit }).flat_map(it => it.verdicts) {
+      :becomes(name) = verdict.fate else continue
+      old_title = verdict.entry.name[..verdict.entry.name.size - extension.size]
+      new_title = name[..name.size - extension.size]
+
+      // The title may end in a free number, which is at most one for each old name and new name.
+      (untagged, tag) = new_title.cut_last('_')
+      may_be_tagged = tag?.parse_digits(10) is some(number) and 2 <= number <= 2 * entries.size
+      expect keeps_numbers(old_title, new_title)
+        or (may_be_tagged and keeps_numbers(old_title, untagged))
+    }
+  }
+}
+
+// The new title has the old one's first few numbers, and then its serial.
+fn keeps_numbers(old_title: Str, new_title: Str) -> Bool {
+  serial = model_serial(old_title)
+  start = new_title.strip_suffix(serial) else return false
+  kept = digit_runs(start)
+  digit_runs(old_title).first_items(kept.size) == kept
+    and digit_runs(new_title) == kept + digit_runs(serial)
+}
