@@ -9,9 +9,6 @@
 - **Should other names that Windows can't store be reported?** They aren't, since the spec asks only
   about case, accents and length. So `aux.txt` and `hỏi?.txt` pass, as does `x.` beside `x`, which
   Windows takes for the same name. `con. mèo.txt` is reserved already, and still is once it's cut.
-- **May a cut change what a name says?** It may: `Chương 12.docx` can become `Chương 1.docx`, and a Mac
-  document that's really a folder loses its `.pages`. The editor sees this before she approves. A cut
-  could keep numbers whole, and folders could have extensions, at the cost of more stuck names.
 - **What does the length limit count?** The spec doesn't say. It counts the bytes of one name as it's
   stored, and not of a whole path. `--unit` chooses another way to count.
 - **Should letters that aren't Vietnamese clash too?** They do, since the printer's computer would
@@ -28,6 +25,7 @@
 7. Whenever the program or the computer stops, I can still get every old name back.
 8. In whatever order I fix and undo a book and the folders inside it, I can still get every old name back.
 9. The program never looks above the folder that it's given.
+10. A new name keeps its serial, and never shows part of a run of digits, or two runs joined into one.
 
 ## Other rules
 - Names are compared only within one folder. The name of the book's own folder isn't checked.
@@ -41,10 +39,11 @@
 - Otherwise a new name avoids every name that's in its folder now, even one that's about to change.
   It takes the first free number of `_2`, `_3` and so on, if it needs one. If there's no room for
   that number, it's cut further, to the longest name that's free.
-- A new name keeps its extension and its first letter, and is at most 255 bytes. If there's no such
-  name, the old one is reported as stuck, and the other renames go ahead.
+- A new name keeps its first letter, its serial and its extension, and is at most 255 bytes. One that
+  starts with a number keeps all of it. If there's no such name, the old one is reported as stuck, and
+  the other renames go ahead.
 - An extension is a last dot and 1 to 10 ASCII letters or digits, with any `.tar` before it. A folder
-  has none.
+  has none. So a file that's just called `Hình 3.12` has the serial ` 3`, and can become `Hình 3_2.12`.
 - A cut never ends on a space or a dot, and never makes a name that Windows reserves, such as con.txt.
 - Approval is y, yes, c or có, in any case. Anything else, or the end of input, declines.
 - If the plan would be different by the time it's approved, nothing is renamed.

@@ -33,6 +33,13 @@ Build it on Linux with `stet release -o out/vnclash`, and put out/ on your PATH.
 `--limit N` is the greatest length of a name. It counts bytes, unless you pass `--unit letters`, for
 letters as you see them, or `--unit decomposed`, for bytes on a computer that stores accents separately.
 
+A new name keeps its serial. If a name without its extension ends in a digit from 0 to 9, that's its
+longest ending of digits, spaces, dots, hyphens and underscores, such as ` 3.12` in `Hình 3.12.tif`. Only
+what comes before it is cut, so `Chương 12.docx` becomes `Chươn 12.docx`, and any `_2` goes after it. A
+cut never parts two digits, or brings two together. A name that can't be made to fit that way is stuck,
+for you to mend by hand. A cut may still shorten a word, drop a whole number from the middle of a name,
+or take `.pages` off a folder, so read the plan before you approve it.
+
 Links are listed, and never followed or rewritten, with a warning if a rename may break one. A name
 that isn't UTF-8, one that the disk lists but can't find, and a folder that can't be opened are
 reported for you to mend by hand.
@@ -56,8 +63,9 @@ the tone of one Vietnamese letter never gives a name that clashes with it.
 - The names that stay are within the limit and don't clash, and a name within the limit changes only if
   one that it clashes with stays. So no plan could rename fewer.
 - Every new name is within the limit, and makes no new clash.
-- A new name is whole letters from the start of the old one, with its accents composed, then any number
-  and the extension. A cut never comes before a Vietnamese mark, or after a space or a dot.
+- A new name is whole letters from the start of the old one, with its accents composed, then its whole
+  serial, any number and the extension. A cut never comes before a Vietnamese mark, after a space or a
+  dot, or between two digits, and never brings two digits together.
 - A name is stuck only if every cut that fits is in use or reserved by Windows, and the numbers are in
   use up to one that leaves no room for its shortest cut. A number counts as in use if it's on any cut
   of that name, or on a stem that clashes with one.

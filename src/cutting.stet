@@ -1,4 +1,4 @@
-// Shortens a name, keeping its extension and each of its letters whole.
+// Shortens a name, keeping its serial, its extension and each of its letters and numbers whole.
 import ./length { Limit }
 import ./spelling
 
@@ -11,26 +11,31 @@ const max_extension_letters = 10
 // An old name with its accents composed. Only the stem is ever cut.
 pub type Parts {
   pub readonly stem: Text,
+  pub readonly serial: Text,  // such as " 3.12" in "Hình 3.12.tif"
   pub readonly extension: Text,
   pub readonly cuts: List<Size>,
 }
-  claim are_all_cuts(@stem, @cuts)
+  claim are_all_cuts(@stem, @serial, @cuts)
 
 pub fn Parts.of(name: Str, is_folder: Bool) -> Parts {
-  claim result.stem + result.extension == spelling.compose(name)
+  claim result.stem + result.serial + result.extension == spelling.compose(name)
+  claim is_serial_after(result.stem, result.serial)
   claim if is_folder { result.extension.is_empty() }
   claim result.extension.is_empty() or result.extension[0] == '.'
   claim result.extension.size <= ".tar.".size + 10
 
   composed = spelling.compose(name)
   at = if is_folder { composed.size } else { extension_start(composed) }
-  Parts { stem: composed[..at], extension: composed[at..], cuts: find_cuts(composed[..at]) }
+  start = serial_start(composed[..at])
+  (stem, serial) = (composed[..start], composed[start..at])
+  Parts { stem, serial, extension: composed[at..], cuts: find_cuts(stem, serial) }
 }
 
 pub fn Parts.name(self, end: Size, number: Int?) -> Text {
   claim end <= @stem.size and result.bytes == @spelled(end, number)
 
-  if number is some(n) { "{@stem[..end]}_{n}{@extension}" } else { @stem[..end] + @extension }
+  title = @stem[..end] + @serial
+  if number is some(n) { "{title}_{n}{@extension}" } else { title + @extension }
 }
 
 pub fn has_room(limit: Limit, name: Str) -> Bool {
@@ -43,7 +48,7 @@ pub fn has_room(limit: Limit, name: Str) -> Bool {
 // Returns where the longest start of the stem ends that leaves room for the number.
 pub fn cut_to_fit(parts: Parts, number: Int?, limit: Limit) -> Size? {
   claim if result is some(end) {
-    keeps_letters_whole(parts.stem, end) and has_room(limit, parts.name(end, number))
+    may_end_at(parts, end) and has_room(limit, parts.name(end, number))
   }
 
   claim if result is none { leaves_no_room(parts, number, limit) }
@@ -55,17 +60,17 @@ pub fn cut_to_fit(parts: Parts, number: Int?, limit: Limit) -> Size? {
 }
 
 // Returns each place where the stem may be cut, in order.
-fn find_cuts(stem: Str) -> List<Size> {
-  claim are_all_cuts(stem, result)
+fn find_cuts(stem: Str, serial: Str) -> List<Size> {
+  claim are_all_cuts(stem, serial, result)
 
   letters = spelling.letters(stem)
   var ends = List<Size>(), end: Size = 0
   for index, letter in letters {
     invariant end == spelling.joined(letters[..index]).size
-    invariant every earlier in ends { is_cut(stem, earlier) and ends[0] <= earlier <= end }
+    invariant every earlier in ends { is_cut(stem, serial, earlier) and ends[0] <= earlier <= end }
     invariant every count in 1..=index {
       at = spelling.joined(letters[..count]).size
-      if is_cut(stem, at) { ends.has(at) }
+      if is_cut(stem, serial, at) { ends.has(at) }
     }
 
     end += letter.size
@@ -75,10 +80,21 @@ fn find_cuts(stem: Str) -> List<Size> {
     is_before_mark =
       stem.bytes.decode_char(end) is some((next, _)) and next is '\u{300}'..='\u{36f}'
     prove is_before_mark == starts_with_mark(stem.bytes[end..])
-    if stem[end - 1] is not ' ' | '.' and not is_before_mark { ends.push(end) }
+    changes_number = stem[end - 1].is_digit()
+      and (stem.get(end) is some('0'..='9') or serial.get(0) is some('0'..='9'))
+    if stem[end - 1] is not ' ' | '.' and not is_before_mark and not changes_number {
+      ends.push(end)
+    }
   }
 
   ends
+}
+
+// Returns where the serial of a name without its extension starts, or else its size.
+fn serial_start(title: Str) -> Size {
+  if title.bytes.last() is not some('0'..='9') { return title.size }
+  before = title.bytes.find_last_where(byte => byte is not '0'..='9' | ' ' | '.' | '-' | '_')
+  if before is some(at) { at + 1 } else { 0 }
 }
 
 // Returns where an ending such as .docx or .tar.gz starts, or else the name's size.
@@ -99,34 +115,49 @@ fn extension_start(name: Str) -> Size {
 
 spec fn Parts.spelled(self, end: Int, number: Int?) -> [u8] {
   tag = if number is some(n) { "_{n}".bytes } else { [] }
-  @stem.bytes[..end.clamp(0, @stem.size)] + tag + @extension.bytes
+  @stem.bytes[..end.clamp(0, @stem.size)] + @serial.bytes + tag + @extension.bytes
 }
 
-// The name is whole letters from the start of the stem, then any number, and then the extension.
+// The name is whole letters from the start of the stem, the serial, any number and the extension.
 pub spec fn is_made_from(parts: Parts, name: Str) -> Bool {
   any end in 0..=parts.stem.size {
-    keeps_letters_whole(parts.stem, end)
-      and any number: Int? { name.bytes == parts.spelled(end, number) }
+    may_end_at(parts, end) and any number: Int? { name.bytes == parts.spelled(end, number) }
   }
 }
 
-pub spec fn keeps_letters_whole(stem: Str, end: Int) -> Bool {
-  end == stem.size or is_cut(stem, end)
+pub spec fn may_end_at(parts: Parts, end: Int) -> Bool {
+  end == parts.stem.size or is_cut(parts.stem, parts.serial, end)
 }
 
 // A cut comes after a whole letter, and never before a mark. Nor does it come after a space or a
-// dot, which Windows would drop from the end of a name, and so could make a clash.
-pub spec fn is_cut(stem: Str, end: Int) -> Bool {
+// dot, which Windows would drop from the end of a name, and so could make a clash. It neither parts
+// two digits nor brings two together.
+pub spec fn is_cut(stem: Str, serial: Str, end: Int) -> Bool {
   0 < end <= stem.size
     and is_end_of_letter(spelling.letters(stem), end)
     and not starts_with_mark(stem.bytes[end..])
     and stem[end - 1] is not ' ' | '.'
+    and not (has_digit_at(stem, end - 1) and has_digit_at(stem, end))
+    and not (has_digit_at(stem, end - 1) and has_digit_at(serial, 0))
 }
 
-spec fn are_all_cuts(stem: Str, ends: [Size]) -> Bool {
-  (every end in ends { is_cut(stem, end) and ends[0] <= end }) and every end in 0..=stem.size {
-    if is_cut(stem, end) { ends.has(end) }
-  }
+spec fn has_digit_at(text: [u8], at: Int) -> Bool { 0 <= at < text.size and text[at] is '0'..='9' }
+
+// If the two together end in a digit, the serial is their longest ending of digits and separators.
+spec fn is_serial_after(stem: [u8], serial: [u8]) -> Bool {
+  if serial.is_empty() { return not has_digit_at(stem, stem.size - 1) }
+  has_digit_at(serial, serial.size - 1)
+    and (every byte in serial { suits_serial(byte) })
+    and (stem.is_empty() or not suits_serial(stem[stem.size - 1]))
+}
+
+spec fn suits_serial(byte: u8) -> Bool { byte is '0'..='9' | ' ' | '.' | '-' | '_' }
+
+spec fn are_all_cuts(stem: Str, serial: Str, ends: [Size]) -> Bool {
+  (every end in ends { is_cut(stem, serial, end) and ends[0] <= end })
+    and every end in 0..=stem.size {
+      if is_cut(stem, serial, end) { ends.has(end) }
+    }
 }
 
 spec fn is_end_of_letter(letters: [Str], end: Int) -> Bool {
@@ -143,10 +174,10 @@ spec fn starts_with_mark(text: [u8]) -> Bool {
 // Neither the whole stem nor its shortest cut fits beside this number.
 pub spec fn leaves_no_room(parts: Parts, number: Int?, limit: Limit) -> Bool {
   not has_room(limit, parts.name(parts.stem.size, number)) and every end in 0..=parts.stem.size {
-    if is_first_cut(parts.stem, end) { not has_room(limit, parts.name(end, number)) }
+    if is_first_cut(parts.stem, parts.serial, end) { not has_room(limit, parts.name(end, number)) }
   }
 }
 
-spec fn is_first_cut(stem: Str, end: Int) -> Bool {
-  is_cut(stem, end) and every earlier in 0..end { not is_cut(stem, earlier) }
+spec fn is_first_cut(stem: Str, serial: Str, end: Int) -> Bool {
+  is_cut(stem, serial, end) and every earlier in 0..end { not is_cut(stem, serial, earlier) }
 }

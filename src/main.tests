@@ -70,6 +70,31 @@ test "the limit can count letters" with scenarios {
   })
 }
 
+test "files, folders and links keep their serials, or are stuck" with scenarios {
+  paths: List<Text> = [
+    "Hình minh họa 07/a.tif",
+    "Trang bìa 12.tif",
+    "trang bìa 12.tif",
+    "Ảnh 2027-01-05.tif",
+  ]
+  with_book(paths, () => {
+    main_host().run_function(() => file_details.make_symlink("x", "book/Liên kết số 45.tif"))
+    expect run_command("check book --limit 17") == printed(1, [
+      `Too long in ".":`,
+      `  rename  "Hình minh họa 07" (folder, 19 bytes) -> "Hình minh h 07"`,
+      `Clash in ".":`,
+      `  keep    "Trang bìa 12.tif"`,
+      `  rename  "trang bìa 12.tif" -> "trang b 12_2.tif"`,
+      `Too long in ".":`,
+      `  stuck   "Ảnh 2027-01-05.tif" (20 bytes): the limit leaves no room for a safe name`,
+      `Too long in ".":`,
+      `  rename  "Liên kết số 45.tif" (link, 23 bytes) -> "Liên kế 45.tif"`,
+      `Link, not followed: "Liên kết số 45.tif" -> "x"`,
+      "Found 6 names: 3 renames proposed, 1 to mend by hand.",
+    ])
+  })
+}
+
 test "a link is reported and not followed, and its name can clash" with scenarios {
   with_book(["A", "a", "b"], () => {
     write_file("outside/x", "")
@@ -135,6 +160,9 @@ const later_fix_hint =
   "If you've since fixed a folder around or inside this one, undo that before you skip anything."
 
 const nested: List<Text> = ["D/x", "d/E/y", "d/e/Z", "d/e/z"]
+
+// The names that a fix gives these, such as dd_2, can be cut again by a limit of 3.
+const nested_longer: List<Text> = ["DD/x", "dd/EE/y", "dd/ee/ZZ", "dd/ee/zz"]
 
 const nested_fixed: List<Text> = [
   ".vnclash-undo",
@@ -308,10 +336,10 @@ test "no name is cut to the record's" with scenarios {
 
 test "undo gives back every name, through several fixes, and leaves no record" with scenarios {
   legacy = system.decode_file_name([0xff])
-  paths = (nested + ["{legacy}/Vie\u{323}\u{302}t", "{legacy}/việt", "d/\n\"long"]).sorted()
+  paths = (nested_longer + ["{legacy}/Vie\u{323}\u{302}t", "{legacy}/việt", "dd/\n\"long"]).sorted()
   with_book(paths, () => {
     expect run_command("fix book -y").stdout.contains("Renamed 4 of 4.")
-    expect run_command("fix book -y --limit 2").stdout.contains("Renamed 6 of 6.")
+    expect run_command("fix book -y --limit 3").stdout.contains("Renamed 6 of 6.")
     expect run_command("undo book") == printed(0, ["Restored 10 names."])
     expect book_files() == paths
     expect run_command("undo book") == printed(0, ["Restored 0 names."])
@@ -441,7 +469,7 @@ test "fix and undo change nothing until a folder inside has been undone" with sc
     expect run_command("undo book/s") == printed(0, ["Restored 1 name."])
 
     expect run_command("fix book --yes").stdout.ends_with("Renamed 2 of 2.\n{undo_hint}")
-    expect run_command("fix book/s --limit 3 --yes").exit_code == 0
+    expect run_command("fix book/s --limit 3 --yes").stdout.contains(`"ab_2" (4 bytes) -> "a_2"`)
     fixed_twice = book_files()
     expect run_command(each("undo book", "undo book --skip-missing"))
       == printed(1, ["Restored 0 names.", inner_record_line("s")])
@@ -607,24 +635,24 @@ test "whatever fails in a fix on a disk like NFS, undo gives back every name" wi
 }
 
 test "whatever fails in a fix, another can follow it, and undo reverses both" with scenarios {
-  with_book(nested, () => {
+  with_book(nested_longer, () => {
     _ = simulate(() => run_command("fix book -y"))
-    expect run_command(each("fix book -y", "fix book -y --limit 2")).stderr == ""
+    expect run_command(each("fix book -y", "fix book -y --limit 3")).stderr == ""
     power_loss()
     expect run_command("undo book").exit_code == 0
-    expect book_files() == nested
+    expect book_files() == nested_longer
   })
 }
 
 test "whatever fails in an undo, the next one finishes it" with scenarios {
-  with_book(nested, () => {
+  with_book(nested_longer, () => {
     expect run_command("fix book -y").exit_code == 0
-    expect run_command("fix book -y --limit 2").exit_code == 0
+    expect run_command("fix book -y --limit 3").exit_code == 0
     _ = simulate(() => run_command("undo book"))
     if each(false, true) { expect run_command("fix book -y").stderr == "" }
     expect run_command("undo book").exit_code == 0
     power_loss()
-    expect book_files() == nested
+    expect book_files() == nested_longer
   })
 }
 

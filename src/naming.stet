@@ -1,7 +1,5 @@
 // Makes up new names that are short enough, and that clash with nothing in their folder.
-import ./cutting {
-  Parts, cut_to_fit, has_room, is_cut, is_made_from, keeps_letters_whole, leaves_no_room,
-}
+import ./cutting { Parts, cut_to_fit, has_room, is_cut, is_made_from, leaves_no_room, may_end_at }
 import ./length { Limit }
 import ./spelling { clash_key }
 
@@ -85,8 +83,10 @@ fn Namer.find_numbered(edit self, parts: Parts) -> Text? {
   }
 }
 
-// Names whose cut stems and extensions clash are one family, and compete for the same numbers.
-fn family_of(parts: Parts, end: Size) -> Text { clash_key("{parts.stem[..end]}/{parts.extension}") }
+// Names that clash once they're cut are one family, and compete for the same numbers.
+fn family_of(parts: Parts, end: Size) -> Text {
+  clash_key("{parts.stem[..end]}{parts.serial}/{parts.extension}")
+}
 
 // Returns the first number that a name can take with as many digits: 2, 10, 100 and so on.
 fn first_of_width(number: Int) -> Int {
@@ -105,7 +105,9 @@ fn find_shorter(parts: Parts, limit: Limit, taken_keys: Set<Text>) -> Text? {
 
   claim if result is none {
     every end in 0..=parts.stem.size {
-      if is_cut(parts.stem, end) { is_ruled_out(parts.name(end, none), limit, taken_keys) }
+      if is_cut(parts.stem, parts.serial, end) {
+        is_ruled_out(parts.name(end, none), limit, taken_keys)
+      }
     }
   }
 
@@ -140,9 +142,7 @@ pub spec fn is_out_of_names(parts: Parts, limit: Limit, taken_keys: Set<Text>) -
 
 spec fn is_out_of_cuts(parts: Parts, limit: Limit, taken_keys: Set<Text>) -> Bool {
   every end in 0..=parts.stem.size {
-    if keeps_letters_whole(parts.stem, end) {
-      is_ruled_out(parts.name(end, none), limit, taken_keys)
-    }
+    if may_end_at(parts, end) { is_ruled_out(parts.name(end, none), limit, taken_keys) }
   }
 }
 
@@ -158,7 +158,7 @@ spec fn is_out_of_numbers(parts: Parts, limit: Limit, taken_keys: Set<Text>) -> 
   }
 }
 
-// The number is in use on a cut of this name, or on a stem and extension that clash with that cut.
+// The number is in use on a cut of this name, or on a name that clashes with that cut.
 spec fn is_number_taken(parts: Parts, number: Int, taken_keys: Set<Text>) -> Bool {
   any end in 0..=parts.stem.size { family_has(family_of(parts, end), number, taken_keys) }
 }

@@ -40,13 +40,15 @@ test "a cut name makes room for its number" {
   expect proposal("chapter one.txt", 11, ["CHAPTER.txt"]) == "chapt_2.txt"
   others: List<Text> = ["abcd"] + List.filled_by(8, index => "ab_{index + 2}")
   expect proposal("abcdef", 4, others) == "a_10"
-  expect proposal("x_2_2_2", 7) == "x_2_2_3"
+  expect proposal("xyz_2_2", 7) == "x_2_2_2"
+  expect proposal("x_2_2_2", 7) is none
 }
 
 test "a cut name is one that Windows can store" {
   expect proposal("mùa. thu", each(5, 6)) == "mùa"
   expect proposal("con mèo.txt", 8) == "co_2.txt"
-  expect proposal("COM1 và COM2", 5) == "COM_2"
+  expect proposal("COM1 và COM", 5) == "COM_2"
+  expect proposal("COM1 và COM2", 5) == "CO2_2"
   expect proposal("..ẩn", each(1, 2, 3)) is none
 
   // Unicode makes one letter of this sign and the space that follows it.
@@ -75,6 +77,35 @@ test "a name is cut further if there's no room for a number" {
   expect proposal("ảnh.jpg", 8, ["ẢN.jpg"]) == "ả.jpg"
 }
 
+test "a cut leaves the serial whole, and a free number goes after it" {
+  expect proposal("Chương 12.docx", 15) == "Chươn 12.docx"
+  expect proposal("Hình minh họa 3.12.tif", 15) == "Hình 3.12.tif"
+  expect proposal("bản in_1 - 2.tar.gz", 14) == "b_1 - 2.tar.gz"
+  expect proposal("trang bìa 12.tif", 17) == "trang b 12_2.tif"
+  expect proposal("Ảnh 2027-01-05.tif", 17) is none
+}
+
+test "a name with nothing before its serial can take a number, but can't be cut" {
+  expect proposal("20270105123456.jpg", 15) is none
+  expect proposal("12.jpg", 8) == "12_2.jpg"
+  expect proposal("12.jpg", 7) is none
+}
+
+test "a cut neither parts two digits nor brings two together" {
+  expect proposal("Chương 25 bản cuối.docx", 15) == "Chương.docx"
+  expect proposal("Chương 25 bản cuối.docx", 16) == "Chương 25.docx"
+  expect proposal("Ảnh 300dpi12.tif", 15) == "Ảnh12.tif"
+  expect proposal("Ảnh 300dpi 12.tif", 16) == "Ảnh 300 12.tif"
+  expect proposal("2027 báo cáo.doc", 7) is none
+}
+
+test "each serial has its own free numbers" {
+  names = ["a 1", "a 1", "a 2"]
+  var namer = Namer.new(Limit {}, Set.of(names.map(name => clash_key(name))))
+  expect names.filter_map(name => namer.propose(name, is_folder: false))
+    == ["a 1_2", "a 1_3", "a 2_2"]
+}
+
 type Small = Int where 1 <= it <= 24
 
 test "a cut never separates a letter from its marks" (
@@ -91,9 +122,10 @@ test "a cut never separates a letter from its marks" (
   new_stem = unicode.nfd(proposed.trim_suffix(".pdf"))
   kept = if is_numbered { new_stem.cut_last('_').0 } else { new_stem[..] }
 
-  // What's kept starts the old stem, and what's dropped doesn't start with a mark.
+  // What's kept starts the old stem, but for the serial, and what's dropped starts with no mark.
   whole = unicode.nfd(stem)
-  dropped = whole.strip_prefix(kept) else panic("{kept}")
+  start = kept.strip_suffix(samples.serial(whole)) else panic("{kept}")
+  dropped = whole.strip_prefix(start) else panic("{kept}")
   expect not dropped.char_list().first_items(1).any(first => first is '\u{300}'..='\u{36f}')
 }
 
@@ -109,6 +141,9 @@ table Whole  | stored: Str        | composed: Str {
   foreign    | "n\u{303}\u{20d7}" | "n\u{303}\u{20d7}"
   flag       | "🇻🇳"               | "🇻🇳"
   space      | " "                | " "
+  hyphen     | "-"                | "-"
+  one        | "1"                | "1"
+  seven      | "7"                | "7"
 }
 
 table Extension | text: Str {
@@ -119,11 +154,6 @@ table Extension | text: Str {
 }
 
 type Title = List<Whole> where 1 <= it.size <= 8
-
-// Returns the names that keep the first one, two or more of these letters.
-fn starts(letters: [Text]) -> List<Text> {
-  List.filled_by(letters.size, index => letters[..=index].join(""))
-}
 
 test "a file or folder keeps whole letters, however much room its number takes" (
   title: Title,
@@ -145,15 +175,14 @@ test "a file or folder keeps whole letters, however much room its number takes" 
     for _ in 0..11 {
       proposed = namer.propose(name, is_folder) else break
       expect unit.measure(proposed) <= maximum and proposed.ends_with(ending)
-      expect starts(letters).has(proposed.trim_suffix(ending).cut('_').0)
+      expect samples.shortenings(letters).has(proposed.trim_suffix(ending).cut('_').0)
     }
   }
 }
 
 // This follows NOTES.md, and tries every name in turn.
 fn model_proposal(letters: [Text], ending: Str, limit: Limit, taken: Set<Text>) -> Text? {
-  stems =
-    starts(letters).filter(stem => stem == letters.join("") or not stem.ends_with(" ")).reversed()
+  stems = samples.shortenings(letters).reversed()
   plain = stems.map(stem => stem + ending).filter(name => limit.allows(name))
 
   var candidates = copy plain.first_items(1)

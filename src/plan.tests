@@ -45,8 +45,10 @@ test "a name that fits once it's composed loses no letter" {
 }
 
 test "names that are cut to the same stem don't clash" {
+  expect summary([file("chapter a"), file("Chapter b"), file("chapter c")], 7)
+    == ["Chapter b -> Chapter", "chapter a -> chapt_2", "chapter c -> chapt_3"]
   expect summary([file("chapter 1"), file("Chapter 2"), file("chapter 3")], 7)
-    == ["Chapter 2 -> Chapter", "chapter 1 -> chapt_2", "chapter 3 -> chapt_3"]
+    == ["Chapter 2 -> Chapt 2", "chapter 1 -> chapt 1", "chapter 3 -> chapt 3"]
 }
 
 test "chapters keep their numbers when they're cut" {
@@ -60,12 +62,12 @@ expect summary([file("a.jpeg")], 5) == ["a.jpeg stuck"]
 type Small = Int where 1 <= it <= 16
 type ShortName = List<Piece> where 1 <= it.size <= 4
 
-// Returns the names that keep only the entry's first letter, with no number or one up to `most`.
+// Returns the names that keep the least that they may of the entry's, with no number or one up to
+// `most`.
 fn shortest_names(entry: Entry, most: Int) -> List<Text> {
   parts = entry.parts()
-  letters = unicode.graphemes(parts.stem).list()
-  first = letters.find_where(letter => letter is not " " | ".") else (letters.size - 1)
-  stem = letters[..=first].join("")
+  letters = unicode.graphemes(parts.stem + parts.serial).map(letter => "{letter}")
+  stem = samples.shortenings(letters)[0]
   [stem + parts.extension]
     + List.filled_by(most - 1, index => "{stem}_{index + 2}{parts.extension}")
 }
@@ -105,13 +107,6 @@ test "a plan mends a folder with the fewest renames" (
 fn digit_runs(text: Str) -> List<Text> {
   spaced = text.bytes.map(byte => if byte.is_digit() { byte } else { ' ' })
   spaced.words().map(run => run.utf8_lossy())
-}
-
-// This follows the owner's words, and tries every ending in turn.
-fn model_serial(title: Str) -> Text {
-  if title.bytes.last() is not some('0'..='9') { return "" }
-  endings = List.filled_by(title.size, at => title.bytes[at..].utf8_lossy())
-  endings.filter(ending => ending.bytes.all(byte => "0123456789 .-_".bytes.has(byte)))[0]
 }
 
 table Numbered | text: Str {
@@ -154,7 +149,7 @@ test "a new name keeps its serial, and shows no part of a number, nor two joined
 
 // The new title has the old one's first few numbers, and then its serial.
 fn keeps_numbers(old_title: Str, new_title: Str) -> Bool {
-  serial = model_serial(old_title)
+  serial = samples.serial(old_title)
   start = new_title.strip_suffix(serial) else return false
   kept = digit_runs(start)
   digit_runs(old_title).first_items(kept.size) == kept

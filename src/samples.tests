@@ -1,4 +1,4 @@
-// Generated names, and a reference to compare keys with.
+// Generated names, and references to compare keys and cuts with.
 import unicode
 
 // There are few pieces, so that generated names often clash.
@@ -26,3 +26,29 @@ pub fn text(pieces: [Piece]) -> Text { pieces.map(piece => piece.text).join("") 
 
 // This is Unicode's definition of a canonical caseless match. It doesn't use the program's table.
 pub fn unicode_key(name: Str) -> Text { unicode.nfd(unicode.fold_full(unicode.nfd(name))) }
+
+// This follows the owner's words, and tries every ending in turn.
+pub fn serial(title: Str) -> Text {
+  if title.bytes.last() is not some('0'..='9') { return "" }
+  endings = List.filled_by(title.size, at => title.bytes[at..].utf8_lossy())
+  endings.filter(ending => ending.bytes.all(byte => "0123456789 .-_".bytes.has(byte)))[0]
+}
+
+// Returns all that a title with these letters may be cut to, from the shortest to the whole title.
+pub fn shortenings(letters: [Text]) -> List<Text> {
+  title = letters.join("")
+  ending = serial(title)
+  var found = List<Text>()
+  for count in 1..letters.size - ending.size {
+    start = letters[..count].join("")
+    if start.ends_with(" ") or start.ends_with(".") { continue }
+    if digits_meet(start, letters[count]) or digits_meet(start, ending) { continue }
+    found.push(start + ending)
+  }
+
+  found + [title]
+}
+
+fn digits_meet(left: Str, right: Str) -> Bool {
+  left.bytes.last() is some('0'..='9') and right.bytes.first() is some('0'..='9')
+}

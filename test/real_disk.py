@@ -108,10 +108,11 @@ def odd_entries():
 
 
 def large_folder_and_a_kill():
-    """Every name here is cut to the same stem."""
+    """Half of the names here keep a serial, and the others are all cut to the same stem."""
     os.mkdir("large")
     for number in range(30_000):
         touch(f"large/Ảnh minh họa cho chương {number:05}.jpg")
+        touch(f"large/Ảnh minh họa cho chương {number:05} mới.jpg")
     fix_and_undo("large", 24)
 
     before = snapshot("large")
