@@ -45,6 +45,8 @@
 - An extension is a last dot and 1 to 10 ASCII letters or digits, with any `.tar` before it. A folder
   has none. So a file that's just called `Hình 3.12` has the serial ` 3`, and can become `Hình 3_2.12`.
 - A cut never ends on a space or a dot, and never makes a name that Windows reserves, such as con.txt.
+  If a number wouldn't mend that, as in con.1_2.txt, the name is cut further. One that's reserved
+  already, such as `con. mèo.txt`, may still be once it's cut.
 - Approval is y, yes, c or có, in any case. Anything else, or the end of input, declines.
 - If the plan would be different by the time it's approved, nothing is renamed.
 - If the system refuses one rename, it's reported and left out of the record, and the others go ahead.

@@ -67,8 +67,8 @@ the tone of one Vietnamese letter never gives a name that clashes with it.
   serial, any number and the extension. A cut never comes before a Vietnamese mark, after a space or a
   dot, or between two digits, and never brings two digits together.
 - A name is stuck only if every cut that fits is in use or reserved by Windows, and the numbers are in
-  use up to one that leaves no room for its shortest cut. A number counts as in use if it's on any cut
-  of that name, or on a stem that clashes with one.
+  use up to one that leaves no room for its shortest cut, or for any that isn't reserved. A number counts
+  as in use if it's on any cut of that name, or on a name that clashes with one.
 
 **From the folder to the renames.**
 - The walk tries every folder that it finds, and plans for every UTF-8 name but the record's own. It

@@ -70,7 +70,7 @@ fn Namer.find_numbered(edit self, parts: Parts) -> Text? {
     invariant number >= 2
       and every lower in 2..number { is_number_taken(parts, lower, @taken_keys) }
 
-    end = try cut_to_fit(parts, number, @limit)
+    end = try cut_for_number(parts, number, @limit)
     first = first_of_width(number)
     edit next = @next_numbers.get_or_insert((family_of(parts, end), first), first)
     if next == number {
@@ -81,6 +81,29 @@ fn Namer.find_numbered(edit self, parts: Parts) -> Text? {
 
     number = next
   }
+}
+
+// Returns where the longest cut ends that leaves room for the number, and makes no reserved name.
+fn cut_for_number(parts: Parts, number: Int, limit: Limit) -> Size? {
+  claim if result is some(end) {
+    may_end_at(parts, end) and can_number(parts, end, number, limit)
+  }
+
+  claim if result is none { has_no_cut_for(parts, number, limit) }
+
+  longest = try cut_to_fit(parts, number, limit)
+  if not cuts_to_device(parts, longest, number) { return longest }
+  parts.cuts.last_where(end => can_number(parts, end, number, limit))
+}
+
+fn can_number(parts: Parts, end: Size, number: Int, limit: Limit) -> Bool {
+  has_room(limit, parts.name(end, number)) and not cuts_to_device(parts, end, number)
+}
+
+// A number doesn't mend a reserved name if the serial has a dot, as in con.1_2.txt.
+fn cuts_to_device(parts: Parts, end: Size, number: Int) -> Bool {
+  is_windows_device(parts.name(end, number))
+    and not is_windows_device(parts.name(parts.stem.size, none))
 }
 
 // Names that clash once they're cut are one family, and compete for the same numbers.
@@ -153,9 +176,14 @@ spec fn is_ruled_out(name: Str, limit: Limit, taken_keys: Set<Text>) -> Bool {
 spec fn is_out_of_numbers(parts: Parts, limit: Limit, taken_keys: Set<Text>) -> Bool {
   any number: Int {
     number >= 2
-      and leaves_no_room(parts, number, limit)
+      and has_no_cut_for(parts, number, limit)
       and every lower in 2..number { is_number_taken(parts, lower, taken_keys) }
   }
+}
+
+spec fn has_no_cut_for(parts: Parts, number: Int, limit: Limit) -> Bool {
+  leaves_no_room(parts, number, limit)
+    or every end in parts.cuts { not can_number(parts, end, number, limit) }
 }
 
 // The number is in use on a cut of this name, or on a name that clashes with that cut.

@@ -55,6 +55,28 @@ test "a cut name is one that Windows can store" {
   expect proposal("a\u{600} bc", 4) == "a"
 }
 
+test "a name is cut further if it would be reserved even with a number" {
+  expect proposal("con ếch.1.txt", each(10, 11, 12)) == "co.1_2.txt"
+  expect proposal("company1.2.txt", 12, ["compa1.2.txt"]) == "co1.2_2.txt"
+
+  // No cut is to blame for these.
+  expect proposal("con.1.txt", none) == "con.1_2.txt"
+  expect proposal("con. mèo.txt", 12) == "con. m_2.txt"
+}
+
+test "no cut, serial and number add up to a name that Windows reserves" {
+  name = each("con", "AUX", "lpt", "com1")
+    + each(" ếch", "\t\tx", "ệ")
+    + each("", "1", ".1", " .1", "1.2")
+  for maximum in 1..=name.size + 4 {
+    var namer = Namer.new(Limit { maximum }, Set())
+    for _ in 0..11 {
+      proposed = namer.propose("{name}.c", is_folder: false) else break
+      expect not is_windows_device(proposed)
+    }
+  }
+}
+
 test "a cut doesn't come before a mark, even after an invisible space" {
   expect proposal("ba\u{200b}\u{301}n", 5) == "ba"
 }
