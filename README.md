@@ -65,7 +65,8 @@ the tone of one Vietnamese letter never gives a name that clashes with it.
 - Every new name is within the limit, and makes no new clash.
 - A new name is whole letters from the start of the old one, with its accents composed, then its whole
   serial, any number and the extension. A cut never comes before a Vietnamese mark, after a space or a
-  dot, or between two digits, and never brings two digits together.
+  dot, or between two digits, and never brings two digits together. So each run of digits that it leaves
+  was a whole run in the old name.
 - A name is stuck only if every cut that fits is in use or reserved by Windows, and the numbers are in
   use up to one that leaves no room for its shortest cut, or for any that isn't reserved. A number counts
   as in use if it's on any cut of that name, or on a name that clashes with one.

@@ -181,3 +181,23 @@ pub spec fn leaves_no_room(parts: Parts, number: Int?, limit: Limit) -> Bool {
 spec fn is_first_cut(stem: Str, serial: Str, end: Int) -> Bool {
   is_cut(stem, serial, end) and every earlier in 0..end { not is_cut(stem, serial, earlier) }
 }
+
+// Wherever a name is cut, each run of digits that's left was a whole run in the old name.
+pub proof fn a_cut_makes_up_no_number(parts: Parts, end: Size, from: Size, to: Size) {
+  require is_serial_after(parts.stem, parts.serial), may_end_at(parts, end)
+
+  spec whole = parts.stem.bytes + parts.serial.bytes
+  spec cut = parts.stem.bytes[..end] + parts.serial.bytes
+  spec shift = if from < end { 0 } else { parts.stem.size - end }
+  claim if is_digit_run(cut, from, to) {
+    is_digit_run(whole, from + shift, to + shift)
+      and cut[from..to] == whole[from + shift..to + shift]
+  }
+}
+
+spec fn is_digit_run(text: [u8], from: Int, to: Int) -> Bool {
+  0 <= from < to <= text.size
+    and (every at in from..to { has_digit_at(text, at) })
+    and not has_digit_at(text, from - 1)
+    and not has_digit_at(text, to)
+}
