@@ -1,22 +1,11 @@
 # Notes
 
 ## Open questions
-- **Should `fix` refuse a disk that can't rename safely?** Rule 1 fails on a disk that has neither hard
-  links nor a rename that refuses to replace: a file that arrives in the instant before a rename is
-  overwritten. On NFS, a save of the old name in that instant is lost, and a crash can leave both names.
-  `fix` goes ahead with no warning, because Stet doesn't tell it which kind of rename a disk has. It could
-  refuse any disk that it can't show to be safe, but that would take in safe ones, such as exFAT sticks.
-- **Should other names that Windows can't store be reported?** They aren't, since the spec asks only
-  about case, accents and length. So `aux.txt` and `hỏi?.txt` pass, as does `x.` beside `x`, which
-  Windows takes for the same name. `con. mèo.txt` is reserved already, and still is once it's cut.
-- **What does the length limit count?** The spec doesn't say. It counts the bytes of one name as it's
-  stored, and not of a whole path. `--unit` chooses another way to count.
-- **Should letters that aren't Vietnamese clash too?** They do, since the printer's computer would
-  still confuse Müller with MÜLLER. The program's own table decides every Vietnamese letter, and
-  Unicode's data decides the rest.
+None.
 
 ## Rules that must always hold
-1. No rename overwrites a file, even one that appeared after the plan was made.
+1. No rename overwrites a file, even one that appeared after the plan was made. README.md names the disks
+   that can't keep this rule, on which `fix` still goes ahead.
 2. Names that differ by a tone mark, like bán and bàn, are never reported as a clash.
 3. Every clash and every name over the limit is reported, and no more names change than have to.
 4. A proposed name is within the limit, and never creates a new clash.
@@ -29,6 +18,7 @@
 
 ## Other rules
 - Names are compared only within one folder. The name of the book's own folder isn't checked.
+- Letters that aren't Vietnamese clash too, as in Müller and MÜLLER. Unicode's data decides those.
 - Case is ignored by full case folding, so ß clashes with ss. hòa and hoà don't clash, and nor do đ and d.
 - Of the names that clash and are within the limit, a folder stays before a file, and a file before a
   link. Then a name with composed accents stays, and then the first in byte order.

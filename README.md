@@ -26,12 +26,13 @@ Build it on Linux with `stet release -o out/vnclash`, and put out/ on your PATH.
 | Command | What it does |
 |-|-|
 | `check FOLDER` | Prints the problems and the plan, and changes nothing. |
-| `fix FOLDER` | Prints the same, and makes the renames if you approve. `--yes` approves in advance. |
+| `fix FOLDER` | Prints the same, and makes the renames if you approve. `--yes` approves in advance. On a shared folder, first read [Disks that can't rename safely](#disks-that-cant-rename-safely). |
 | `undo FOLDER` | Gives back every name that `fix FOLDER` has changed, even after a crash. `--skip-missing` gives up on files that are gone. |
 | `forget FOLDER` | Deletes the undo record, `FOLDER/.vnclash-undo`, so that it doesn't go to the printer. |
 
-`--limit N` is the greatest length of a name. It counts bytes, unless you pass `--unit letters`, for
-letters as you see them, or `--unit decomposed`, for bytes on a computer that stores accents separately.
+`--limit N` is the greatest length of one name, and not of a path. It counts bytes, unless you pass
+`--unit letters`, for letters as you see them, or `--unit decomposed`, for bytes on a computer that stores
+accents separately.
 
 A new name keeps its serial. If a name without its extension ends in a digit from 0 to 9, that's its
 longest ending of digits, spaces, dots, hyphens and underscores, such as ` 3.12` in `Hình 3.12.tif`. Only
@@ -42,7 +43,8 @@ or take `.pages` off a folder, so read the plan before you approve it.
 
 Links are listed, and never followed or rewritten, with a warning if a rename may break one. A name
 that isn't UTF-8, one that the disk lists but can't find, and a folder that can't be opened are
-reported for you to mend by hand.
+reported for you to mend by hand. Names that Windows can't store, such as `aux.txt` and `hỏi?.txt`, aren't
+reported. Nor is `x.` beside `x`, which Windows takes for the same name.
 
 Each folder that you pass to `fix` has its own undo record, and you needn't remember their order. While
 a folder inside has one, `fix` and `undo` change nothing, and name that folder so that you can run `undo`
@@ -102,9 +104,10 @@ the tone of one Vietnamese letter never gives a name that clashes with it.
   a disk error at each file operation.
 - That a file which appears at any moment isn't overwritten, and that two commands can run at once.
 
+## Disks that can't rename safely
 Refusing to replace is the file system's job. Linux's usual ones do it in one step, and on NFS a hard
 link stands in. There a crash can leave a file with both names, and `undo` asks you to move one away.
 A save of the file in the instant that it's renamed can also be lost. On a file system that offers
 neither, as some shared folders don't, the name is looked up just before the rename, and a file that
-arrives in that instant could be replaced. The program can't tell these disks apart, and doesn't warn
-you. Fix a local copy instead.
+arrives in that instant could be replaced. The program can't tell these disks apart, and refusing them
+would shut out USB sticks too, so `fix` goes ahead and doesn't warn you. Fix a local copy instead.
