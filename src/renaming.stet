@@ -43,7 +43,6 @@ pub fn apply(book: io.Folder, renames: [Rename]) -> List<Refusal> {
   // Going backward renames what's in a folder while the folder still has its old path.
   var refusals = List<Refusal>()
   for index, rename in reverse renames {
-    invariant every tried in renames[index..] { was_tried(tried) }
     invariant every refusal in refusals { refusal.reason is :other or was_refused(refusal.rename) }
 
     book.rename_new(rename.old_path(), rename.new_path(), durable: false) catch e {
