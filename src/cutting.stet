@@ -34,8 +34,8 @@ pub fn Parts.of(name: Str, is_folder: Bool) -> Parts {
 pub fn Parts.name(self, end: Size, number: Int?) -> Text {
   claim end <= @stem.size and result.bytes == @spelled(end, number)
 
-  title = @stem[..end] + @serial
-  if number is some(n) { "{title}_{n}{@extension}" } else { title + @extension }
+  n = number else return "{@stem[..end]}{@serial}{@extension}"
+  "{@stem[..end]}{@serial}_{n}{@extension}"
 }
 
 pub fn has_room(limit: Limit, name: Str) -> Bool {

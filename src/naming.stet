@@ -102,7 +102,8 @@ fn can_number(parts: Parts, end: Size, number: Int, limit: Limit) -> Bool {
 
 // A number doesn't mend a reserved name if the serial has a dot, as in con.1_2.txt.
 fn cuts_to_device(parts: Parts, end: Size, number: Int) -> Bool {
-  is_windows_device(parts.name(end, number))
+  parts.serial.has('.')
+    and is_windows_device(parts.name(end, number))
     and not is_windows_device(parts.name(parts.stem.size, none))
 }
 
