@@ -47,7 +47,8 @@ None.
   A rename counts as undone if anything has the old name and nothing has the new one.
   If a name can't be put back, it leaves alone what's inside that folder, and all earlier fixes.
 - A draft in a folder inside counts as that folder's own record. No command looks for a record in a
-  folder that the editor may not open. Any other error in looking for one stops the command.
+  folder that the editor may not open, so `--skip-missing` skips nothing there. Any other error in
+  looking for one stops the command.
 - Commands on the same folder take turns, but those on a folder and one inside it don't. If a folder
   inside is fixed during an `undo`, which then can't find a name, the undo stops and names that folder.
   What it was undoing stays in the record, even with `--skip-missing`.

@@ -390,6 +390,15 @@ test "a file that's gone stays in the record until it's skipped" with scenarios 
   })
 }
 
+test "a folder that's gone is skipped along with what was in it" with scenarios {
+  with_book(nested, () => {
+    expect run_command("fix book -y").exit_code == 0
+    main_host().run_function(() => io.remove_tree("book/d_2"))
+    expect run_command("undo book --skip-missing").exit_code == 0
+    expect book_files() == ["D/x"]
+  })
+}
+
 test "a planted record can't reach outside the book" with scenarios {
   with_book(["a"], () => {
     write_file("outside/x", "")
@@ -513,6 +522,20 @@ test "a folder that can't be opened doesn't stop undo from finding an inner reco
     expect run_command("undo book") == printed(0, ["Restored 0 names."])
     expect run_command("fix book/d -y").exit_code == 0
     expect run_command("undo book") == printed(1, ["Restored 0 names.", inner_record_line("d")])
+  })
+}
+
+test "a record in a folder that can't be listed costs no old name" with scenarios {
+  with_book(["s/t/AB", "s/t/ab"], () => {
+    expect run_command("fix book -y").exit_code == 0
+    expect run_command("fix book/s/t -y --limit 3").exit_code == 0
+    mode = each(0, 0o300, 0o600)
+    main_host().run_function(() => file_details.chmod("book/s", mode))
+    expect run_command("undo book --skip-missing").exit_code == 1
+
+    main_host().run_function(() => file_details.chmod("book/s", 0o700))
+    for folder in ["book/s/t", "book"] { expect run_command("undo {folder}").exit_code == 0 }
+    expect book_files() == ["s/t/AB", "s/t/ab"]
   })
 }
 

@@ -205,7 +205,18 @@ fn undo_run(book: io.Folder, run: Run, skips_missing: Bool, edit undone: Undone)
 // Returns false if the file has its old name already, as it may after a crash.
 fn restore(book: io.Folder, rename: Rename) -> Bool {
   if not book.exists(rename.new_path()) and book.exists(rename.old_path()) { return false }
-  book.rename_new(rename.new_path(), rename.old_path(), durable: false)
+  book.rename_new(rename.new_path(), rename.old_path(), durable: false) catch e {
+    // A file only counts as gone if the folders above it open, since one that doesn't may hide the
+    // record of a later fix.
+    if e.reason is :missing {
+      for folder in folders_above(rename) {
+        if not folder.is_empty() { _ = book.subfolder(folder) }
+      }
+    }
+
+    fail e
+  }
+
   true
 }
 
