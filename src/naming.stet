@@ -86,7 +86,9 @@ fn Namer.find_numbered(edit self, parts: Parts) -> Text? {
 // Returns where the longest cut ends that leaves room for the number, and makes no reserved name.
 fn cut_for_number(parts: Parts, number: Int, limit: Limit) -> Size? {
   claim if result is some(end) {
-    may_end_at(parts, end) and can_number(parts, end, number, limit)
+    may_end_at(parts, end)
+      and has_room(limit, parts.name(end, number))
+      and not cuts_to_device(parts, end, number)
   }
 
   claim if result is none { has_no_cut_for(parts, number, limit) }
