@@ -97,6 +97,7 @@ test "no name is proposed if it would lose its extension or its first letter" {
 test "a name is cut further if there's no room for a number" {
   expect proposal("abc.txt", 6, ["AB.txt"]) == "a.txt"
   expect proposal("ảnh.jpg", 8, ["ẢN.jpg"]) == "ả.jpg"
+  expect proposal("xA_2.pdf", 8, unit: :letters) == "x_2.pdf"
 }
 
 test "a cut leaves the serial whole, and a free number goes after it" {
@@ -139,8 +140,12 @@ test "a cut never separates a letter from its marks" (
   proposed = proposal("{stem}.pdf", maximum, unit: unit) else return
   expect unit.measure(proposed) <= maximum and proposed.ends_with(".pdf")
 
-  // Only the name itself is taken, so it gets a number just when it would fit without a cut.
-  is_numbered = has_room(Limit { maximum, unit }, spelling.compose("{stem}.pdf"))
+  // Only the name itself is taken, so it gets a number just when it would fit without a cut, and
+  // its shortest cut leaves room for one.
+  composed = spelling.compose(stem)
+  shortest = samples.shortenings(unicode.graphemes(composed).map(letter => "{letter}"))[0]
+  limit = Limit { maximum, unit }
+  is_numbered = has_room(limit, "{composed}.pdf") and has_room(limit, "{shortest}_2.pdf")
   new_stem = unicode.nfd(proposed.trim_suffix(".pdf"))
   kept = if is_numbered { new_stem.cut_last('_').0 } else { new_stem[..] }
 
