@@ -15,28 +15,45 @@ None.
 8. In whatever order I fix and undo a book and the folders inside it, I can still get every old name back.
 9. The program never looks above the folder that it's given.
 10. A new name keeps its serial, and never shows part of a run of digits, or two runs joined into one.
+11. With `--windows`, every unfit name is reported, and no name that stays or is proposed is unfit.
+12. Tidying never drops a letter, a mark or a digit, and never joins two words or two numbers.
+13. After an approved `fix --windows` with nothing stuck or refused, `check` with the same options proposes
+    no rename, and lists the same long paths.
+14. No new name is one that Windows reserves, with or without `--windows`.
 
 ## Other rules
 - Names are compared only within one folder. The name of the book's own folder isn't checked.
 - Letters that aren't Vietnamese clash too, as in Müller and MÜLLER. Unicode's data decides those.
 - Case is ignored by full case folding, so ß clashes with ss. hòa and hoà don't clash, and nor do đ and d.
-- Of the names that clash and are within the limit, a folder stays before a file, and a file before a
-  link. Then a name with composed accents stays, and then the first in byte order.
+- Of the names that clash and are neither too long nor unfit, a folder stays before a file, and a file
+  before a link. Then a name with composed accents stays, and then the first in byte order.
 - A name that the disk lists but can't find is planned for as a file. One that's deleted just as its
   folder is read is reported in the same way.
-- A new name stores each Vietnamese letter as one character. If that alone makes a long name fit and
-  clash with nothing, no letter is cut.
+- A name that has to change first has each Vietnamese letter stored as one character. With `--windows`
+  it's then tidied, in this order. Without it, the only tidying is a `_` in front of a reserved name.
+  1. Each longest run of spaces and forbidden characters that has a forbidden one is dropped if it's at
+     either end, or just before a dot. Otherwise it becomes one space if it has a space, and else a hyphen.
+  2. Closing dots and spaces are dropped.
+  3. `_` goes in front if the name is now empty or reserved, or newly starts with a dot.
+- If the tidied name fits and still clashes with its old one, it's used as it is, unless one of its group
+  stays or has already done this, or it clashes with the record's names.
 - Otherwise a new name avoids every name that's in its folder now, even one that's about to change.
   It takes the first free number of `_2`, `_3` and so on, if it needs one. If there's no room for
   that number, it's cut further, to the longest name that's free.
-- A new name keeps its first letter, its serial and its extension, and is at most 255 bytes. One that
-  starts with a number keeps all of it. If there's no such name, the old one is reported as stuck, and
-  the other renames go ahead.
+- A new name keeps the tidied name's first letter, which may be that `_`, its serial and its extension,
+  and is at most 255 bytes. One that starts with a number keeps all of it. If there's no such name, the
+  old one is reported as stuck, and the other renames go ahead.
 - An extension is a last dot and 1 to 10 ASCII letters or digits, with any `.tar` before it. A folder
   has none. So a file that's just called `Hình 3.12` has the serial ` 3`, and can become `Hình 3_2.12`.
 - A cut never ends on a space or a dot, and never makes a name that Windows reserves, such as con.txt.
-  If a number wouldn't mend that, as in con.1_2.txt, the name is cut further. One that's reserved
-  already, such as `con. mèo.txt`, may still be once it's cut.
+  If a number wouldn't mend that, as in con.1_2.txt, the name is cut further.
+- In the rules for Windows a space is U+0020 and a digit is 0 to 9, so con and a tab isn't reserved.
+- A lone unfit name is headed `Not for Windows`, even if it's too long as well. Its reasons follow its
+  other details: forbidden character, closing dot or space, and then reserved name.
+- The paths of files, folders and links are all measured, and a stuck name counts as it is now. Long ones
+  are listed in byte order, and each is one to mend by hand, even if its name is stuck too.
+- A path isn't measured if any name in it isn't UTF-8 or is the record's, or if the disk lists it but
+  can't find it. The path of a folder that can't be opened is measured.
 - Approval is y, yes, c or có, in any case. Anything else, or the end of input, declines.
 - If the plan would be different by the time it's approved, nothing is renamed.
 - If the system refuses one rename, it's reported and left out of the record, and the others go ahead.
