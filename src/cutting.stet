@@ -8,7 +8,7 @@ const max_stored_bytes = 255
 // After a last dot, anything longer is taken for part of a title.
 const max_extension_letters = 10
 
-// An old name with its accents composed. Only the stem is ever cut.
+// A tidied name. Only the stem is ever cut.
 pub type Parts {
   pub readonly stem: Text,
   pub readonly serial: Text,  // such as " 3.12" in "Hình 3.12.tif"
@@ -18,17 +18,16 @@ pub type Parts {
   claim are_all_cuts(@stem, @serial, @cuts)
 
 pub fn Parts.of(name: Str, is_folder: Bool) -> Parts {
-  claim result.stem + result.serial + result.extension == spelling.compose(name)
+  claim result.stem + result.serial + result.extension == name
   claim is_serial_after(result.stem, result.serial)
   claim if is_folder { result.extension.is_empty() }
   claim result.extension.is_empty() or result.extension[0] == '.'
   claim result.extension.size <= ".tar.".size + 10
 
-  composed = spelling.compose(name)
-  at = if is_folder { composed.size } else { extension_start(composed) }
-  start = serial_start(composed[..at])
-  (stem, serial) = (composed[..start], composed[start..at])
-  Parts { stem, serial, extension: composed[at..], cuts: find_cuts(stem, serial) }
+  at = if is_folder { name.size } else { extension_start(name) }
+  start = serial_start(name[..at])
+  (stem, serial) = (name[..start], name[start..at])
+  Parts { stem, serial, extension: name[at..], cuts: find_cuts(stem, serial) }
 }
 
 pub fn Parts.name(self, end: Size, number: Int?) -> Text {

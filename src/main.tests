@@ -715,3 +715,13 @@ test "a folder that's fixed during a command on the book loses no old name" with
     expect book_files() == ["s/AB", "s/ab"]
   })
 }
+
+test "without --windows, a reserved name is mended only if it has to change" with scenarios {
+  with_book(["Ai?.txt", "Bìa", "Bìa.", "aux.txt", "con.mèo đen.txt"], () => {
+    expect run_command("check book --limit 11") == printed(1, [
+      `Too long in ".":`,
+      `  rename  "con.mèo đen.txt" (17 bytes) -> "_con.m.txt"`,
+      "Found 5 names: 1 rename proposed.",
+    ])
+  })
+}

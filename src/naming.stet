@@ -2,6 +2,7 @@
 import ./cutting { Parts, cut_to_fit, has_room, is_cut, is_made_from, leaves_no_room, may_end_at }
 import ./length { Limit }
 import ./spelling { clash_key }
+import ./windows
 
 // Chooses the new names for one folder.
 pub type Namer {
@@ -18,11 +19,12 @@ pub type Namer {
 
 pub fn Namer.new(limit: Limit, take taken_keys: Set<Text>) -> Namer { Namer { limit, taken_keys } }
 
-// Returns a name as close to `name` as is free, or none if the limit leaves no room for one.
+// Returns a name as close to the tidied `name` as is free, or none if the limit leaves no room.
 pub fn Namer.propose(edit self, name: Str, is_folder: Bool) -> Text? {
   claim @limit == old @limit
   claim every key in old @taken_keys { @taken_keys.has(key) }
   claim if result is some(new_name) { has_room(@limit, new_name) }
+  claim if result is some(new_name) { not windows.is_reserved(new_name) }
   claim if result is some(new_name) { is_made_from(Parts.of(name, is_folder), new_name) }
   claim if result is some(new_name) {
     not (old @taken_keys).has(clash_key(new_name)) and @taken_keys.has(clash_key(new_name))
@@ -47,6 +49,7 @@ fn Namer.find_free(edit self, parts: Parts) -> Text? {
     has_room(@limit, free) and not @taken_keys.has(clash_key(free)) and is_made_from(parts, free)
   }
 
+  claim if result is some(free) { not windows.is_reserved(free) }
   claim if result is none { is_out_of_names(parts, @limit, @taken_keys) }
 
   if cut_to_fit(parts, none, @limit) is some(end) {
@@ -63,6 +66,7 @@ fn Namer.find_numbered(edit self, parts: Parts) -> Text? {
     has_room(@limit, free) and not @taken_keys.has(clash_key(free)) and is_made_from(parts, free)
   }
 
+  claim if result is some(free) { not windows.is_reserved(free) }
   claim if result is none { is_out_of_numbers(parts, @limit, @taken_keys) }
 
   var number = 2
@@ -104,9 +108,9 @@ fn can_number(parts: Parts, end: Size, number: Int, limit: Limit) -> Bool {
 
 // A number doesn't mend a reserved name if the serial has a dot, as in con.1_2.txt.
 fn cuts_to_device(parts: Parts, end: Size, number: Int) -> Bool {
-  parts.serial.has('.')
-    and is_windows_device(parts.name(end, number))
-    and not is_windows_device(parts.name(parts.stem.size, none))
+  numbered = parts.name(end, number)
+  looks_like_device(numbered)
+    and (windows.is_reserved(numbered) or not looks_like_device(parts.name(parts.stem.size, none)))
 }
 
 // Names that clash once they're cut are one family, and compete for the same numbers.
@@ -129,6 +133,7 @@ fn find_shorter(parts: Parts, limit: Limit, taken_keys: Set<Text>) -> Text? {
     has_room(limit, free) and not taken_keys.has(clash_key(free)) and is_made_from(parts, free)
   }
 
+  claim if result is some(free) { not windows.is_reserved(free) }
   claim if result is none {
     every end in 0..=parts.stem.size {
       if is_cut(parts.stem, parts.serial, end) {
@@ -151,14 +156,15 @@ fn find_shorter(parts: Parts, limit: Limit, taken_keys: Set<Text>) -> Text? {
 }
 
 fn is_free(name: Str, taken_keys: Set<Text>) -> Bool {
-  not taken_keys.has(clash_key(name)) and not is_windows_device(name)
+  not taken_keys.has(clash_key(name)) and not looks_like_device(name)
 }
 
-// Windows can't store these names. It's easy to reach one by cutting a title like "con mèo".
-fn is_windows_device(name: Str) -> Bool {
-  word = name.cut('.').0.trim_end().lower_ascii()
-  if word is "con" | "prn" | "aux" | "nul" { return true }
-  word.size == 4 and (word.starts_with("com") or word.starts_with("lpt")) and word[3].is_digit()
+// It's easy to reach a reserved name by cutting a title like "con mèo". A cut also avoids one that
+// only a closing tab or line break tells from a reserved name.
+fn looks_like_device(name: Str) -> Bool {
+  claim if windows.is_reserved(name) { result }
+
+  windows.is_reserved(name.cut('.').0.trim_end())
 }
 
 // Every cut that fits is taken, and so is every number, up to one that leaves no room for a letter.
@@ -173,7 +179,7 @@ spec fn is_out_of_cuts(parts: Parts, limit: Limit, taken_keys: Set<Text>) -> Boo
 }
 
 spec fn is_ruled_out(name: Str, limit: Limit, taken_keys: Set<Text>) -> Bool {
-  not has_room(limit, name) or taken_keys.has(clash_key(name)) or is_windows_device(name)
+  not has_room(limit, name) or taken_keys.has(clash_key(name)) or looks_like_device(name)
 }
 
 spec fn is_out_of_numbers(parts: Parts, limit: Limit, taken_keys: Set<Text>) -> Bool {

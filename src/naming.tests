@@ -11,7 +11,7 @@ fn proposal(
 ) -> Text? {
   keys = Set.of(others.map(other => clash_key(other)) + [clash_key(name)])
   var namer = Namer.new(Limit { maximum, unit }, keys)
-  namer.propose(name, is_folder: false)
+  namer.propose(spelling.compose(name), is_folder: false)
 }
 
 test "a clashing name gets the first free number, before its extension" {
@@ -58,10 +58,6 @@ test "a cut name is one that Windows can store" {
 test "a name is cut further if it would be reserved even with a number" {
   expect proposal("con ếch.1.txt", each(10, 11, 12)) == "co.1_2.txt"
   expect proposal("company1.2.txt", 12, ["compa1.2.txt"]) == "co1.2_2.txt"
-
-  // No cut is to blame for these.
-  expect proposal("con.1.txt", none) == "con.1_2.txt"
-  expect proposal("con. mèo.txt", 12) == "con. m_2.txt"
 }
 
 test "no cut, serial and number add up to a name that Windows reserves" {
@@ -72,7 +68,7 @@ test "no cut, serial and number add up to a name that Windows reserves" {
     var namer = Namer.new(Limit { maximum }, Set())
     for _ in 0..11 {
       proposed = namer.propose("{name}.c", is_folder: false) else break
-      expect not is_windows_device(proposed)
+      expect not looks_like_device(proposed)
     }
   }
 }
@@ -200,7 +196,7 @@ test "a file or folder keeps whole letters, however much room its number takes" 
 
     // Asking this often reaches numbers of two digits.
     for _ in 0..11 {
-      proposed = namer.propose(name, is_folder) else break
+      proposed = namer.propose(spelling.compose(name), is_folder) else break
       expect unit.measure(proposed) <= maximum and proposed.ends_with(ending)
       expect samples.shortenings(letters).has(proposed.trim_suffix(ending).cut('_').0)
     }
@@ -238,7 +234,7 @@ test "each name is the first that's free, and there's none only if none is" (
     for _ in 0..copies {
       expected =
         model_proposal(title.map(letter => "{letter.composed}"), extension.text, limit, taken)
-      expect namer.propose(names[index], is_folder: false) == expected
+      expect namer.propose(spelling.compose(names[index]), is_folder: false) == expected
       if expected is some(name) { taken.add(samples.unicode_key(name)) }
     }
   }

@@ -3,12 +3,15 @@ import ./cutting { Parts, has_room }
 import ./length { Limit }
 import ./naming { Namer }
 import ./spelling { clash_key, compose }
+import ./windows
 
 // An earlier kind has the better right to its name. Renaming a folder changes every path in it.
 pub type Kind = folder | file | link
 pub data Entry { name: Text, kind: Kind }
 
-fn Entry.parts(self) -> Parts { Parts.of(@name, is_folder: @kind is :folder) }
+fn tidy(name: Str) -> Text { windows.unreserve(compose(name)) }
+
+fn Entry.parts(self) -> Parts { Parts.of(tidy(@name), is_folder: @kind is :folder) }
 
 // A name is `stuck` if it has to change, and the limit leaves no room for a new one.
 pub type Fate = stays | becomes(Text) | stuck
@@ -244,7 +247,7 @@ fn decide(entries: [Entry], limit: Limit, reserved: [Text]) -> List<Fate> {
     } else if is_key_free and same_word_within(entry.name, limit) is some(composed) {
       recomposed_keys.add(key)
       fates.push(:becomes(composed))
-    } else if namer.propose(entry.name, is_folder: entry.kind is :folder) is some(proposed) {
+    } else if namer.propose(tidy(entry.name), is_folder: entry.kind is :folder) is some(proposed) {
       fates.push(:becomes(proposed))
     } else {
       fates.push(:stuck)
@@ -282,7 +285,7 @@ fn first_within_limit(entries: [Entry], keys: [Text], limit: Limit) -> Map<Text,
 spec fn clash(a: Str, b: Str) -> Bool { clash_key(a) == clash_key(b) }
 
 spec fn has_whole_letters(entry: Entry, name: Str) -> Bool {
-  name == compose(entry.name) or cutting.is_made_from(entry.parts(), name)
+  name == tidy(entry.name) or cutting.is_made_from(entry.parts(), name)
 }
 
 spec fn is_in_use(key: Str, entries: [Entry], reserved: [Text], fates: [Fate]) -> Bool {
@@ -298,9 +301,9 @@ spec fn final_name(entry: Entry, fate: Fate) -> Str {
 // A name whose accents are stored separately may fit without losing a letter.
 fn same_word_within(name: Str, limit: Limit) -> Text? {
   claim if result is some(word) {
-    limit.allows(word) and clash(word, name) and word == compose(name)
+    limit.allows(word) and clash(word, name) and word == tidy(name)
   }
 
-  composed = compose(name)
-  if has_room(limit, composed) and clash_key(composed) == clash_key(name) { composed } else { none }
+  tidied = tidy(name)
+  if has_room(limit, tidied) and clash_key(tidied) == clash_key(name) { tidied } else { none }
 }

@@ -57,6 +57,19 @@ test "chapters keep their numbers when they're cut" {
     == List.filled_by(15, index => "Chương {index + 10}.docx -> Chươn {index + 10}.docx")
 }
 
+test "a reserved name that has to change gets an underscore" {
+  expect summary([file("aux.txt")]).is_empty()
+  expect summary([file("CON.1.txt"), file("con.1.txt")]) == ["CON.1.txt, con.1.txt -> _con.1.txt"]
+  expect summary([file("NUL"), file("nul"), file("_nul")]) == ["NUL, nul -> _nul_2"]
+  expect summary([file("con. mèo.txt")], 12) == ["con. mèo.txt -> _con. m.txt"]
+  expect summary([file("con.me\u{300}o")], 8) == ["con.me\u{300}o -> _con.mè"]
+}
+
+test "a name that isn't reserved isn't cut to one that is" {
+  expect summary([file("CON\t.1.txt"), file("con\t.1.txt")], 11)
+    == ["CON\t.1.txt, con\t.1.txt -> co.1_2.txt"]
+}
+
 expect summary([file("a.jpeg")], 5) == ["a.jpeg stuck"]
 
 type Small = Int where 1 <= it <= 16
