@@ -52,3 +52,63 @@ pub fn shortenings(letters: [Text]) -> List<Text> {
 fn digits_meet(left: Str, right: Str) -> Bool {
   left.bytes.last() is some('0'..='9') and right.bytes.first() is some('0'..='9')
 }
+
+// Names made of these are often unfit for Windows, in each way.
+pub table Awkward | text: Str {
+  letter          | "a"
+  capital         | "A"
+  tone            | "\u{301}"
+  digit           | "1"
+  space           | " "
+  dot             | "."
+  question        | "?"
+  quote           | "\""
+  tab             | "\t"
+  hyphen          | "-"
+  underscore      | "_"
+  device          | "con"
+  printer         | "LPT"
+  picture         | "📖"
+  extension       | ".c"
+}
+
+pub fn awkward_text(pieces: [Awkward]) -> Text { pieces.map(piece => piece.text).join("") }
+
+pub fn windows_key(name: Str) -> Text { without_closing(unicode_key(name)) }
+
+fn without_closing(name: Str) -> Text {
+  shorter = name.strip_suffix(".") else name.strip_suffix(" ") else return name
+  without_closing(shorter)
+}
+
+fn is_device(name: Str) -> Bool {
+  var devices: List<Text> = ["CON", "PRN", "AUX", "NUL"]
+  for digit in 0..=9 { devices += ["COM{digit}", "LPT{digit}"] }
+  devices.has(without_closing(name.split_text(".")[0]).upper_ascii())
+}
+
+// Writes ? for each forbidden character.
+fn questioned(name: Str) -> Text {
+  name.bytes.map(byte => if 0 < byte < 32 or `<>:"\|*`.has(byte) { '?' } else { byte }).utf8_lossy()
+}
+
+pub fn is_unfit(name: Str) -> Bool {
+  questioned(name).has('?') or without_closing(name) != name or is_device(name)
+}
+
+// This shrinks each run that has to go to one character: * if it has a space, and else ?.
+pub fn tidied(name: Str) -> Text {
+  var text = questioned(name)
+  for _ in 0..name.size {
+    text = text.replace("??", "?")
+    for pair in ["? ", " ?", "* ", " *", "*?", "?*", "**"] { text = text.replace(pair, "*") }
+  }
+
+  text = text.trim_chars(ascii_set("?*")).replace("?.", ".").replace("*.", ".")
+  text = without_closing(text.replace("?", "-").replace("*", " "))
+  if text == "" or is_device(text) or (text[0] == '.' and name[0] != '.') {
+    "_{text}"
+  } else {
+    text
+  }
+}

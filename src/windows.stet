@@ -1,4 +1,27 @@
-// The names that Windows can't store.
+// The names that Windows can't store, and how to tidy them.
+
+const dot_or_space = ascii_set(". ")
+
+// A name is unfit if it has any of these. The report gives them in this order.
+pub table Flaw | reason: Str {
+  forbidden    | "forbidden character"
+  closing      | "closing dot or space"
+  reserved     | "reserved name"
+}
+
+pub fn Flaw.is_in(self, name: Str) -> Bool {
+  match self {
+    :forbidden => name.bytes.any(byte => is_forbidden(byte))
+    :closing => name.bytes.last() is some('.' | ' ')
+    :reserved => is_reserved(name)
+  }
+}
+
+pub fn is_fit(name: Str) -> Bool { not Flaw.all.any(flaw => flaw.is_in(name)) }
+
+fn is_forbidden(byte: u8) -> Bool {
+  byte is '<' | '>' | ':' | '"' | '\\' | '|' | '?' | '*' | 0x01..=0x1f
+}
 
 // Windows takes these names for devices, whatever their extension.
 pub fn is_reserved(name: Str) -> Bool {
@@ -14,4 +37,32 @@ pub fn unreserve(take name: Text) -> Text {
   claim not is_reserved(result)
 
   if is_reserved(name) { "_{name}" } else { name }
+}
+
+pub fn trim_closing(name: Str) -> Str { name.trim_end_chars(dot_or_space) }
+
+pub fn tidy(name: Str) -> Text {
+  replaced = replace_forbidden(name)
+  trimmed = trim_closing(replaced)
+  is_newly_hidden = trimmed.starts_with(".") and not name.starts_with(".")
+  if trimmed.is_empty() or is_newly_hidden { "_{trimmed}" } else { unreserve(trimmed) }
+}
+
+// A gap is a longest run of spaces and forbidden characters, and may be empty.
+fn replace_forbidden(name: Str) -> Text {
+  var replaced = List<u8>(), gap_start = 0
+  for at, byte in name.bytes {
+    if byte == ' ' or is_forbidden(byte) { continue }
+    replaced.extend(fill_gap(name.bytes[gap_start..at], may_close: gap_start == 0 or byte == '.'))
+    replaced.push(byte)
+    gap_start = at + 1
+  }
+
+  replaced.extend(fill_gap(name.bytes[gap_start..], may_close: true))
+  replaced.into_text() else panic("only ASCII characters were replaced")
+}
+
+fn fill_gap(gap: [u8], may_close: Bool) -> [u8] {
+  if not gap.any(byte => is_forbidden(byte)) { return gap }
+  if may_close { "".bytes } else if gap.has(' ') { " ".bytes } else { "-".bytes }
 }
