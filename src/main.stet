@@ -6,6 +6,7 @@ import ./length { Limit }
 import ./record
 import ./renaming
 import ./report
+import ./rules { Rules }
 import ./spelling
 import ./survey { Survey }
 
@@ -45,11 +46,13 @@ type Command =
 data CheckOptions {
   limit: length.Maximum?,      // the greatest length of a name
   unit: length.Unit = :bytes,  // what the limit counts
+  windows: Bool,               // also find what Windows can't store
 }
 
 data FixOptions {
   limit: length.Maximum?,      // the greatest length of a name
   unit: length.Unit = :bytes,  // what the limit counts
+  windows: Bool,               // also find what Windows can't store
   yes: Bool,                   // approve the renames without being asked
 }
 
@@ -66,6 +69,14 @@ CheckOptions is cli.Cli { limit as "-l --limit N", unit as "--unit" }
 FixOptions is cli.Cli { limit as "-l --limit N", unit as "--unit", yes as "-y --yes" }
 UndoOptions is cli.Cli
 ForgetOptions is cli.Cli { yes as "-y --yes" }
+
+fn CheckOptions.rules(self) -> Rules {
+  Rules { limit: Limit { maximum: @limit, unit: @unit }, is_for_windows: @windows }
+}
+
+fn FixOptions.rules(self) -> Rules {
+  CheckOptions { limit: @limit, unit: @unit, windows: @windows }.rules()
+}
 
 table Outcome   | exit_code: u8 {
   all_well      | 0
@@ -84,22 +95,22 @@ fn outcome_of(found: Survey) -> Outcome {
   if found.is_clean() { :all_well } else { :problems_left }
 }
 
-spec fn has_printed_survey(limit: Limit) -> Bool {
+spec fn has_printed_survey(rules: Rules) -> Bool {
   any survey.of(_, used) returned found {
-    used == limit and io.write_stdout(report.of(found, limit).bytes) returned _
+    used == rules and io.write_stdout(report.of(found, rules).bytes) returned _
   }
 }
 
-fn check(folder: Path, limit: Limit) -> Outcome {
+fn check(folder: Path, rules: Rules) -> Outcome {
   claim never uses files except [files.read, io.Folder.lock]
-  claim if succeeds { has_printed_survey(limit) }
+  claim if succeeds { has_printed_survey(rules) }
 
-  found = survey_between_changes(io.Folder.open_to_read(folder), limit)
-  io.write_stdout(report.of(found, limit))
+  found = survey_between_changes(io.Folder.open_to_read(folder), rules)
+  io.write_stdout(report.of(found, rules))
   outcome_of(found)
 }
 
-fn fix(folder: Path, limit: Limit, is_preapproved: Bool) -> Outcome {
+fn fix(folder: Path, rules: Rules, is_preapproved: Bool) -> Outcome {
   // Nothing is renamed or recorded until the plan has been printed and approved.
   claim before renaming.apply(_, _) {
     io.write_stdout returned _ and (is_preapproved or last ask_approval returned true)
@@ -110,25 +121,25 @@ fn fix(folder: Path, limit: Limit, is_preapproved: Bool) -> Outcome {
     any report.of(found, _) returned _ { made == found.renames() }
   }
 
-  // They're also those of the latest survey, with the editor's limit.
+  // They're also those of the latest survey, with the editor's rules.
   claim before renaming.apply(_, made) {
-    last survey.of(_, used) returned found and used == limit and made == found.renames()
+    last survey.of(_, used) returned found and used == rules and made == found.renames()
   }
 
   // Each of them is in a text that has been printed, and the question comes after that text.
   claim before renaming.apply(_, made) {
     any io.write_stdout(text) returned _ {
-      every rename in made { report.shows(text, rename, limit) }
+      every rename in made { report.shows(text, rename, rules) }
     }
   }
 
-  claim before ask_approval(_) { has_printed_survey(limit) and has_found_no_inner_record() }
+  claim before ask_approval(_) { has_printed_survey(rules) and has_found_no_inner_record() }
 
   claim never uses files except [files.read, io.Folder.open_to_edit, io.Folder.lock, renaming.apply]
 
   book = io.Folder.open_to_edit(folder)
-  shown = survey_between_changes(book, limit)
-  io.write_stdout(report.of(shown, limit))
+  shown = survey_between_changes(book, rules)
+  io.write_stdout(report.of(shown, rules))
   renames = shown.renames()
   if renames.is_empty() { return outcome_of(shown) }
   if not is_preapproved {
@@ -138,7 +149,7 @@ fn fix(folder: Path, limit: Limit, is_preapproved: Bool) -> Outcome {
 
   // The editor may have taken a long time to answer.
   _lock = book.lock()
-  latest = survey.of(book, limit)
+  latest = survey.of(book, rules)
   if report_inner_records(book, :first) is :problems_left { return rename_nothing() }
   if latest.renames() != renames {
     fail error.other("the folder has changed since the plan was made, so nothing was renamed")
@@ -146,7 +157,7 @@ fn fix(folder: Path, limit: Limit, is_preapproved: Bool) -> Outcome {
 
   refusals = renaming.apply(book, renames) catch io.Error(cause) { fail Interrupted { cause } }
   io.write_stdout(report.of_applied(renames.size, refusals))
-  outcome = outcome_of(survey.of(book, limit))
+  outcome = outcome_of(survey.of(book, rules))
   if outcome is :problems_left {
     io.write_stdout("Problems remain, which `vnclash check` lists.\n")
   }
@@ -194,9 +205,9 @@ fn report_inner_records(book: io.Folder, when: report.When) -> Outcome {
   :problems_left
 }
 
-fn survey_between_changes(book: io.Folder, limit: Limit) -> Survey {
+fn survey_between_changes(book: io.Folder, rules: Rules) -> Survey {
   _lock = book.lock(shared: true)
-  survey.of(book, limit)
+  survey.of(book, rules)
 }
 
 fn ask_approval(question: Str) -> Bool {
@@ -208,10 +219,8 @@ fn ask_approval(question: Str) -> Bool {
 
 fn run(command: Command) -> Outcome {
   match command {
-    :check(folder, options) =>
-      check(folder.path(), Limit { maximum: options.limit, unit: options.unit })
-    :fix(folder, options) =>
-      fix(folder.path(), Limit { maximum: options.limit, unit: options.unit }, options.yes)
+    :check(folder, options) => check(folder.path(), options.rules())
+    :fix(folder, options) => fix(folder.path(), options.rules(), options.yes)
     :undo(folder, options) => undo(folder.path(), options.skip_missing)
     :forget(folder, options) => forget(folder.path(), options.yes)
   }

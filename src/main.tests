@@ -725,3 +725,92 @@ test "without --windows, a reserved name is mended only if it has to change" wit
     ])
   })
 }
+
+test "--windows reports each unfit name, and tidies it" with scenarios {
+  paths: List<Text> = [
+    "???",
+    "?.txt",
+    "Ai là ai ?.docx",
+    "Chương 1: Mở đầu.docx",
+    `Truyện "Chí Phèo".docx`,
+    "Và rồi...",
+    "com1.txt",
+    "cón.txt",
+    "Ảnh 10:30:15.png",
+    "Vie\u{323}\u{302}t?.txt",
+  ]
+  with_book(paths, () => {
+    expect run_command("check book --windows") == printed(1, [
+      `Not for Windows in ".":`,
+      `  rename  "?.txt" (forbidden character) -> "_.txt"`,
+      `Not for Windows in ".":`,
+      `  rename  "???" (forbidden character) -> "_"`,
+      `Not for Windows in ".":`,
+      `  rename  "Ai là ai ?.docx" (forbidden character) -> "Ai là ai.docx"`,
+      `Not for Windows in ".":`,
+      `  rename  "Chương 1: Mở đầu.docx" (forbidden character) -> "Chương 1 Mở đầu.docx"`,
+      `Not for Windows in ".":`,
+      `  rename  "Truyện \"Chí Phèo\".docx" (forbidden character) -> "Truyện Chí Phèo.docx"`,
+      `Not for Windows in ".":`,
+      `  rename  "Và rồi..." (closing dot or space) -> "Và rồi"`,
+      `Not for Windows in ".":`,
+      `  rename  "com1.txt" (reserved name) -> "_com1.txt"`,
+      `Not for Windows in ".":`,
+      `  rename  "Ảnh 10:30:15.png" (forbidden character) -> "Ảnh 10-30-15.png"`,
+      `Not for Windows in ".":`,
+      "  rename  \"Vie\u{323}\u{302}t?.txt\" (accents stored separately, forbidden character)"
+        + ` -> "Việt.txt"`,
+      "Found 10 names: 9 renames proposed.",
+    ])
+  })
+}
+
+test "--windows ignores closing dots and spaces in a clash, and can be undone" with scenarios {
+  paths: List<Text> = ["Bìa./aux", "bìa", "Ai?.txt", "ai.txt", "Bán ", "bán.", "bàn."]
+  with_book(paths, () => {
+    result = run_command("fix book --windows", input: "y\n")
+    expect result.exit_code == 0
+    expect result.stdout.lines() == [
+      `Clash in ".":`,
+      `  rename  "Bìa." (folder, closing dot or space) -> "Bìa_2"`,
+      `  keep    "bìa"`,
+      `Not for Windows in ".":`,
+      `  rename  "Ai?.txt" (forbidden character) -> "Ai_2.txt"`,
+      `Clash in ".":`,
+      `  rename  "Bán " (closing dot or space) -> "Bán"`,
+      `  rename  "bán." (closing dot or space) -> "bán_2"`,
+      `Not for Windows in ".":`,
+      `  rename  "bàn." (closing dot or space) -> "bàn"`,
+      `Not for Windows in "Bìa.":`,
+      `  rename  "aux" (reserved name) -> "_aux"`,
+      "Found 8 names: 6 renames proposed.",
+      "Renamed 6 of 6.",
+      undo_hint.trim_end(),
+    ]
+    expect run_command("check book --windows") == printed(0, ["Found 8 names: nothing to rename."])
+    expect run_command("undo book") == printed(0, ["Restored 6 names."])
+    expect book_files() == paths.sorted()
+  })
+}
+
+test "a tidied name is cut, numbered or stuck like any other" with scenarios {
+  paths: List<Text> = [
+    ".vnclash-undo.", "2027:01:05:1200.jpg", "Chương 12?.docx", "Sao thế???.txt", "nul.a?.",
+  ]
+  with_book(paths, () => {
+    expect run_command("check book --windows --limit 15") == printed(1, [
+      `Not for Windows in ".":`,
+      `  rename  ".vnclash-undo." (closing dot or space) -> ".vnclash-undo_2"`,
+      `Not for Windows in ".":`,
+      `  stuck   "2027:01:05:1200.jpg" (19 bytes, forbidden character)`
+        + ": the limit leaves no room for a safe name",
+      `Not for Windows in ".":`,
+      `  rename  "Chương 12?.docx" (17 bytes, forbidden character) -> "Chươn 12.docx"`,
+      `Not for Windows in ".":`,
+      `  rename  "Sao thế???.txt" (16 bytes, forbidden character) -> "Sao thế.txt"`,
+      `Not for Windows in ".":`,
+      `  rename  "nul.a?." (forbidden character, closing dot or space, reserved name) -> "_nul.a"`,
+      "Found 5 names: 4 renames proposed, 1 to mend by hand.",
+    ])
+  })
+}

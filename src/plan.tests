@@ -1,12 +1,13 @@
 import unicode
-import ./length { Unit }
-import ./samples { Piece, unicode_key }
+import ./length { Limit, Unit }
+import ./samples { Awkward, Piece, unicode_key, windows_key }
 
 fn file(name: Str) -> Entry { Entry { name, kind: :file } }
 
 // Returns a line for each finding.
 fn summary(entries: [Entry], maximum: length.Maximum? = none) -> List<Text> {
-  findings(entries, Limit { maximum }).map(finding => finding.verdicts.map(describe).join(", "))
+  findings(entries, Rules { limit: Limit { maximum } })
+    .map(finding => finding.verdicts.map(describe).join(", "))
 }
 
 fn describe(verdict: Verdict) -> Text {
@@ -78,7 +79,7 @@ type ShortName = List<Piece> where 1 <= it.size <= 4
 // Returns the names that keep the least that they may of the entry's, with no number or one up to
 // `most`.
 fn shortest_names(entry: Entry, most: Int) -> List<Text> {
-  parts = entry.parts()
+  parts = entry.parts(Rules {})
   letters = unicode.graphemes(parts.stem + parts.serial).map(letter => "{letter}")
   stem = samples.shortenings(letters)[0]
   [stem + parts.extension]
@@ -92,7 +93,7 @@ test "a plan mends a folder with the fewest renames" (
 ) {
   kinds = Map.of(drawn, ((pieces, kind)) => (samples.text(pieces), kind))
   limit = Limit { maximum: maximum.map(small => length.Maximum(small)), unit }
-  verdicts = findings(kinds.map((name, kind) => Entry { name, kind }), limit)
+  verdicts = findings(kinds.map((name, kind) => Entry { name, kind }), Rules { limit })
     .flat_map(finding => finding.verdicts)
 
   // At most one name of each key can stay, and only if it's within the limit.
@@ -146,7 +147,8 @@ test "a new name keeps its serial, and shows no part of a number, nor two joined
   with_twins = Set.of(names + names.map(name => unicode.upper(name)))
   entries = with_twins.map(name => Entry { name, kind })
   for maximum in 1..=16 {
-    for verdict in findings(entries, Limit { maximum, unit }).flat_map(it => it.verdicts) {
+    rules = Rules { limit: Limit { maximum, unit } }
+    for verdict in findings(entries, rules).flat_map(it => it.verdicts) {
       :becomes(name) = verdict.fate else continue
       old_title = verdict.entry.name[..verdict.entry.name.size - extension.size]
       new_title = name[..name.size - extension.size]
@@ -167,4 +169,35 @@ fn keeps_numbers(old_title: Str, new_title: Str) -> Bool {
   kept = digit_runs(start)
   digit_runs(old_title).first_items(kept.size) == kept
     and digit_runs(new_title) == kept + digit_runs(serial)
+}
+
+type AwkwardName = List<Awkward> where 1 <= it.size <= 5
+
+test "a plan for Windows leaves no unfit name and no clash, with the fewest renames" (
+  drawn: List<(AwkwardName, Kind)>,
+  maximum: Small?,
+  unit: Unit,
+) {
+  var kinds = Map<Text, Kind>()
+  for (pieces, kind) in drawn {
+    for count in 1..=pieces.size { kinds[samples.awkward_text(pieces[..count])] = kind }
+  }
+
+  limit = Limit { maximum: maximum.map(small => length.Maximum(small)), unit }
+  entries = kinds.map((name, kind) => Entry { name, kind })
+  verdicts = findings(entries, Rules { limit, is_for_windows: true }).flat_map(it => it.verdicts)
+
+  can_stay = kinds.keys().filter(name => limit.allows(name) and not samples.is_unfit(name))
+  changes = verdicts.filter(verdict => verdict.fate is not :stays)
+  expect changes.size == kinds.size - Set.of(can_stay.map(name => windows_key(name))).size
+
+  var after = Set.of(kinds.keys())
+  for verdict in changes {
+    after.swap_remove(verdict.entry.name)
+    if verdict.fate is :becomes(name) { expect not kinds.has(name) and after.add(name) }
+    if verdict.fate is :stuck { expect maximum is not none }
+  }
+
+  expect after.all(name => limit.allows(name) and not samples.is_unfit(name))
+  expect Set.of(after.map(name => windows_key(name))).size == after.size
 }

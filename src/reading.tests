@@ -28,7 +28,7 @@ pub fn shown_renames(report: Str) -> Map<Text, Text> {
   var renames = Map<Text, Text>(), folder = ""
   for line in report.lines() {
     names = quoted_names(line).map(name => name.utf8_lossy())
-    if line.starts_with("Clash in ") or line.starts_with("Too long in ") {
+    if ["Clash", "Too long", "Not for Windows"].any(problem => line.starts_with("{problem} in ")) {
       folder = if names[0] == "." { "." } else { "./{names[0]}" }
     } else if line.starts_with("  rename  ") {
       renames["{folder}/{names[0]}"] = names[1]

@@ -1,31 +1,32 @@
 // Words a survey for the editor.
 import system
-import ./length { Limit }
 import ./plan { Finding, Verdict }
 import ./record { Rename }
 import ./renaming { Refusal, Undone }
+import ./rules { Rules }
 import ./spelling
 import ./survey { FolderFindings, Link, Survey }
+import ./windows { Flaw }
 
-pub fn of(found: Survey, limit: Limit) -> Text {
+pub fn of(found: Survey, rules: Rules) -> Text {
   claim every folder in found.folders {
     every finding in folder.findings {
-      result.contains(describe_finding(folder.path, finding, limit))
+      result.contains(describe_finding(folder.path, finding, rules))
     }
   }
 
-  claim every rename in found.renames() { shows(result, rename, limit) }
+  claim every rename in found.renames() { shows(result, rename, rules) }
 
-  describe_folders(found.folders, limit) + describe_rest(found)
+  describe_folders(found.folders, rules) + describe_rest(found)
 }
 
 // The text has a finding for the rename's folder, with a line that gives both of its names.
-pub spec fn shows(text: [u8], rename: Rename, limit: Limit) -> Bool {
+pub spec fn shows(text: [u8], rename: Rename, rules: Rules) -> Bool {
   any finding: Finding {
-    text.contains(describe_finding(rename.folder, finding, limit))
+    text.contains(describe_finding(rename.folder, finding, rules))
       and any verdict in finding.verdicts {
         is_rename_line(
-          describe_verdict(verdict, limit),
+          describe_verdict(verdict, rules),
           system.raw_name_bytes(rename.old_name),
           system.raw_name_bytes(rename.new_name),
         )
@@ -38,37 +39,37 @@ spec fn is_rename_line(line: Str, old_name: [u8], new_name: [u8]) -> Bool {
     and line.bytes.ends_with(" -> ".bytes + quote(new_name).bytes)
 }
 
-fn describe_folders(folders: [FolderFindings], limit: Limit) -> Text {
+fn describe_folders(folders: [FolderFindings], rules: Rules) -> Text {
   claim every folder in folders {
-    every finding in folder.findings { describes(result, folder.path, finding, limit) }
+    every finding in folder.findings { describes(result, folder.path, finding, rules) }
   }
 
   var text = ""
   for index, folder in folders {
     invariant every done in folders[..index] {
-      every finding in done.findings { describes(text, done.path, finding, limit) }
+      every finding in done.findings { describes(text, done.path, finding, rules) }
     }
 
     for at, finding in folder.findings {
       invariant every earlier in folder.findings[..at] {
-        describes(text, folder.path, earlier, limit)
+        describes(text, folder.path, earlier, rules)
       }
 
-      text.add(describe_finding(folder.path, finding, limit))
+      text.add(describe_finding(folder.path, finding, rules))
     }
   }
 
   text
 }
 
-spec fn describes(text: Str, folder: Str, finding: Finding, limit: Limit) -> Bool {
-  text.bytes.contains(describe_finding(folder, finding, limit)) and has_rename_lines(finding, limit)
+spec fn describes(text: Str, folder: Str, finding: Finding, rules: Rules) -> Bool {
+  text.bytes.contains(describe_finding(folder, finding, rules)) and has_rename_lines(finding, rules)
 }
 
-spec fn has_rename_lines(finding: Finding, limit: Limit) -> Bool {
+spec fn has_rename_lines(finding: Finding, rules: Rules) -> Bool {
   every verdict in finding.verdicts {
     if verdict.fate is :becomes(name) {
-      is_rename_line(describe_verdict(verdict, limit), verdict.entry.name, name)
+      is_rename_line(describe_verdict(verdict, rules), verdict.entry.name, name)
     }
   }
 }
@@ -95,24 +96,29 @@ fn describe_rest(found: Survey) -> Text {
   text + ".\n"
 }
 
-fn describe_finding(folder: Str, finding: Finding, limit: Limit) -> Text {
+fn describe_finding(folder: Str, finding: Finding, rules: Rules) -> Text {
   // It's a heading that names the folder, and then a line for each verdict.
   claim result.bytes.ends_with(
     " in {quote_path(if folder.is_empty() { "." } else { folder })}:\n".bytes
       + finding.verdicts.flat_map(
-        verdict => "  ".bytes + describe_verdict(verdict, limit).bytes + "\n".bytes
+        verdict => "  ".bytes + describe_verdict(verdict, rules).bytes + "\n".bytes
       )
   )
 
-  claim has_rename_lines(finding, limit)
+  claim has_rename_lines(finding, rules)
 
-  problem = if finding.verdicts.size > 1 { "Clash" } else { "Too long" }
+  problem = name_problem(finding, rules)
   var text = "{problem} in {quote_path(if folder.is_empty() { "." } else { folder })}:\n"
-  for verdict in finding.verdicts { text.add("  {describe_verdict(verdict, limit)}\n") }
+  for verdict in finding.verdicts { text.add("  {describe_verdict(verdict, rules)}\n") }
   text
 }
 
-fn describe_verdict(verdict: Verdict, limit: Limit) -> Text {
+fn name_problem(finding: Finding, rules: Rules) -> Text {
+  [only] = finding.verdicts else return "Clash"
+  if rules.finds_unfit(only.entry.name) { "Not for Windows" } else { "Too long" }
+}
+
+fn describe_verdict(verdict: Verdict, rules: Rules) -> Text {
   claim if verdict.fate is :becomes(proposed) {
     is_rename_line(result, verdict.entry.name, proposed)
   }
@@ -123,8 +129,12 @@ fn describe_verdict(verdict: Verdict, limit: Limit) -> Text {
 
   // Without this, two names that clash can look exactly alike.
   if spelling.compose(name) != name { details.push("accents stored separately") }
-  if not limit.allows(name) {
-    details.push("{limit.unit.measure(name)} {limit.unit.plural}")
+  if not rules.limit.allows(name) {
+    details.push("{rules.limit.unit.measure(name)} {rules.limit.unit.plural}")
+  }
+
+  for flaw in Flaw.all {
+    if rules.is_for_windows and flaw.is_in(name) { details.push(flaw.reason) }
   }
 
   label = quote(name) + if details.is_empty() { "" } else { " ({details.join(", ")})" }

@@ -5,9 +5,9 @@
 import file_details
 import io
 import system
-import ./length { Limit }
 import ./plan { Entry, Finding, Verdict }
 import ./record { Rename }
+import ./rules { Rules }
 
 pub data FolderFindings { path: Text, findings: List<Finding> }
 pub data Link { path: Text, target: Text? }
@@ -89,7 +89,7 @@ pub fn Survey.stuck_count(self) -> Int {
 }
 
 // Fails only if the book's own folder can't be read.
-pub fn of(book: io.Folder, limit: Limit) -> Survey {
+pub fn of(book: io.Folder, rules: Rules) -> Survey {
   claim never uses files except [files.read]
 
   // It tries the book's folder, and every folder that it finds.
@@ -99,7 +99,7 @@ pub fn of(book: io.Folder, limit: Limit) -> Survey {
     }
   }
 
-  claim if succeeds { result.tells_what_was_listed(limit) }
+  claim if succeeds { result.tells_what_was_listed(rules) }
 
   var survey = Survey {}, waiting: List<Text> = [""]
   while waiting.pop() is some(folder) {
@@ -108,7 +108,7 @@ pub fn of(book: io.Folder, limit: Limit) -> Survey {
       every path in subfolders(parent, listing) { waiting.has(path) or list(folder: path) called }
     }
 
-    invariant survey.tells_what_was_listed(limit)
+    invariant survey.tells_what_was_listed(rules)
 
     listing = list(book, folder) catch e {
       if folder.is_empty() { fail e }
@@ -117,7 +117,7 @@ pub fn of(book: io.Folder, limit: Limit) -> Survey {
     }
 
     survey.note_names(book, folder, listing)
-    findings = findings_in(listing, limit)
+    findings = findings_in(listing, rules)
     if not findings.is_empty() {
       survey.folders.push(FolderFindings { path: folder, findings })
     }
@@ -161,16 +161,16 @@ fn look_up_names(folder: io.Folder) -> List<Listed> {
 }
 
 // The survey has the findings of each listing so far and no others, and all that couldn't be read.
-spec fn Survey.tells_what_was_listed(self, limit: Limit) -> Bool {
+spec fn Survey.tells_what_was_listed(self, rules: Rules) -> Bool {
   (every list(_, path) returned listing {
-    findings = findings_in(listing, limit)
+    findings = findings_in(listing, rules)
     (findings.is_empty()
         or any folder in @folders { folder.path == path and folder.findings == findings })
       and has_unreadable_names(@unreadable, path, listing)
   })
     and (every folder in @folders {
       any list(_, path) returned listing {
-        folder.path == path and folder.findings == findings_in(listing, limit)
+        folder.path == path and folder.findings == findings_in(listing, rules)
       }
     })
     and every list(_, path) failed e { @unreadable.has(:folder(path, e.reason)) }
@@ -228,8 +228,8 @@ fn subfolders(folder: Str, listing: [Listed]) -> List<Text> {
   })
 }
 
-fn findings_in(listing: [Listed], limit: Limit) -> List<Finding> {
-  plan.findings(entries_in(listing), limit, reserved: record.own_names)
+fn findings_in(listing: [Listed], rules: Rules) -> List<Finding> {
+  plan.findings(entries_in(listing), rules, record.own_names)
 }
 
 fn entries_in(listing: [Listed]) -> List<Entry> {

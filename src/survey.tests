@@ -11,11 +11,11 @@ fn survey_with_lost(present: [Text], lost: [Text]) -> Survey {
   io.make_folders("book")
   for name in present { Fs.files["book/{name}"] = [] }
   Fs.list.answer_next(:ok((present + lost).sorted()))
-  of(io.Folder.open_to_read("book"), Limit {})
+  of(io.Folder.open_to_read("book"), Rules {})
 }
 
 test "a name that's listed but can't be looked up is reported, and so is its clash" {
-  expect report.of(survey_with_lost(["Bìa"], lost: ["bìa"]), Limit {}).lines() == [
+  expect report.of(survey_with_lost(["Bìa"], lost: ["bìa"]), Rules {}).lines() == [
     `Clash in ".":`,
     `  keep    "Bìa"`,
     `  rename  "bìa" -> "bìa_2"`,
@@ -38,7 +38,7 @@ test "whichever names can't be looked up, each is counted, planned for and repor
   expect found.name_count == names.size and found.renames().size == clash_count
   expect found.is_clean() == (lost.is_empty() and clash_count == 0)
 
-  lines = report.of(found, Limit {}).lines().filter(line => line.starts_with("Unreadable"))
+  lines = report.of(found, Rules {}).lines().filter(line => line.starts_with("Unreadable"))
   expect lines.flat_map(line => reading.quoted_names(line)).map(name => name.utf8_lossy()).sorted()
     == lost.sorted()
 }

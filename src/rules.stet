@@ -1,0 +1,22 @@
+// What the editor asks of a book's names.
+import ./length { Limit }
+import ./spelling
+import ./windows
+
+pub data Rules { limit: Limit = Limit {}, is_for_windows: Bool = false }
+
+// A name that's allowed may stay, unless it clashes.
+pub fn Rules.allows(self, name: Str) -> Bool { @limit.allows(name) and not @finds_unfit(name) }
+
+pub fn Rules.finds_unfit(self, name: Str) -> Bool { @is_for_windows and not windows.is_fit(name) }
+
+// Two names clash if they have the same key.
+pub fn Rules.key(self, name: Str) -> Text {
+  spelling.clash_key(if @is_for_windows { windows.trim_closing(name) } else { name })
+}
+
+// Returns what a name that has to change starts from, before any cut or number.
+pub fn Rules.tidy(self, name: Str) -> Text {
+  composed = spelling.compose(name)
+  if @is_for_windows { windows.tidy(composed) } else { windows.unreserve(composed) }
+}
