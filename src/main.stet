@@ -6,7 +6,7 @@ import ./length { Limit }
 import ./record
 import ./renaming
 import ./report
-import ./rules { Rules }
+import ./rules { Rules, default_path_limit }
 import ./spelling
 import ./survey { Survey }
 
@@ -44,17 +44,19 @@ type Command =
   | forget(folder: cli.File, ForgetOptions)  // keep the new names, and delete the undo record
 
 data CheckOptions {
-  limit: length.Maximum?,      // the greatest length of a name
-  unit: length.Unit = :bytes,  // what the limit counts
-  windows: Bool,               // also find what Windows can't store
-}
+  limit: length.Maximum?,       // the greatest length of a name
+  unit: length.Unit = :bytes,   // what the limit counts
+  windows: Bool,                // also find what Windows can't store
+  path_limit: length.Maximum?,  // with --windows, the greatest length of a path, in place of 200
+} where windows or path_limit is none, "--path-limit needs --windows"
 
 data FixOptions {
-  limit: length.Maximum?,      // the greatest length of a name
-  unit: length.Unit = :bytes,  // what the limit counts
-  windows: Bool,               // also find what Windows can't store
-  yes: Bool,                   // approve the renames without being asked
-}
+  limit: length.Maximum?,       // the greatest length of a name
+  unit: length.Unit = :bytes,   // what the limit counts
+  windows: Bool,                // also find what Windows can't store
+  path_limit: length.Maximum?,  // with --windows, the greatest length of a path, in place of 200
+  yes: Bool,                    // approve the renames without being asked
+} where windows or path_limit is none, "--path-limit needs --windows"
 
 data UndoOptions {
   skip_missing: Bool,  // give up on files that have been deleted or moved since
@@ -65,17 +67,28 @@ data ForgetOptions {
 }
 
 Command is cli.Cli
-CheckOptions is cli.Cli { limit as "-l --limit N", unit as "--unit" }
-FixOptions is cli.Cli { limit as "-l --limit N", unit as "--unit", yes as "-y --yes" }
+
+CheckOptions is cli.Cli {
+  limit as "-l --limit N", unit as "--unit", path_limit as "--path-limit N"
+}
+
+FixOptions is cli.Cli {
+  limit as "-l --limit N", unit as "--unit", path_limit as "--path-limit N", yes as "-y --yes"
+}
+
 UndoOptions is cli.Cli
 ForgetOptions is cli.Cli { yes as "-y --yes" }
 
 fn CheckOptions.rules(self) -> Rules {
-  Rules { limit: Limit { maximum: @limit, unit: @unit }, is_for_windows: @windows }
+  Rules {
+    limit: Limit { maximum: @limit, unit: @unit },
+    is_for_windows: @windows,
+    path_limit: @path_limit else default_path_limit,
+  }
 }
 
 fn FixOptions.rules(self) -> Rules {
-  CheckOptions { limit: @limit, unit: @unit, windows: @windows }.rules()
+  CheckOptions { limit: @limit, unit: @unit, windows: @windows, path_limit: @path_limit }.rules()
 }
 
 table Outcome   | exit_code: u8 {

@@ -10,7 +10,7 @@ import server/scenarios {
 }
 import ./reading
 import ./record
-import ./samples { Piece, unicode_key }
+import ./samples { Awkward, Piece, unicode_key }
 
 // Runs a scene with these files in the folder "book". Each holds the path that it started with.
 fn with_book(paths: [Text], scene: fn()) {
@@ -787,7 +787,8 @@ test "--windows ignores closing dots and spaces in a clash, and can be undone" w
       "Renamed 6 of 6.",
       undo_hint.trim_end(),
     ]
-    expect run_command("check book --windows") == printed(0, ["Found 8 names: nothing to rename."])
+    expect run_command("check book --windows --path-limit 10")
+      == printed(0, ["Found 8 names: nothing to rename."])
     expect run_command("undo book") == printed(0, ["Restored 6 names."])
     expect book_files() == paths.sorted()
   })
@@ -812,5 +813,111 @@ test "a tidied name is cut, numbered or stuck like any other" with scenarios {
       `  rename  "nul.a?." (forbidden character, closing dot or space, reserved name) -> "_nul.a"`,
       "Found 5 names: 4 renames proposed, 1 to mend by hand.",
     ])
+  })
+}
+
+test "a path is measured as planned, and a long one is left to mend by hand" with scenarios {
+  with_book(["Phần 1???/Hình minh họa 3.tif", "Phần 1???/Ảnh minh họa 3.tif"], () => {
+    expect run_command("fix book --windows --path-limit 25 --yes") == printed(1, [
+      `Not for Windows in ".":`,
+      `  rename  "Phần 1???" (folder, forbidden character) -> "Phần 1"`,
+      `Path too long: "Phần 1/Hình minh họa 3.tif" (26 characters)`,
+      "Found 3 names: 1 rename proposed, 1 to mend by hand.",
+      "Renamed 1 of 1.",
+      undo_hint.trim_end(),
+      "Problems remain, which `vnclash check` lists.",
+    ])
+  })
+}
+
+test "a path may have 200 UTF-16 units, and is measured only with --windows" with scenarios {
+  folder = "ả".repeat(7) + "a".repeat(190)
+  with_book(["{folder}/📖", "{folder}/📖a"], () => {
+    expect run_command("check book") == printed(0, ["Found 3 names: nothing to rename."])
+    expect run_command(each("check book --windows", "fix book --windows")) == printed(1, [
+      "Path too long: \"{folder}/📖a\" (201 characters)",
+      "Found 3 names: 0 renames proposed, 1 to mend by hand.",
+    ])
+  })
+}
+
+test "long paths come last, in byte order, without unreadable names or records" with scenarios {
+  legacy = system.decode_file_name([0x62, 0xe1, 0x6e])
+  with_book(["{legacy}/x", "a/x", "a b", "?zz", "locked/x", "a/.vnclash-undo.new/x"], () => {
+    main_host().run_function(() => {
+      file_details.chmod("book/locked", 0)
+      file_details.make_symlink("a", "book/link")
+    })
+
+    expect run_command("check book --windows --path-limit 1") == printed(1, [
+      `Not for Windows in ".":`,
+      `  rename  "?zz" (forbidden character) -> "zz"`,
+      `Link, not followed: "link" -> "a"`,
+      `Unreadable name, which isn't UTF-8: "b\xe1n"`,
+      `Unreadable folder, not checked: "locked": access is denied`,
+      `Path too long: "a b" (3 characters)`,
+      `Path too long: "a/x" (3 characters)`,
+      `Path too long: "link" (4 characters)`,
+      `Path too long: "locked" (6 characters)`,
+      `Path too long: "zz" (2 characters)`,
+      "Found 8 names: 1 rename proposed, 7 to mend by hand.",
+    ])
+  })
+}
+
+test "--path-limit has to be at least 1, and needs --windows" with scenarios {
+  with_book(["A", "a"], () => {
+    command = each("check book", "fix book --yes")
+    (options, message) = each(
+      ("--path-limit 25", "needs --windows"),
+      ("--path-limit 200", "needs --windows"),
+      ("--windows --path-limit 0", "at least 1"),
+      ("--windows --path-limit -1", "at least 1"),
+    )
+    result = run_command("{command} {options}")
+    expect result.exit_code == 2 and result.stdout == "" and result.stderr.contains(message)
+  })
+}
+
+type AwkwardName = List<Awkward> where 1 <= it.size <= 3
+type AwkwardPath = List<AwkwardName> where 1 <= it.size <= 3
+type AwkwardBook = List<AwkwardPath> where it.size <= 6
+
+fn long_path_lines(report: Str) -> List<Text> {
+  report.lines().filter(line => line.starts_with("Path too long")).map(line => "{line}")
+}
+
+test "after a fix for Windows, check proposes nothing, and lists the same long paths" (
+  drawn: AwkwardBook,
+  maximum: Small?,
+  path_limit: Small,
+) with scenarios {
+  var wanted = Set<Text>()
+  wanted.add("+")
+  for path in drawn {
+    names = path.map(pieces => samples.awkward_text(pieces))
+    if names.any(name => name is "." | "..") { continue }
+    wanted.extend([names.join("/"), names.join(" /") + " ."])
+  }
+
+  paths = wanted.keys().filter(path => not wanted.any(other => other.starts_with("{path}/")))
+  options = "--windows --path-limit {path_limit} --limit {maximum else 255}"
+  with_book(paths, () => {
+    fixed = run_command("fix book {options}", input: "y\n")
+    checked = run_command("check book {options}")
+    expect checked.exit_code == fixed.exit_code and not fixed.stdout.contains("Couldn't")
+    if not fixed.stdout.contains("\n  stuck ") { expect not checked.stdout.contains(" in \"") }
+
+    on_disk = main_host().run_function(() => io.walk("book", _ => true).map(entry => entry.name))
+    expected = on_disk.sorted().filter_map(path => {
+      size = path.to_utf16().size
+      if size <= path_limit or path == record.file_name { return none }
+      "Path too long: \"{path.replace(`"`, `\"`).replace("\t", `\x09`)}\" ({size} characters)"
+    })
+
+    expect long_path_lines(fixed.stdout) == expected and long_path_lines(checked.stdout) == expected
+
+    expect run_command("undo book").exit_code == 0
+    expect book_files() == paths.sorted()
   })
 }

@@ -74,7 +74,7 @@ spec fn has_rename_lines(finding: Finding, rules: Rules) -> Bool {
   }
 }
 
-// Lists the links and what couldn't be read, and sums up.
+// Lists the links, what couldn't be read and the long paths, and sums up.
 fn describe_rest(found: Survey) -> Text {
   var text = ""
   renames = found.renames()
@@ -88,10 +88,11 @@ fn describe_rest(found: Survey) -> Text {
     })
   }
 
+  for path in found.long_paths { text.add(describe_long_path(path)) }
   text.add("Found {found.name_count.with_noun("name", "names")}: ")
   if found.is_clean() { return text + "nothing to rename.\n" }
   text.add("{renames.size.with_noun("rename", "renames")} proposed")
-  by_hand = found.stuck_count() + found.unreadable.size
+  by_hand = found.stuck_count() + found.unreadable.size + found.long_paths.size
   if by_hand > 0 { text.add(", {by_hand} to mend by hand") }
   text + ".\n"
 }
@@ -143,6 +144,10 @@ fn describe_verdict(verdict: Verdict, rules: Rules) -> Text {
     :becomes(proposed) => "rename  {label} -> {quote(proposed)}"
     :stuck => "stuck   {label}: the limit leaves no room for a safe name"
   }
+}
+
+fn describe_long_path(path: Str) -> Text {
+  "Path too long: {quote(path)} ({path.utf16_size()} characters)\n"
 }
 
 // `changing` has the names that the plan renames, in any folder.

@@ -3,7 +3,14 @@ import ./length { Limit }
 import ./spelling
 import ./windows
 
-pub data Rules { limit: Limit = Limit {}, is_for_windows: Bool = false }
+// Windows allows a little more, but the printer's own folders take some of the room.
+pub const default_path_limit = 200
+
+pub data Rules {
+  limit: Limit = Limit {},
+  is_for_windows: Bool = false,
+  path_limit: length.Maximum = default_path_limit,  // This only applies for Windows.
+}
 
 // A name that's allowed may stay, unless it clashes.
 pub fn Rules.allows(self, name: Str) -> Bool { @limit.allows(name) and not @finds_unfit(name) }

@@ -5,6 +5,7 @@
 import file_details
 import io
 import system
+import ./long_paths
 import ./plan { Entry, Finding, Verdict }
 import ./record { Rename }
 import ./rules { Rules }
@@ -25,9 +26,12 @@ pub data Survey {
   folders: List<FolderFindings> = [],  // A folder comes before those inside it.
   links: List<Link> = [],
   unreadable: List<Unreadable> = [],
+  long_paths: List<Text> = [],  // These are as planned, and have no escapes.
 }
 
-pub fn Survey.is_clean(self) -> Bool { @folders.is_empty() and @unreadable.is_empty() }
+pub fn Survey.is_clean(self) -> Bool {
+  @folders.is_empty() and @unreadable.is_empty() and @long_paths.is_empty()
+}
 
 pub fn Survey.renames(self) -> List<Rename> {
   // There's one rename for each new name in the findings, and there are no others.
@@ -101,7 +105,7 @@ pub fn of(book: io.Folder, rules: Rules) -> Survey {
 
   claim if succeeds { result.tells_what_was_listed(rules) }
 
-  var survey = Survey {}, waiting: List<Text> = [""]
+  var survey = Survey {}, waiting: List<Text> = [""], paths = List<Text>()
   while waiting.pop() is some(folder) {
     invariant waiting.has("") or list(folder: "") called
     invariant every list(_, parent) returned listing {
@@ -122,7 +126,12 @@ pub fn of(book: io.Folder, rules: Rules) -> Survey {
       survey.folders.push(FolderFindings { path: folder, findings })
     }
 
+    if rules.is_for_windows { paths.append(paths_to_measure(folder, listing)) }
     waiting.append(subfolders(folder, listing).reversed())
+  }
+
+  if rules.is_for_windows {
+    survey.long_paths = long_paths.find(paths, survey.renames(), rules.path_limit)
   }
 
   survey
@@ -226,6 +235,12 @@ fn subfolders(folder: Str, listing: [Listed]) -> List<Text> {
   } else {
     none
   })
+}
+
+fn paths_to_measure(folder: Str, listing: [Listed]) -> List<Text> {
+  listing
+    .filter(listed => is_checked(listed) and listed.stat is not none)
+    .map(listed => record.join(folder, listed.name))
 }
 
 fn findings_in(listing: [Listed], rules: Rules) -> List<Finding> {

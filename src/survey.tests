@@ -7,11 +7,11 @@ with Fs, Disk, FileInfo, FileControl = FakeDisk.new()
 
 // Surveys a book whose disk lists the `lost` names too, and then says that they don't exist. A
 // damaged disk can do that, and so can a share that's mounted with the wrong character set.
-fn survey_with_lost(present: [Text], lost: [Text]) -> Survey {
+fn survey_with_lost(present: [Text], lost: [Text], rules: Rules = Rules {}) -> Survey {
   io.make_folders("book")
   for name in present { Fs.files["book/{name}"] = [] }
   Fs.list.answer_next(:ok((present + lost).sorted()))
-  of(io.Folder.open_to_read("book"), Rules {})
+  of(io.Folder.open_to_read("book"), rules)
 }
 
 test "a name that's listed but can't be looked up is reported, and so is its clash" {
@@ -22,6 +22,11 @@ test "a name that's listed but can't be looked up is reported, and so is its cla
     `Unreadable name, which the disk lists but can't find: "bìa"`,
     "Found 2 names: 1 rename proposed, 1 to mend by hand.",
   ]
+}
+
+test "the path of a name that can't be looked up isn't measured" {
+  rules = Rules { is_for_windows: true, path_limit: 2 }
+  expect survey_with_lost(["Bìa"], ["ảnh"], rules).long_paths == ["Bìa"]
 }
 
 type DrawnName = List<Piece> where 1 <= it.size <= 3
