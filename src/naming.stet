@@ -25,6 +25,7 @@ pub fn Namer.propose(edit self, name: Str, is_folder: Bool) -> Text? {
   claim every key in old @taken_keys { @taken_keys.has(key) }
   claim if result is some(new_name) { has_room(@limit, new_name) }
   claim if result is some(new_name) { not windows.is_reserved(new_name) }
+  claim if result is some(new_name) and windows.is_fit(name) { windows.is_fit(new_name) }
   claim if result is some(new_name) { is_made_from(Parts.of(name, is_folder), new_name) }
   claim if result is some(new_name) {
     not (old @taken_keys).has(clash_key(new_name)) and @taken_keys.has(clash_key(new_name))
@@ -39,6 +40,7 @@ pub fn Namer.propose(edit self, name: Str, is_folder: Bool) -> Text? {
   }
 
   proposed = try @find_free(Parts.of(name, is_folder))
+  proof a_cut_keeps_characters_fit(Parts.of(name, is_folder), proposed)
   @taken_keys.add(clash_key(proposed))
   proposed
 }
@@ -169,6 +171,7 @@ fn looks_like_device(name: Str) -> Bool {
 
 // Every cut that fits is taken, and so is every number, up to one that leaves no room for a letter.
 pub spec fn is_out_of_names(parts: Parts, limit: Limit, taken_keys: Set<Text>) -> Bool {
+  opaque
   is_out_of_cuts(parts, limit, taken_keys) and is_out_of_numbers(parts, limit, taken_keys)
 }
 
@@ -205,5 +208,14 @@ spec fn family_has(family: Str, number: Int, taken_keys: Set<Text>) -> Bool {
     any end in 0..=member.stem.size {
       family_of(member, end) == family and taken_keys.has(clash_key(member.name(end, number)))
     }
+  }
+}
+
+proof fn a_cut_keeps_characters_fit(parts: Parts, name: Str) {
+  require is_made_from(parts, name)
+  claim if windows.has_fit_characters(
+    parts.stem.bytes + parts.serial.bytes + parts.extension.bytes
+  ) {
+    windows.has_fit_characters(name)
   }
 }

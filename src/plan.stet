@@ -3,12 +3,13 @@ import ./cutting { Parts, has_room }
 import ./naming { Namer }
 import ./rules { Rules }
 import ./spelling { compose }
+import ./windows
 
 // An earlier kind has the better right to its name. Renaming a folder changes every path in it.
 pub type Kind = folder | file | link
 pub data Entry { name: Text, kind: Kind }
 
-fn Entry.parts(self, rules: Rules) -> Parts {
+spec fn Entry.parts(self, rules: Rules) -> Parts {
   Parts.of(rules.tidy(@name), is_folder: @kind is :folder)
 }
 
@@ -191,6 +192,11 @@ fn decide(entries: [Entry], rules: Rules, own_names: [Text]) -> List<Fate> {
     }
   }
 
+  // Even without --windows, no new name is reserved.
+  claim every i in 0..entries.size {
+    if result[i] is :becomes(name) { not windows.is_reserved(name) }
+  }
+
   // A new name keeps each of its letters whole.
   claim every i in 0..entries.size {
     if result[i] is :becomes(name) { has_whole_letters(entries[i], name, rules) }
@@ -199,14 +205,11 @@ fn decide(entries: [Entry], rules: Rules, own_names: [Text]) -> List<Fate> {
   // A name is stuck only if the names in use leave none for it.
   claim any taken_keys: Set<Text> {
     (every key in taken_keys { is_in_use(key, entries, rules, own_names, result) })
-      and every i in 0..entries.size {
-        if result[i] is :stuck {
-          naming.is_out_of_names(entries[i].parts(rules), rules.limit, taken_keys)
-        }
-      }
+      and are_rightly_stuck(entries, result, rules, taken_keys)
   }
 
   keys = entries.map(entry => rules.key(entry.name))
+  prove every i in 0..entries.size { rules.key(entries[i].name) == keys[i] }
   keepers = first_allowed(entries, keys, rules)
   own_keys = own_names.map(name => rules.key(name))
   var namer = Namer.new(rules.limit, Set.of(keys + own_keys))
@@ -237,35 +240,74 @@ fn decide(entries: [Entry], rules: Rules, own_names: [Text]) -> List<Fate> {
       if fates[i] is :becomes(name) { has_whole_letters(entries[i], name, rules) }
     }
 
-    invariant every taken in namer.taken_keys { is_in_use(taken, entries, rules, own_names, fates) }
     invariant every i in 0..index {
-      if fates[i] is :stuck {
-        naming.is_out_of_names(entries[i].parts(rules), rules.limit, namer.taken_keys)
-      }
+      if fates[i] is :becomes(name) { not windows.is_reserved(name) }
     }
 
+    invariant every taken in namer.taken_keys { is_in_use(taken, entries, rules, own_names, fates) }
+    invariant are_rightly_stuck(entries, fates, rules, namer.taken_keys)
+
+    spec taken_before = namer.taken_keys
     key = keys[index]
-    is_folder = entry.kind is :folder
-    is_key_free = not keepers.has(key) and not claimed_keys.has(key)
     if keepers.get(key) == index {
+      proof stuck_names_stay_stuck(entries, fates, :stays, rules, taken_before, taken_before)
       fates.push(:stays)
-    } else if is_key_free and same_word_within(entry.name, rules) is some(tidied) {
-      claimed_keys.add(key)
-      fates.push(:becomes(tidied))
-    } else if namer.propose(rules.tidy(entry.name), is_folder) is some(proposed) {
-      fates.push(:becomes(proposed))
-    } else {
-      fates.push(:stuck)
+      continue
     }
 
-    prove every i in 0..index {
-      if fates[i] is :stuck {
-        naming.is_out_of_names(entries[i].parts(rules), rules.limit, namer.taken_keys)
-      }
+    fate = change(entry, key, keepers.has(key), rules, edit claimed_keys, edit namer)
+    proof stuck_names_stay_stuck(entries, fates, fate, rules, taken_before, namer.taken_keys)
+    fates.push(fate)
+  }
+
+  prove every i in 0..entries.size {
+    if keepers.get(keys[i]) is some(j) {
+      fates[j] is :stays and clash(rules, entries[i].name, entries[j].name)
     }
   }
 
   fates
+}
+
+// Returns the fate of an entry that can't stay. Its tidied name may claim the old one's key, unless
+// that has a keeper or has been claimed. Otherwise it needs a key that isn't taken.
+fn change(
+  entry: Entry,
+  key: Str,
+  has_keeper: Bool,
+  rules: Rules,
+  edit claimed_keys: Set<Text>,
+  edit namer: Namer,
+) -> Fate {
+  proved require namer.limit == rules.limit and namer.taken_keys.has(key)
+  claim result is not :stays and namer.limit == rules.limit
+  claim every claimed in old claimed_keys { claimed_keys.has(claimed) }
+  claim every taken in old namer.taken_keys { namer.taken_keys.has(taken) }
+  claim every taken in namer.taken_keys {
+    (old namer.taken_keys).has(taken) or (result is :becomes(name) and taken == rules.key(name))
+  }
+
+  claim if result is :becomes(name) { rules.allows(name) and not windows.is_reserved(name) }
+  claim if result is :becomes(name) { has_whole_letters(entry, name, rules) }
+  claim if result is :becomes(name) { namer.taken_keys.has(rules.key(name)) }
+  claim if result is :becomes(name) and (old namer.taken_keys).has(rules.key(name)) {
+    rules.key(name) == key
+      and not has_keeper
+      and not (old claimed_keys).has(key)
+      and claimed_keys.has(key)
+  }
+
+  claim if result is :stuck { has_no_free_name(entry, rules, namer.taken_keys) }
+
+  tidied = rules.tidy(entry.name)
+  is_key_free = not has_keeper and not claimed_keys.has(key)
+  if is_key_free and has_room(rules.limit, tidied) and rules.key(tidied) == key {
+    claimed_keys.add(key)
+    return :becomes(tidied)
+  }
+
+  proposed = namer.propose(tidied, is_folder: entry.kind is :folder) else return :stuck
+  :becomes(proposed)
 }
 
 // Returns, for each key that has one, the index of its first entry that's allowed.
@@ -290,7 +332,45 @@ fn first_allowed(entries: [Entry], keys: [Text], rules: Rules) -> Map<Text, Int>
 spec fn clash(rules: Rules, a: Str, b: Str) -> Bool { rules.key(a) == rules.key(b) }
 
 spec fn has_whole_letters(entry: Entry, name: Str, rules: Rules) -> Bool {
+  opaque
   name == rules.tidy(entry.name) or cutting.is_made_from(entry.parts(rules), name)
+}
+
+spec fn has_no_free_name(entry: Entry, rules: Rules, taken_keys: Set<Text>) -> Bool {
+  opaque
+  naming.is_out_of_names(entry.parts(rules), rules.limit, taken_keys)
+}
+
+spec fn are_rightly_stuck(entries: [Entry], fates: [Fate], rules: Rules, taken: Set<Text>) -> Bool {
+  opaque
+  fates.size <= entries.size and every i in 0..fates.size {
+    if fates[i] is :stuck { has_no_free_name(entries[i], rules, taken) }
+  }
+}
+
+proof fn more_names_free_none(entry: Entry, rules: Rules, fewer: Set<Text>, more: Set<Text>) {
+  require every key in fewer { more.has(key) }
+  claim if has_no_free_name(entry, rules, fewer) { has_no_free_name(entry, rules, more) }
+}
+
+proof fn stuck_names_stay_stuck(
+  entries: [Entry],
+  fates: [Fate],
+  next: Fate,
+  rules: Rules,
+  fewer: Set<Text>,
+  more: Set<Text>,
+) {
+  require fates.size < entries.size, are_rightly_stuck(entries, fates, rules, fewer)
+  require every key in fewer { more.has(key) }
+  require if next is :stuck { has_no_free_name(entries[fates.size], rules, more) }
+  claim are_rightly_stuck(entries, fates + [next], rules, more)
+
+  prove every i in 0..fates.size {
+    if fates[i] is :stuck { has_no_free_name(entries[i], rules, more) }
+  } by {
+    more_names_free_none(entries[i], rules, fewer, more)
+  }
 }
 
 spec fn is_in_use(
@@ -307,14 +387,4 @@ spec fn is_in_use(
 
 spec fn final_name(entry: Entry, fate: Fate) -> Str {
   if fate is :becomes(name) { name } else { entry.name }
-}
-
-// A name may only need its accents composed, or its closing dots and spaces dropped.
-fn same_word_within(name: Str, rules: Rules) -> Text? {
-  claim if result is some(word) {
-    rules.allows(word) and clash(rules, word, name) and word == rules.tidy(name)
-  }
-
-  tidied = rules.tidy(name)
-  if has_room(rules.limit, tidied) and rules.key(tidied) == rules.key(name) { tidied } else { none }
 }

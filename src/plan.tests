@@ -79,7 +79,7 @@ type ShortName = List<Piece> where 1 <= it.size <= 4
 // Returns the names that keep the least that they may of the entry's, with no number or one up to
 // `most`.
 fn shortest_names(entry: Entry, most: Int) -> List<Text> {
-  parts = entry.parts(Rules {})
+  parts = Parts.of(compose(entry.name), is_folder: entry.kind is :folder)
   letters = unicode.graphemes(parts.stem + parts.serial).map(letter => "{letter}")
   stem = samples.shortenings(letters)[0]
   [stem + parts.extension]

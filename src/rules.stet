@@ -13,17 +13,26 @@ pub data Rules {
 }
 
 // A name that's allowed may stay, unless it clashes.
-pub fn Rules.allows(self, name: Str) -> Bool { @limit.allows(name) and not @finds_unfit(name) }
+pub fn Rules.allows(self, name: Str) -> Bool {
+  // The claims about the plan rest on this.
+  claim result == (@limit.allows(name) and (windows.is_fit(name) or not @is_for_windows))
+
+  @limit.allows(name) and not @finds_unfit(name)
+}
 
 pub fn Rules.finds_unfit(self, name: Str) -> Bool { @is_for_windows and not windows.is_fit(name) }
 
 // Two names clash if they have the same key.
 pub fn Rules.key(self, name: Str) -> Text {
+  claim if not @finds_unfit(name) { result == spelling.clash_key(name) }
+
   spelling.clash_key(if @is_for_windows { windows.trim_closing(name) } else { name })
 }
 
 // Returns what a name that has to change starts from, before any cut or number.
 pub fn Rules.tidy(self, name: Str) -> Text {
+  claim not @finds_unfit(result) and not windows.is_reserved(result)
+
   composed = spelling.compose(name)
   if @is_for_windows { windows.tidy(composed) } else { windows.unreserve(composed) }
 }

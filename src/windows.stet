@@ -17,7 +17,11 @@ pub fn Flaw.is_in(self, name: Str) -> Bool {
   }
 }
 
-pub fn is_fit(name: Str) -> Bool { not Flaw.all.any(flaw => flaw.is_in(name)) }
+pub fn is_fit(name: Str) -> Bool {
+  claim result == (has_fit_characters(name) and not is_reserved(name))
+
+  not Flaw.all.any(flaw => flaw.is_in(name))
+}
 
 fn is_forbidden(byte: u8) -> Bool {
   byte is '<' | '>' | ':' | '"' | '\\' | '|' | '?' | '*' | 0x01..=0x1f
@@ -39,9 +43,15 @@ pub fn unreserve(take name: Text) -> Text {
   if is_reserved(name) { "_{name}" } else { name }
 }
 
-pub fn trim_closing(name: Str) -> Str { name.trim_end_chars(dot_or_space) }
+pub fn trim_closing(name: Str) -> Str {
+  claim if has_fit_characters(name) { result == name }
+
+  name.trim_end_chars(dot_or_space)
+}
 
 pub fn tidy(name: Str) -> Text {
+  claim is_fit(result) and not result.is_empty()
+
   replaced = replace_forbidden(name)
   trimmed = trim_closing(replaced)
   is_newly_hidden = trimmed.starts_with(".") and not name.starts_with(".")
@@ -50,8 +60,13 @@ pub fn tidy(name: Str) -> Text {
 
 // A gap is a longest run of spaces and forbidden characters, and may be empty.
 fn replace_forbidden(name: Str) -> Text {
+  claim has_none_forbidden(result)
+
   var replaced = List<u8>(), gap_start = 0
   for at, byte in name.bytes {
+    invariant has_none_forbidden(replaced)
+    invariant 0 <= gap_start <= at and is_gap(name.bytes[gap_start..at])
+
     if byte == ' ' or is_forbidden(byte) { continue }
     replaced.extend(fill_gap(name.bytes[gap_start..at], may_close: gap_start == 0 or byte == '.'))
     replaced.push(byte)
@@ -63,6 +78,23 @@ fn replace_forbidden(name: Str) -> Text {
 }
 
 fn fill_gap(gap: [u8], may_close: Bool) -> [u8] {
+  proved require is_gap(gap)
+  claim every byte in result { byte is ' ' | '-' }
+
   if not gap.any(byte => is_forbidden(byte)) { return gap }
   if may_close { "".bytes } else if gap.has(' ') { " ".bytes } else { "-".bytes }
+}
+
+pub spec fn has_fit_characters(name: [u8]) -> Bool {
+  has_none_forbidden(name) and (name.is_empty() or name[name.size - 1] is not '.' | ' ')
+}
+
+spec fn has_none_forbidden(name: [u8]) -> Bool {
+  every byte in name {
+    not (1 <= byte < 32) and byte is not '"' | '*' | ':' | '<' | '>' | '?' | '\\' | '|'
+  }
+}
+
+spec fn is_gap(text: [u8]) -> Bool {
+  every byte in text { byte == ' ' or is_forbidden(byte) }
 }
