@@ -250,13 +250,13 @@ fn decide(entries: [Entry], rules: Rules, own_names: [Text]) -> List<Fate> {
     spec taken_before = namer.taken_keys
     key = keys[index]
     if keepers.get(key) == index {
-      proof stuck_names_stay_stuck(entries, fates, :stays, rules, taken_before, taken_before)
+      proof stuck_names_stay_stuck(entries, fates, entry, :stays, rules, taken_before, taken_before)
       fates.push(:stays)
       continue
     }
 
     fate = change(entry, key, keepers.has(key), rules, edit claimed_keys, edit namer)
-    proof stuck_names_stay_stuck(entries, fates, fate, rules, taken_before, namer.taken_keys)
+    proof stuck_names_stay_stuck(entries, fates, entry, fate, rules, taken_before, namer.taken_keys)
     fates.push(fate)
   }
 
@@ -267,6 +267,45 @@ fn decide(entries: [Entry], rules: Rules, own_names: [Text]) -> List<Fate> {
   }
 
   fates
+}
+
+// Once a plan with nothing stuck has been carried out, the same rules let every name stay.
+pub proof fn a_mended_folder_needs_no_rename(
+  before: [Entry],
+  after: [Entry],
+  rules: Rules,
+  own_names: [Text],
+) {
+  require decide(before, rules, own_names) returns _, decide(after, rules, own_names) returns _
+
+  spec fates = decide(before, rules, own_names)
+
+  require every i in 0..before.size { fates[i] is not :stuck }
+  require every entry in after {
+    any i in 0..before.size { entry.name == final_name(before[i], fates[i]) }
+  }
+
+  require every i in 0..after.size {
+    every j in 0..i { after[i].name != after[j].name }
+  }
+
+  claim every fate in decide(after, rules, own_names) { fate is :stays }
+
+  prove every i in 0..before.size { rules.allows(final_name(before[i], fates[i])) }
+  prove every i in 0..before.size {
+    every j in 0..before.size {
+      if i != j {
+        not clash(rules, final_name(before[i], fates[i]), final_name(before[j], fates[j]))
+      }
+    }
+  }
+
+  prove every i in 0..after.size { rules.allows(after[i].name) }
+  prove every i in 0..after.size {
+    every j in 0..after.size {
+      if i != j { not clash(rules, after[i].name, after[j].name) }
+    }
+  }
 }
 
 // Returns the fate of an entry that can't stay. Its tidied name may claim the old one's key, unless
@@ -356,14 +395,16 @@ proof fn more_names_free_none(entry: Entry, rules: Rules, fewer: Set<Text>, more
 proof fn stuck_names_stay_stuck(
   entries: [Entry],
   fates: [Fate],
+  entry: Entry,
   next: Fate,
   rules: Rules,
   fewer: Set<Text>,
   more: Set<Text>,
 ) {
-  require fates.size < entries.size, are_rightly_stuck(entries, fates, rules, fewer)
+  require fates.size < entries.size, entries[fates.size] == entry
+  require are_rightly_stuck(entries, fates, rules, fewer)
   require every key in fewer { more.has(key) }
-  require if next is :stuck { has_no_free_name(entries[fates.size], rules, more) }
+  require if next is :stuck { has_no_free_name(entry, rules, more) }
   claim are_rightly_stuck(entries, fates + [next], rules, more)
 
   prove every i in 0..fates.size {
