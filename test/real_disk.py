@@ -2,6 +2,7 @@
 """Runs the built program, $PROGRAM, on real folders, and judges it by Python's Unicode data."""
 import os
 import random
+import re
 import subprocess
 import time
 import unicodedata
@@ -9,6 +10,7 @@ import unicodedata
 PROGRAM = os.environ["PROGRAM"]
 RECORD = b".vnclash-undo"
 WORDS = ["bán", "bàn", "bản", "ban", "Việt", "đường", "Chương", "ảnh", "người", "Müller", "con"]
+UNFIT = re.compile(rb'[<>:"\\|?*\x01-\x1f]|[. ]$|^(con|prn|aux|nul|(com|lpt)\d) *(\.|$)', re.I)
 
 
 def run(exit_code, *arguments, answer=b""):
@@ -72,6 +74,45 @@ def fix_and_undo(book, limit):
     assert RECORD not in os.listdir(book.encode())
 
 
+def long_paths(report):
+    return [line for line in report.splitlines() if line.startswith("Path too long")]
+
+
+def fix_for_windows_and_undo(book, limit, path_limit):
+    options = ["--windows", "--limit", str(limit), "--path-limit", str(path_limit)]
+    before = snapshot(book)
+    planned = long_paths(run(1, "fix", book, "--yes", *options))
+    after = snapshot(book)
+
+    assert after.keys() == before.keys()
+    assert all(len(name) <= limit and not UNFIT.search(name) for _, name in after.values())
+    assert len({(folder, key(name)) for folder, name in after.values()}) == len(after)
+
+    paths = [f"{top}/{name}" for top, folders, files, _ in os.fwalk(book) for name in folders + files]
+    inside = sorted(path[len(book) + 1 :] for path in paths if not path.endswith(RECORD.decode()))
+    sizes = {path: len(path.encode("utf-16-le")) // 2 for path in inside}
+    assert planned == [
+        f'Path too long: "{path}" ({size} characters)'
+        for path, size in sizes.items()
+        if size > path_limit
+    ]
+
+    report = run(1, "check", book, *options)
+    assert long_paths(report) == planned and ": 0 renames proposed" in report
+    run(0, "undo", book)
+    assert snapshot(book) == before
+
+
+def unfit_names():
+    rng = random.Random(0)
+    pieces = [*'<>:"\\|?*\n\x01', ".", ". ", " ", "con", "LPT1", "bán", nfd("BÁN"), "📖", "12"]
+    for _ in range(500):
+        names = ["".join(rng.choices(pieces, k=rng.randint(1, most))) for most in [1, 2, 6]]
+        if not {".", ".."} & set(names):
+            os.makedirs("/".join(["unfit", *names]), exist_ok=True)
+    fix_for_windows_and_undo("unfit", 16, 20)
+
+
 def random_books():
     for limit in [16, 23, 255]:
         fill_at_random(f"random{limit}", random.Random(limit), 2)
@@ -90,6 +131,7 @@ def longest_names_and_paths():
     os.chdir(top)
     fix_and_undo("deep", 255)
     fix_and_undo("deep", 200)
+    fix_for_windows_and_undo("deep", 255, 200)
 
 
 def odd_entries():
@@ -114,6 +156,7 @@ def large_folder_and_a_kill():
         touch(f"large/Ảnh minh họa cho chương {number:05}.jpg")
         touch(f"large/Ảnh minh họa cho chương {number:05} mới.jpg")
     fix_and_undo("large", 24)
+    fix_for_windows_and_undo("large", 24, 10)
 
     before = snapshot("large")
     command = [PROGRAM, "fix", "large", "--limit", "24", "--yes"]
@@ -128,6 +171,7 @@ def large_folder_and_a_kill():
 
 
 random_books()
+unfit_names()
 longest_names_and_paths()
 odd_entries()
 large_folder_and_a_kill()
