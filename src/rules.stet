@@ -24,7 +24,9 @@ pub fn Rules.finds_unfit(self, name: Str) -> Bool { @is_for_windows and not wind
 
 // Two names clash if they have the same key.
 pub fn Rules.key(self, name: Str) -> Text {
+  // What's proved of tones holds for Windows too, once closing dots and spaces are gone.
   claim if not @finds_unfit(name) { result == spelling.clash_key(name) }
+  claim if @is_for_windows { result == spelling.clash_key(windows.trim_closing(name)) }
 
   spelling.clash_key(if @is_for_windows { windows.trim_closing(name) } else { name })
 }
