@@ -47,7 +47,8 @@ None.
   has none. So a file that's just called `Hình 3.12` has the serial ` 3`, and can become `Hình 3_2.12`.
 - A cut never ends on a space or a dot, and never makes a name that Windows reserves, such as con.txt.
   If a number wouldn't mend that, as in con.1_2.txt, the name is cut further.
-- In the rules for Windows a space is U+0020 and a digit is 0 to 9, so con and a tab isn't reserved.
+- In the rules for Windows a space is U+0020 and a digit is 0 to 9, so con and a tab isn't reserved. A cut
+  avoids making that name all the same.
 - A lone unfit name is headed `Not for Windows`, even if it's too long as well. Its reasons follow its
   other details: forbidden character, closing dot or space, and then reserved name.
 - The paths of files, folders and links are all measured, and a stuck name counts as it is now. Long ones

@@ -43,8 +43,9 @@ or take `.pages` off a folder, so read the plan before you approve it.
 
 Links are listed, and never followed or rewritten, with a warning if a rename may break one. A name
 that isn't UTF-8, one that the disk lists but can't find, and a folder that can't be opened are
-reported for you to mend by hand. Names that Windows can't store, such as `aux.txt` and `hỏi?.txt`, aren't
-reported. Nor is `x.` beside `x`, which Windows takes for the same name.
+reported for you to mend by hand. Names that Windows can't store, such as `aux.txt` and `hỏi?.txt`, are
+only reported with [`--windows`](#a-printer-who-uses-windows). Even without it, a reserved name that has to
+change gets a `_` in front, so at `--limit 11`, `con.mèo đen.txt` becomes `_con.m.txt`.
 
 Each folder that you pass to `fix` has its own undo record, and you needn't remember their order. While
 a folder inside has one, `fix` and `undo` change nothing, and name that folder so that you can run `undo`
@@ -52,20 +53,57 @@ or `forget` there first. `forget` names it too, after it has deleted the book's 
 
 The exit code is 0 if all is well, 1 if problems remain or you declined, and 2 after an error.
 
+## A printer who uses Windows
+Give `check` or `fix` the option `--windows`. `undo` and `forget` need no option.
+
+    $ mkdir -p truyện/"Phần 1???"
+    $ touch truyện/{"Ai là ai?.docx",con.txt,Bìa,Bìa.,"Phần 1???/Hình minh họa 3.tif"}
+    $ vnclash check truyện --windows --path-limit 25
+    Not for Windows in ".":
+      rename  "Phần 1???" (folder, forbidden character) -> "Phần 1"
+    Not for Windows in ".":
+      rename  "Ai là ai?.docx" (forbidden character) -> "Ai là ai.docx"
+    Clash in ".":
+      keep    "Bìa"
+      rename  "Bìa." (closing dot or space) -> "Bìa_2"
+    Not for Windows in ".":
+      rename  "con.txt" (reserved name) -> "_con.txt"
+    Path too long: "Phần 1/Hình minh họa 3.tif" (26 characters)
+    Found 6 names: 4 renames proposed, 1 to mend by hand.
+
+Closing dots and spaces are then ignored in finding clashes, and a name is *unfit* for any of the reasons
+below. An unfit name never stays. It's tidied, and then cut or numbered like any other if it has to be.
+
+| Reason | What it means | How it's tidied |
+|-|-|-|
+| forbidden character | One of `< > : " \ \| ? *`, or U+0001 to U+001F. | A run of them, with any spaces around, is dropped at either end or before a dot. Elsewhere it becomes one space if it has a space, and else a hyphen. |
+| closing dot or space | The name ends in one. | They're dropped. |
+| reserved name | The part before any dot, less closing spaces, is con, prn, aux, nul, or com or lpt with one digit, in any case. | It gets a `_` in front. So does a name that tidying leaves empty, or newly starting with a dot. |
+
+A path is too long if it has over 200 characters, or over `--path-limit N`. It's measured as it will be
+after the renames, from inside the book's folder, in UTF-16 units, counting slashes. It causes no rename,
+and is for you to mend by hand. A path with an unreadable name in it isn't measured, so check again once
+you've mended that name.
+
 ## What's proved
 The proofs cover the answers that the program gives. They don't show that it never panics or hangs.
 
 **Tones.** Names made of Vietnamese letters and printable ASCII clash exactly when they have the same
 letters with the same marks, whatever their case and however they're stored. In any other name, changing
-the tone of one Vietnamese letter never gives a name that clashes with it.
+the tone of one Vietnamese letter never gives a name that clashes with it. With `--windows`, that holds of
+the names without their closing dots and spaces.
 
-**The plan for a folder.**
-- Every name over the limit is reported, any two that clash are reported together, and no others are
-  reported together.
-- The names that stay are within the limit and don't clash, and a name within the limit changes only if
-  one that it clashes with stays. So no plan could rename fewer.
-- Every new name is within the limit, and makes no new clash.
-- A new name is whole letters from the start of the old one, with its accents composed, then its whole
+**Tidying.** It never drops a letter, a mark or a digit, and never joins two words or two numbers.
+
+**The plan for a folder.** Here a name only counts as unfit with `--windows`.
+- Every name that's over the limit or unfit is reported, any two that clash are reported together, and no
+  others are reported together.
+- The names that stay are within the limit, aren't unfit and don't clash. A name that's neither too long
+  nor unfit changes only if one that it clashes with stays. So no plan could rename fewer.
+- Every new name is within the limit, isn't unfit, and makes no new clash. Even without `--windows`, it
+  isn't reserved.
+- If nothing is stuck, a plan with the same options for the names that result renames nothing.
+- A new name is whole letters from the start of the old one, once composed and tidied, then its whole
   serial, any number and the extension. A cut never comes before a Vietnamese mark, after a space or a
   dot, or between two digits, and never brings two digits together. So each run of digits that it leaves
   was a whole run in the old name.
@@ -98,7 +136,10 @@ the tone of one Vietnamese letter never gives a name that clashes with it.
   tone, and that its spellings are the right ones is tested against Unicode's data, and Python's.
 - Which name of a group stays, what counts as an extension or as reserved by Windows, and that a new
   name is the longest cut with the first free number, and isn't the undo record's.
-- The report's escapes, its lines about links and what couldn't be read, its totals and the exit code.
+- Whether tidying leaves a space, a hyphen or an underscore.
+- Which paths are too long, and that `check` finds the same ones and no rename after a whole book is fixed.
+- The report's headings, reasons and escapes, its lines about links and what couldn't be read, its totals
+  and the exit code.
 - Reading the command line and your answer.
 - The order of the renames and syncs, and so that undo restores every name after a kill, a power cut or
   a disk error at each file operation.
