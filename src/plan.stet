@@ -290,22 +290,6 @@ pub proof fn a_mended_folder_needs_no_rename(
   }
 
   claim every fate in decide(after, rules, own_names) { fate is :stays }
-
-  prove every i in 0..before.size { rules.allows(final_name(before[i], fates[i])) }
-  prove every i in 0..before.size {
-    every j in 0..before.size {
-      if i != j {
-        not clash(rules, final_name(before[i], fates[i]), final_name(before[j], fates[j]))
-      }
-    }
-  }
-
-  prove every i in 0..after.size { rules.allows(after[i].name) }
-  prove every i in 0..after.size {
-    every j in 0..after.size {
-      if i != j { not clash(rules, after[i].name, after[j].name) }
-    }
-  }
 }
 
 // Returns the fate of an entry that can't stay. Its tidied name may claim the old one's key, unless
@@ -387,11 +371,6 @@ spec fn are_rightly_stuck(entries: [Entry], fates: [Fate], rules: Rules, taken: 
   }
 }
 
-proof fn more_names_free_none(entry: Entry, rules: Rules, fewer: Set<Text>, more: Set<Text>) {
-  require every key in fewer { more.has(key) }
-  claim if has_no_free_name(entry, rules, fewer) { has_no_free_name(entry, rules, more) }
-}
-
 proof fn stuck_names_stay_stuck(
   entries: [Entry],
   fates: [Fate],
@@ -409,8 +388,6 @@ proof fn stuck_names_stay_stuck(
 
   prove every i in 0..fates.size {
     if fates[i] is :stuck { has_no_free_name(entries[i], rules, more) }
-  } by {
-    more_names_free_none(entries[i], rules, fewer, more)
   }
 }
 

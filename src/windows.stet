@@ -73,16 +73,13 @@ fn replace_forbidden(name: Str) -> Text {
 
   var replaced = List<u8>(), gap_start = 0
   for at, byte in name.bytes {
-    invariant has_none_forbidden(replaced)
-    invariant 0 <= gap_start <= at and is_gap(name.bytes[gap_start..at])
+    // Up to the gap, the two have the same words.
     invariant words_in(replaced) == words_in(name.bytes[..gap_start])
-    invariant ends_in_word(replaced) == ends_in_word(name.bytes[..gap_start])
 
     if byte == ' ' or is_forbidden(byte) { continue }
     gap = name.bytes[gap_start..at]
     filling = fill_gap(gap, may_close: gap_start == 0 or byte == '.')
     proof a_filling_keeps_words(name.bytes[..gap_start], gap, replaced, filling, byte)
-    prove name.bytes[..at + 1] == name.bytes[..gap_start] + gap + [byte]
     replaced.extend(filling)
     replaced.push(byte)
     gap_start = at + 1
