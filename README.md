@@ -109,7 +109,8 @@ the names without their closing dots and spaces.
   was a whole run in the old name.
 - A name is stuck only if every cut that fits is in use or reserved by Windows, and the numbers are in
   use up to one that leaves no room for its shortest cut, or for any that isn't reserved. A number counts
-  as in use if it's on any cut of that name, or on a name that clashes with one.
+  as in use if it's on any cut of that name, or on a name that clashes with one. A cut counts as reserved
+  even with a closing tab or line break.
 
 **From the folder to the renames.**
 - The walk tries every folder that it finds, and plans for every UTF-8 name but the record's own. It
