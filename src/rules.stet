@@ -35,6 +35,15 @@ pub fn Rules.key(self, name: Str) -> Text {
 pub fn Rules.tidy(self, name: Str) -> Text {
   claim not @finds_unfit(result) and not windows.is_reserved(result)
 
+  // The claims about new names rest on this. Without --windows, only a reserved name is altered.
+  claim if @is_for_windows {
+    result == windows.tidy(spelling.compose(name))
+  } else if windows.is_reserved(spelling.compose(name)) {
+    result.bytes == ['_'] + spelling.compose(name).bytes
+  } else {
+    result == spelling.compose(name)
+  }
+
   composed = spelling.compose(name)
   if @is_for_windows { windows.tidy(composed) } else { windows.unreserve(composed) }
 }
