@@ -1,7 +1,9 @@
 # Notes
 
 ## Open questions
-None.
+- What should `--keep` do with a name that's too long or unfit, or with two names that clash? Rule 15 forbids
+  renaming them, and rules 3 and 11 forbid passing them as fine. For now they're reported as stuck, to mend
+  by hand, and the other renames go ahead. Would you rather have an error, with no plan?
 
 ## Rules that must always hold
 1. No rename overwrites a file, even one that appeared after the plan was made. README.md names the disks
@@ -20,6 +22,8 @@ None.
 13. After an approved `fix --windows` with nothing stuck or refused, `check` with the same options proposes
     no rename, and lists the same long paths.
 14. No new name is one that Windows reserves, with or without `--windows`.
+15. `fix` never changes a path that I gave to `--keep`.
+16. Without `--keep`, every answer is as it was before that option, which isn't remembered between runs.
 
 ## Other rules
 - Names are compared only within one folder. The name of the book's own folder isn't checked.
@@ -27,6 +31,12 @@ None.
 - Case is ignored by full case folding, so ß clashes with ss. hòa and hoà don't clash, and nor do đ and d.
 - Of the names that clash and are neither too long nor unfit, a folder stays before a file, and a file
   before a link. Then a name with composed accents stays, and then the first in byte order.
+- A name is kept if it's given to `--keep`, or is a folder on the way to one that is. Every name that
+  clashes with it and isn't kept has to change, even if the kept one is stuck. Of kept names that clash,
+  the order above says which stays, and the rest are stuck.
+- In a path for `--keep`, an empty name, `.`, `..` and the record's names match nothing, and nor does a name
+  under a link or in a folder that can't be opened. So `./` alone is an error. Only the first bad path is shown.
+- Keeping a link doesn't keep what it points to.
 - A name that the disk lists but can't find is planned for as a file. One that's deleted just as its
   folder is read is reported in the same way.
 - A name that has to change first has each Vietnamese letter stored as one character. With `--windows`
@@ -36,7 +46,7 @@ None.
   2. Closing dots and spaces are dropped.
   3. `_` goes in front if the name is now empty or reserved, or newly starts with a dot.
 - If the tidied name fits and still clashes with its old one, it's used as it is, unless one of its group
-  stays or has already done this, or it clashes with the record's names.
+  stays, is kept or has already done this, or it clashes with the record's names.
 - Otherwise a new name avoids every name that's in its folder now, even one that's about to change.
   It takes the first free number of `_2`, `_3` and so on, if it needs one. If there's no room for
   that number, it's cut further, to the longest name that's free.
