@@ -7,13 +7,15 @@ import ./windows
 
 // An earlier kind has the better right to its name. Renaming a folder changes every path in it.
 pub type Kind = folder | file | link
-pub data Entry { name: Text, kind: Kind }
+
+// An entry is kept if the editor has said that its name mustn't change.
+pub data Entry { name: Text, kind: Kind, is_kept: Bool = false }
 
 spec fn Entry.parts(self, rules: Rules) -> Parts {
   Parts.of(rules.tidy(@name), is_folder: @kind is :folder)
 }
 
-// A name is `stuck` if it has to change, and the limit leaves no room for a new one.
+// A name is `stuck` if it has to change, but it's kept or the limit leaves no room for a new one.
 pub type Fate = stays | becomes(Text) | stuck
 pub data Verdict { entry: Entry, fate: Fate }
 
@@ -142,12 +144,13 @@ fn judge(entries: [Entry], rules: Rules, own_names: [Text]) -> List<Verdict> {
   List.filled_by(ranked.size, index => Verdict { entry: ranked[index], fate: fates[index] })
 }
 
-// Of the names that clash, the one with the lowest rank stays.
+// Names are listed and numbered in this order, whether or not they're kept.
 fn rank(entry: Entry) -> (Int, Bool, Text) {
   (Int(entry.kind), compose(entry.name) != entry.name, entry.name)
 }
 
-// Returns each entry's fate. Of the names that clash, the first that's allowed stays.
+// Returns each entry's fate. Of the names that clash, the first that's allowed stays. If any of
+// them are kept, it has to be one of those.
 //
 // A new name avoids even the names that are about to change. So the renames can be made in any
 // order, and stopping halfway leaves no new clash.
@@ -167,11 +170,13 @@ fn decide(entries: [Entry], rules: Rules, own_names: [Text]) -> List<Fate> {
     }
   }
 
-  // A name that's allowed gives way only to one that stays, so no plan could keep more.
+  // A name that's allowed gives way only to one that stays or, unless it's kept itself, to one
+  // that's kept. So no plan could keep more.
   claim every i in 0..entries.size {
     if rules.allows(entries[i].name) {
       any j in 0..entries.size {
-        result[j] is :stays and clash(rules, entries[i].name, entries[j].name)
+        (result[j] is :stays or (entries[j].is_kept and not entries[i].is_kept))
+          and clash(rules, entries[i].name, entries[j].name)
       }
     }
   }
@@ -202,7 +207,7 @@ fn decide(entries: [Entry], rules: Rules, own_names: [Text]) -> List<Fate> {
     if result[i] is :becomes(name) { has_whole_letters(entries[i], name, rules) }
   }
 
-  // A name is stuck only if the names in use leave none for it.
+  // A name is stuck only if it's kept, or the names in use leave none for it.
   claim any taken_keys: Set<Text> {
     (every key in taken_keys { is_in_use(key, entries, rules, own_names, result) })
       and are_rightly_stuck(entries, result, rules, taken_keys)
@@ -210,7 +215,8 @@ fn decide(entries: [Entry], rules: Rules, own_names: [Text]) -> List<Fate> {
 
   keys = entries.map(entry => rules.key(entry.name))
   prove every i in 0..entries.size { rules.key(entries[i].name) == keys[i] }
-  keepers = first_allowed(entries, keys, rules)
+  kept_keys = Set.of(entries.filter(entry => entry.is_kept).map(entry => rules.key(entry.name)))
+  keepers = first_allowed(entries, keys, kept_keys, rules)
   own_keys = own_names.map(name => rules.key(name))
   var namer = Namer.new(rules.limit, Set.of(keys + own_keys))
   var claimed_keys = Set.of(own_keys), fates = List<Fate>()
@@ -255,7 +261,8 @@ fn decide(entries: [Entry], rules: Rules, own_names: [Text]) -> List<Fate> {
       continue
     }
 
-    fate = change(entry, key, keepers.has(key), rules, edit claimed_keys, edit namer)
+    has_keeper = keepers.has(key) or kept_keys.has(key)
+    fate = change(entry, key, has_keeper, rules, edit claimed_keys, edit namer)
     proof stuck_names_stay_stuck(entries, fates, entry, fate, rules, taken_before, namer.taken_keys)
     fates.push(fate)
   }
@@ -322,6 +329,7 @@ fn change(
 
   claim if result is :stuck { has_no_free_name(entry, rules, namer.taken_keys) }
 
+  if entry.is_kept { return :stuck }
   tidied = rules.tidy(entry.name)
   is_key_free = not has_keeper and not claimed_keys.has(key)
   if is_key_free and has_room(rules.limit, tidied) and rules.key(tidied) == key {
@@ -333,19 +341,28 @@ fn change(
   :becomes(proposed)
 }
 
-// Returns, for each key that has one, the index of its first entry that's allowed.
-fn first_allowed(entries: [Entry], keys: [Text], rules: Rules) -> Map<Text, Int> {
+// Returns, for each key that has one, the index of its first entry that's allowed. For one of the
+// `kept_keys`, only a kept entry counts.
+fn first_allowed(
+  entries: [Entry],
+  keys: [Text],
+  kept_keys: Set<Text>,
+  rules: Rules,
+) -> Map<Text, Int> {
   require keys.size == entries.size
   claim every key, i in result {
     0 <= i < entries.size and keys[i] == key and rules.allows(entries[i].name)
   }
 
   claim every i in 0..entries.size {
-    if rules.allows(entries[i].name) { result.has(keys[i]) }
+    if rules.allows(entries[i].name) and (entries[i].is_kept or not kept_keys.has(keys[i])) {
+      result.has(keys[i])
+    }
   }
 
   var first = Map<Text, Int>()
   for index, entry in entries {
+    if kept_keys.has(keys[index]) and not entry.is_kept { continue }
     if rules.allows(entry.name) and not first.has(keys[index]) { first[keys[index]] = index }
   }
 
@@ -359,9 +376,10 @@ spec fn has_whole_letters(entry: Entry, name: Str, rules: Rules) -> Bool {
   name == rules.tidy(entry.name) or cutting.is_made_from(entry.parts(rules), name)
 }
 
+// No new name is open to an entry that's kept.
 spec fn has_no_free_name(entry: Entry, rules: Rules, taken_keys: Set<Text>) -> Bool {
   opaque
-  naming.is_out_of_names(entry.parts(rules), rules.limit, taken_keys)
+  entry.is_kept or naming.is_out_of_names(entry.parts(rules), rules.limit, taken_keys)
 }
 
 spec fn are_rightly_stuck(entries: [Entry], fates: [Fate], rules: Rules, taken: Set<Text>) -> Bool {

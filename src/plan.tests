@@ -3,6 +3,7 @@ import ./length { Limit, Unit }
 import ./samples { Awkward, Piece, unicode_key, windows_key }
 
 fn file(name: Str) -> Entry { Entry { name, kind: :file } }
+fn kept(name: Str) -> Entry { Entry { name, kind: :file, is_kept: true } }
 
 // Returns a line for each finding.
 fn summary(entries: [Entry], maximum: length.Maximum? = none) -> List<Text> {
@@ -72,6 +73,27 @@ test "a name that isn't reserved isn't cut to one that is" {
 }
 
 expect summary([file("a.jpeg")], 5) == ["a.jpeg stuck"]
+
+test "a kept name stays ahead of a folder, composed accents and byte order" {
+  expect summary([kept("A"), Entry { name: "a", kind: :folder }]) == ["a -> a_2, A"]
+  expect summary([kept("a\u{301}"), file("á")]) == ["á -> á_2, a\u{301}"]
+  expect summary([file("bìa"), file("BÌA"), kept("Bìa")]) == ["BÌA -> BÌA_2, Bìa, bìa -> bìa_3"]
+  expect summary([kept("bán"), file("bàn")]).is_empty()
+}
+
+test "a kept name that's too long, or clashes with another that's kept, is stuck" {
+  expect summary([kept("chapter")], 5) == ["chapter stuck"]
+  expect summary([file("AB"), kept("Ab"), kept("ab")]) == ["AB -> AB_2, Ab, ab stuck"]
+  expect summary([kept("E\u{323}\u{302}"), kept("ê\u{323}")], 4)
+    == ["E\u{323}\u{302} stuck, ê\u{323}"]
+}
+
+test "no name is left to clash with a kept one that's stuck" {
+  expect summary([kept("vie\u{323}\u{302}t"), file("Việt")], 6)
+    == ["Việt -> Vi_2, vie\u{323}\u{302}t stuck"]
+  expect summary([kept("vie\u{323}\u{302}t"), file("Vie\u{323}\u{302}t")], 6)
+    == ["Vie\u{323}\u{302}t -> Vi_2, vie\u{323}\u{302}t stuck"]
+}
 
 type Small = Int where 1 <= it <= 16
 type ShortName = List<Piece> where 1 <= it.size <= 4
@@ -200,4 +222,35 @@ test "a plan for Windows leaves no unfit name and no clash, with the fewest rena
 
   expect after.all(name => limit.allows(name) and not samples.is_unfit(name))
   expect Set.of(after.map(name => windows_key(name))).size == after.size
+}
+
+fn listed_names(found: [Finding]) -> List<List<Text>> {
+  found.map(finding => finding.verdicts.map(verdict => verdict.entry.name))
+}
+
+test "keeping names doesn't reorder a plan, and keeping those that stay doesn't change it" (
+  drawn: List<(ShortName, Kind, Bool)>,
+  maximum: Small?,
+  is_for_windows: Bool,
+) {
+  var kinds = Map<Text, Kind>(), chosen = Set<Text>()
+  for (pieces, kind, is_kept) in drawn {
+    name = samples.text(pieces)
+    for twin in [name, unicode.upper(name), unicode.nfd(name)] { kinds[twin] = kind }
+    if is_kept { chosen.add(name) }
+  }
+
+  limit = Limit { maximum: maximum.map(small => length.Maximum(small)) }
+  rules = Rules { limit, is_for_windows }
+  usual = findings_keeping(kinds, Set(), rules)
+  expect listed_names(findings_keeping(kinds, chosen, rules)) == listed_names(usual)
+
+  verdicts = usual.flat_map(finding => finding.verdicts)
+  chosen.retain(name => verdicts.all(it => it.entry.name != name or it.fate is :stays))
+  expect findings_keeping(kinds, chosen, rules).flat_map(finding => finding.verdicts.map(describe))
+    == verdicts.map(describe)
+}
+
+fn findings_keeping(kinds: Map<Text, Kind>, chosen: Set<Text>, rules: Rules) -> List<Finding> {
+  findings(kinds.map((name, kind) => Entry { name, kind, is_kept: chosen.has(name) }), rules)
 }

@@ -142,6 +142,7 @@ fn describe_verdict(verdict: Verdict, rules: Rules) -> Text {
   match verdict.fate {
     :stays => "keep    {label}"
     :becomes(proposed) => "rename  {label} -> {quote(proposed)}"
+    :stuck if verdict.entry.is_kept => "stuck   {label}: --keep rules out a new name"
     :stuck => "stuck   {label}: the limit leaves no room for a safe name"
   }
 }
