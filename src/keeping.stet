@@ -1,0 +1,61 @@
+// Finds what the paths that the editor gave to --keep stand for. It changes nothing.
+//
+// Names are looked up in their folder's listing, and never by asking the disk for what was typed.
+// So case matters on any disk, and a path can't lead out of the book.
+import io
+import system
+import ./record
+import ./spelling { compose }
+
+pub data BadPath { given: Text, problem: Problem }
+pub type Problem = no_match(name: Text) | several(name: Text) | own_name | unreadable(io.Error)
+
+pub BadPath is Shown {
+  fn text(self) -> LogLine {
+    why: LogLine = match @problem {
+      :no_match(name) => "no name matches {name}"
+      :several(name) => "several names differ from {name} only in how their accents are stored"
+      :own_name => "the undo record's names are the program's own"
+      :unreadable(cause) => "{cause}"
+    }
+
+    "can't keep \"{system.unquoted_line(@given)}\": {why}"
+  }
+}
+
+// The names in a folder, grouped by how they're spelled once composed.
+type Spellings = Map<Text, List<Text>>
+
+// Returns the path that each given one means, and those of the folders on the way to it. They're
+// relative to the book's folder, and spelled as io.Folder spells them.
+pub fn find(book: io.Folder, given_paths: [Text]) -> Set<Text> {
+  var kept = Set<Text>(), folders = Map<Text, Spellings>()
+  for given in given_paths {
+    var path = ""
+    for typed in given.trim_prefix("./").trim_suffix("/").split('/') {
+      edit spellings = folders.get_or_insert_by(path, () => spellings_in(book, path)) catch cause {
+        fail BadPath { given, problem: :unreadable(cause) }
+      }
+
+      name = match_name(typed, spellings) catch problem { fail BadPath { given, problem } }
+      path = record.join(path, name)
+      kept.add(path)
+    }
+  }
+
+  kept
+}
+
+fn spellings_in(book: io.Folder, folder: Str) -> Spellings {
+  book.list_names(folder).group_by(name => compose(name))
+}
+
+fn match_name(typed: Str, spellings: Spellings) -> Text {
+  // A fix replaces its record and deletes any draft, so it can't promise to leave them alone.
+  if record.own_names.has(typed) { fail Problem.own_name }
+
+  alike = spellings.get(compose(typed)) else fail Problem.no_match(typed)
+  if alike.has(typed) { return typed }
+  [only] = alike else fail Problem.several(typed)
+  only
+}
