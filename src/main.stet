@@ -48,6 +48,7 @@ data CheckOptions {
   unit: length.Unit = :bytes,   // what the limit counts
   windows: Bool,                // also find what Windows can't store
   path_limit: length.Maximum?,  // with --windows, the greatest length of a path, in place of 200
+  keep: List<cli.AnyText>,      // never rename this path, written from inside the folder
 } where windows or path_limit is none, "--path-limit needs --windows"
 
 data FixOptions {
@@ -55,6 +56,7 @@ data FixOptions {
   unit: length.Unit = :bytes,   // what the limit counts
   windows: Bool,                // also find what Windows can't store
   path_limit: length.Maximum?,  // with --windows, the greatest length of a path, in place of 200
+  keep: List<cli.AnyText>,      // never rename this path, written from inside the folder
   yes: Bool,                    // approve the renames without being asked
 } where windows or path_limit is none, "--path-limit needs --windows"
 
@@ -69,11 +71,15 @@ data ForgetOptions {
 Command is cli.Cli
 
 CheckOptions is cli.Cli {
-  limit as "-l --limit N", unit as "--unit", path_limit as "--path-limit N"
+  limit as "-l --limit N", unit as "--unit", path_limit as "--path-limit N", keep as "--keep PATH"
 }
 
 FixOptions is cli.Cli {
-  limit as "-l --limit N", unit as "--unit", path_limit as "--path-limit N", yes as "-y --yes"
+  limit as "-l --limit N",
+  unit as "--unit",
+  path_limit as "--path-limit N",
+  keep as "--keep PATH",
+  yes as "-y --yes"
 }
 
 UndoOptions is cli.Cli
@@ -84,11 +90,18 @@ fn CheckOptions.rules(self) -> Rules {
     limit: Limit { maximum: @limit, unit: @unit },
     is_for_windows: @windows,
     path_limit: @path_limit else default_path_limit,
+    keep: @keep.map(path => path.text()),
   }
 }
 
 fn FixOptions.rules(self) -> Rules {
-  CheckOptions { limit: @limit, unit: @unit, windows: @windows, path_limit: @path_limit }.rules()
+  CheckOptions {
+    limit: @limit,
+    unit: @unit,
+    windows: @windows,
+    path_limit: @path_limit,
+    keep: @keep,
+  }.rules()
 }
 
 table Outcome   | exit_code: u8 {

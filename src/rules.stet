@@ -10,6 +10,7 @@ pub data Rules {
   limit: Limit = Limit {},
   is_for_windows: Bool = false,
   path_limit: length.Maximum = default_path_limit,  // This only applies for Windows.
+  keep: List<Text> = [],                            // These paths are as the editor typed them.
 }
 
 // A name that's allowed may stay, unless it clashes.

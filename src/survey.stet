@@ -5,6 +5,7 @@
 import file_details
 import io
 import system
+import ./keeping
 import ./long_paths
 import ./plan { Entry, Finding, Verdict }
 import ./record { Rename }
@@ -22,6 +23,7 @@ pub type Unreadable =
 data Listed { name: Text, stat: io.Stat? }
 
 pub data Survey {
+  kept_paths: Set<Text> = Set(),
   name_count: Int = 0,
   folders: List<FolderFindings> = [],  // A folder comes before those inside it.
   links: List<Link> = [],
@@ -92,7 +94,7 @@ pub fn Survey.stuck_count(self) -> Int {
   })
 }
 
-// Fails only if the book's own folder can't be read.
+// Fails only if the book's own folder can't be read, or a path to keep can't be found.
 pub fn of(book: io.Folder, rules: Rules) -> Survey {
   claim never uses files except [files.read]
 
@@ -105,7 +107,8 @@ pub fn of(book: io.Folder, rules: Rules) -> Survey {
 
   claim if succeeds { result.tells_what_was_listed(rules) }
 
-  var survey = Survey {}, waiting: List<Text> = [""], paths = List<Text>()
+  var survey = Survey { kept_paths: keeping.find(book, rules.keep) }
+  var waiting: List<Text> = [""], paths = List<Text>()
   while waiting.pop() is some(folder) {
     invariant waiting.has("") or list(folder: "") called
     invariant every list(_, parent) returned listing {
@@ -121,7 +124,7 @@ pub fn of(book: io.Folder, rules: Rules) -> Survey {
     }
 
     survey.note_names(book, folder, listing)
-    findings = findings_in(listing, rules)
+    findings = findings_in(folder, listing, survey.kept_paths, rules)
     if not findings.is_empty() {
       survey.folders.push(FolderFindings { path: folder, findings })
     }
@@ -172,14 +175,14 @@ fn look_up_names(folder: io.Folder) -> List<Listed> {
 // The survey has the findings of each listing so far and no others, and all that couldn't be read.
 spec fn Survey.tells_what_was_listed(self, rules: Rules) -> Bool {
   (every list(_, path) returned listing {
-    findings = findings_in(listing, rules)
+    findings = findings_in(path, listing, @kept_paths, rules)
     (findings.is_empty()
         or any folder in @folders { folder.path == path and folder.findings == findings })
       and has_unreadable_names(@unreadable, path, listing)
   })
     and (every folder in @folders {
       any list(_, path) returned listing {
-        folder.path == path and folder.findings == findings_in(listing, rules)
+        folder.path == path and folder.findings == findings_in(path, listing, @kept_paths, rules)
       }
     })
     and every list(_, path) failed e { @unreadable.has(:folder(path, e.reason)) }
@@ -243,11 +246,16 @@ fn paths_to_measure(folder: Str, listing: [Listed]) -> List<Text> {
     .map(listed => record.join(folder, listed.name))
 }
 
-fn findings_in(listing: [Listed], rules: Rules) -> List<Finding> {
-  plan.findings(entries_in(listing), rules, record.own_names)
+fn findings_in(
+  folder: Str,
+  listing: [Listed],
+  kept_paths: Set<Text>,
+  rules: Rules,
+) -> List<Finding> {
+  plan.findings(entries_in(folder, listing, kept_paths), rules, record.own_names)
 }
 
-fn entries_in(listing: [Listed]) -> List<Entry> {
+fn entries_in(folder: Str, listing: [Listed], kept_paths: Set<Text>) -> List<Entry> {
   // The plan is given exactly the names that are UTF-8, byte for byte.
   claim every listed in listing {
     name = system.raw_name_bytes(listed.name)
@@ -264,7 +272,11 @@ fn entries_in(listing: [Listed]) -> List<Entry> {
 
   listing.filter_map(listed => {
     if not is_checked(listed) { return none }
-    Entry { name: try system.raw_name_bytes(listed.name).into_text(), kind: kind_of(listed.stat) }
+    Entry {
+      name: try system.raw_name_bytes(listed.name).into_text(),
+      kind: kind_of(listed.stat),
+      is_kept: kept_paths.has(record.join(folder, listed.name)),
+    }
   })
 }
 
