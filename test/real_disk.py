@@ -103,6 +103,29 @@ def fix_for_windows_and_undo(book, limit, path_limit):
     assert snapshot(book) == before
 
 
+def fix_keeping_and_undo(book, paths, exit_code, *options):
+    """`paths` has the stored path for each one that's typed."""
+    before = snapshot(book)
+    inodes = {path: os.lstat(f"{book}/{path}").st_ino for path in paths.values()}
+    report = run(exit_code, "fix", book, "--yes", *options, *(f"--keep={typed}" for typed in paths))
+    assert snapshot(book) != before
+    assert all(os.lstat(f"{book}/{path}").st_ino == inode for path, inode in inodes.items())
+    run(0, "undo", book)
+    assert snapshot(book) == before
+    return report
+
+
+def kept_paths():
+    os.makedirs(nfd("kept/ảnh"))
+    os.mkdir("kept/Ảnh")
+    touch(nfd("kept/ảnh/Bìa.tif"))
+    touch(nfd("kept/ảnh/bìa.tif"))
+    os.symlink(nfd("ảnh"), "kept/link")
+    fix_keeping_and_undo("kept", {"ảnh/bìa.tif": nfd("ảnh/bìa.tif"), "link/": "link"}, 0)
+    for path in ["link/bìa.tif", "../kept/link", os.path.abspath("kept/link"), "ảnh/BÌA.tif", ""]:
+        assert run(2, "fix", "kept", "--yes", "--keep", path) == ""
+
+
 def unfit_names():
     rng = random.Random(0)
     pieces = [*'<>:"\\|?*\n\x01', ".", ". ", " ", "con", "LPT1", "bán", nfd("BÁN"), "📖", "12"]
@@ -157,6 +180,9 @@ def large_folder_and_a_kill():
         touch(f"large/Ảnh minh họa cho chương {number:05} mới.jpg")
     fix_and_undo("large", 24)
     fix_for_windows_and_undo("large", 24, 10)
+    linked = {nfd(name): name for name in sorted(os.listdir("large"))[::30]}
+    report = fix_keeping_and_undo("large", linked, 1, "--limit", "24")
+    assert report.count("\n  stuck ") == len(linked)
 
     before = snapshot("large")
     command = [PROGRAM, "fix", "large", "--limit", "24", "--yes"]
@@ -172,6 +198,7 @@ def large_folder_and_a_kill():
 
 random_books()
 unfit_names()
+kept_paths()
 longest_names_and_paths()
 odd_entries()
 large_folder_and_a_kill()
