@@ -19,7 +19,8 @@ pub BadPath is Shown {
       :unreadable(cause) => "{cause}"
     }
 
-    "can't keep \"{system.unquoted_line(@given)}\": {why}"
+    // Quoting the path would cut a long one short.
+    "can't keep {system.unquoted_line(@given)}: {why}"
   }
 }
 

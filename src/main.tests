@@ -1014,10 +1014,11 @@ test "a path to keep that has no match, or several, is shown, and nothing is don
     (given, why) = each(
       ("Links/BÌA.tif", `no name matches "BÌA.tif"`),
       ("./links/", "no name matches links"),
+      ("x/" + `"Chí Phèo"/`.repeat(200), "no name matches x"),
       ("Việt.txt", `several names differ from "Việt.txt" only in how their accents are stored`),
     )
-    expect run_command("{each("check", "fix --yes")} book --keep Links --keep {given}")
-      == CommandResult { exit_code: 2, stderr: "vnclash: can't keep \"{given}\": {why}\n" }
+    expect run_command("{each("check", "fix --yes")} book --keep Links --keep '{given}'")
+      == CommandResult { exit_code: 2, stderr: "vnclash: can't keep {given}: {why}\n" }
     expect book_files() == paths
   })
 }
@@ -1062,7 +1063,7 @@ test "a path to keep is looked up again after the question" with scenarios {
     expect becomes_true(1s, () => process.stderr().contains("[y/N]"))
     remove_file("book/b")
     process.type_text("y\n")
-    expect process.wait_for_exit(1m) == 2 and process.stderr().contains(`can't keep "b"`)
+    expect process.wait_for_exit(1m) == 2 and process.stderr().contains("can't keep b:")
     expect book_files() == ["A", "a"]
   })
 }
