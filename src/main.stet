@@ -152,6 +152,12 @@ fn fix(folder: Path, rules: Rules, is_preapproved: Bool) -> Outcome {
     last survey.of(_, used) returned found and used == rules and made == found.renames()
   }
 
+  // None of them moves a path that was found for --keep.
+  claim before renaming.apply(_, made) {
+    last survey.of(_, _) returned found
+      and every rename in made { not survey.moves_any(rename, found.kept_paths) }
+  }
+
   // Each of them is in a text that has been printed, and the question comes after that text.
   claim before renaming.apply(_, made) {
     any io.write_stdout(text) returned _ {

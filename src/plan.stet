@@ -48,6 +48,11 @@ pub fn findings(entries: [Entry], rules: Rules, own_names: [Text] = []) -> List<
     every verdict in finding.verdicts { rules.key(verdict.entry.name) == finding.key(rules) }
   }
 
+  // Only an entry that isn't kept gets a new name.
+  claim every finding in result {
+    every verdict in finding.verdicts { spares_kept(verdict, entries) }
+  }
+
   verdicts = judge(entries, rules, own_names)
   found = group(verdicts, rules)
   prove every a in verdicts {
@@ -59,6 +64,14 @@ pub fn findings(entries: [Entry], rules: Rules, own_names: [Text] = []) -> List<
   }
 
   found
+}
+
+spec fn spares_kept(verdict: Verdict, entries: [Entry]) -> Bool {
+  if verdict.fate is :becomes(_) {
+    entries.has(verdict.entry) and not verdict.entry.is_kept
+  } else {
+    true
+  }
 }
 
 // Returns each group of clashing names in which one has to change.
@@ -139,6 +152,8 @@ fn judge(entries: [Entry], rules: Rules, own_names: [Text]) -> List<Verdict> {
     }
   }
 
+  claim every verdict in result { spares_kept(verdict, entries) }
+
   ranked = entries.sorted_by(entry => rank(entry))
   fates = decide(ranked, rules, own_names)
   List.filled_by(ranked.size, index => Verdict { entry: ranked[index], fate: fates[index] })
@@ -181,6 +196,19 @@ fn decide(entries: [Entry], rules: Rules, own_names: [Text]) -> List<Fate> {
     }
   }
 
+  // A kept name never changes. Afterward, whatever clashes with it is stuck or is kept too.
+  claim every i in 0..entries.size {
+    if entries[i].is_kept { result[i] is not :becomes(_) }
+  }
+
+  claim every i in 0..entries.size {
+    every j in 0..entries.size {
+      if entries[i].is_kept and clash(rules, entries[i].name, final_name(entries[j], result[j])) {
+        result[j] is :stuck or entries[j].is_kept
+      }
+    }
+  }
+
   // A new name is allowed. Afterward, it clashes only with a name that's stuck, and that the old
   // name clashed with too.
   claim every i in 0..entries.size {
@@ -216,6 +244,14 @@ fn decide(entries: [Entry], rules: Rules, own_names: [Text]) -> List<Fate> {
   keys = entries.map(entry => rules.key(entry.name))
   prove every i in 0..entries.size { rules.key(entries[i].name) == keys[i] }
   kept_keys = Set.of(entries.filter(entry => entry.is_kept).map(entry => rules.key(entry.name)))
+  prove every i in 0..entries.size {
+    if entries[i].is_kept { kept_keys.has(keys[i]) }
+  }
+
+  prove every key in kept_keys {
+    any i in 0..entries.size { entries[i].is_kept and keys[i] == key }
+  }
+
   keepers = first_allowed(entries, keys, kept_keys, rules)
   own_keys = own_names.map(name => rules.key(name))
   var namer = Namer.new(rules.limit, Set.of(keys + own_keys))
@@ -231,7 +267,10 @@ fn decide(entries: [Entry], rules: Rules, own_names: [Text]) -> List<Fate> {
     invariant every i in 0..index {
       every j in 0..entries.size {
         if fates[i] is :becomes(name) and rules.key(name) == keys[j] {
-          keys[i] == keys[j] and claimed_keys.has(keys[j]) and not keepers.has(keys[j])
+          keys[i] == keys[j]
+            and claimed_keys.has(keys[j])
+            and not keepers.has(keys[j])
+            and not kept_keys.has(keys[j])
         }
       }
     }
@@ -248,6 +287,10 @@ fn decide(entries: [Entry], rules: Rules, own_names: [Text]) -> List<Fate> {
 
     invariant every i in 0..index {
       if fates[i] is :becomes(name) { not windows.is_reserved(name) }
+    }
+
+    invariant every i in 0..index {
+      if entries[i].is_kept { fates[i] is not :becomes(_) }
     }
 
     invariant every taken in namer.taken_keys { is_in_use(taken, entries, rules, own_names, fates) }
@@ -327,6 +370,7 @@ fn change(
       and claimed_keys.has(key)
   }
 
+  claim if entry.is_kept { result is :stuck }
   claim if result is :stuck { has_no_free_name(entry, rules, namer.taken_keys) }
 
   if entry.is_kept { return :stuck }
@@ -351,7 +395,10 @@ fn first_allowed(
 ) -> Map<Text, Int> {
   require keys.size == entries.size
   claim every key, i in result {
-    0 <= i < entries.size and keys[i] == key and rules.allows(entries[i].name)
+    0 <= i < entries.size
+      and keys[i] == key
+      and rules.allows(entries[i].name)
+      and (entries[i].is_kept or not kept_keys.has(key))
   }
 
   claim every i in 0..entries.size {

@@ -59,6 +59,10 @@ pub fn Survey.renames(self) -> List<Rename> {
     folder.findings.sum(finding => finding.verdicts.count(verdict => verdict.fate is :becomes(_)))
   })
 
+  claim if @spares_kept_paths() {
+    every rename in result { not moves_any(rename, @kept_paths) }
+  }
+
   @folders.flat_map(folder => {
     folder.findings.flat_map(
       finding => finding.verdicts.filter_map(verdict => rename_for(folder.path, verdict))
@@ -71,6 +75,10 @@ pub spec fn carries_out(rename: Rename, folder: Str, verdict: Verdict) -> Bool {
     and rename.folder == folder
     and rename.old_name.bytes == system.escaped_name(verdict.entry.name)
     and rename.new_name.bytes == system.escaped_name(proposed)
+}
+
+pub spec fn moves_any(rename: Rename, paths: Set<Text>) -> Bool {
+  has_path(paths, rename.folder, rename.old_name)
 }
 
 fn rename_for(folder: Str, verdict: Verdict) -> Rename? {
@@ -107,6 +115,15 @@ pub fn of(book: io.Folder, rules: Rules) -> Survey {
 
   claim if succeeds { result.tells_what_was_listed(rules) }
 
+  // It looks up the editor's paths to keep, and gives none of them a new name.
+  claim if succeeds {
+    last keeping.find(_, given) returned kept
+      and given == rules.keep
+      and identical(kept, result.kept_paths)
+  }
+
+  claim if succeeds { result.spares_kept_paths() }
+
   var survey = Survey { kept_paths: keeping.find(book, rules.keep) }
   var waiting: List<Text> = [""], paths = List<Text>()
   while waiting.pop() is some(folder) {
@@ -116,6 +133,7 @@ pub fn of(book: io.Folder, rules: Rules) -> Survey {
     }
 
     invariant survey.tells_what_was_listed(rules)
+    invariant survey.spares_kept_paths()
 
     listing = list(book, folder) catch e {
       if folder.is_empty() { fail e }
@@ -211,6 +229,7 @@ fn is_checked(listed: Listed) -> Bool {
 // Counts a folder's names, and notes its links and the names that can't be read.
 fn Survey.note_names(edit self, book: io.Folder, folder: Str, listing: [Listed]) {
   claim @folders == old @folders and (old @unreadable).is_prefix_of(@unreadable)
+  claim identical(@kept_paths, old @kept_paths)
   claim has_unreadable_names(@unreadable, folder, listing)
 
   for listed in listing {
@@ -252,7 +271,35 @@ fn findings_in(
   kept_paths: Set<Text>,
   rules: Rules,
 ) -> List<Finding> {
+  claim spares_kept(folder, result, kept_paths)
+
   plan.findings(entries_in(folder, listing, kept_paths), rules, record.own_names)
+}
+
+spec fn Survey.spares_kept_paths(self) -> Bool {
+  every folder in @folders { spares_kept(folder.path, folder.findings, @kept_paths) }
+}
+
+spec fn spares_kept(folder: Str, findings: [Finding], kept_paths: Set<Text>) -> Bool {
+  every finding in findings {
+    every verdict in finding.verdicts {
+      if verdict.fate is :becomes(_) {
+        not has_path(kept_paths, folder, system.escaped_name(verdict.entry.name))
+      }
+    }
+  }
+}
+
+spec fn has_path(paths: Set<Text>, folder: [u8], name: [u8]) -> Bool {
+  any path in paths {
+    path.bytes == if folder.is_empty() { name } else { folder + ['/'] + name }
+  }
+}
+
+fn is_kept(folder: Str, name: Str, kept_paths: Set<Text>) -> Bool {
+  claim result == has_path(kept_paths, folder, system.escaped_name(name))
+
+  kept_paths.has(record.join(folder, system.decode_file_name(name)))
 }
 
 fn entries_in(folder: Str, listing: [Listed], kept_paths: Set<Text>) -> List<Entry> {
@@ -270,13 +317,14 @@ fn entries_in(folder: Str, listing: [Listed], kept_paths: Set<Text>) -> List<Ent
     }
   }
 
+  claim every entry in result {
+    entry.is_kept == has_path(kept_paths, folder, system.escaped_name(entry.name))
+  }
+
   listing.filter_map(listed => {
     if not is_checked(listed) { return none }
-    Entry {
-      name: try system.raw_name_bytes(listed.name).into_text(),
-      kind: kind_of(listed.stat),
-      is_kept: kept_paths.has(record.join(folder, listed.name)),
-    }
+    name = try system.raw_name_bytes(listed.name).into_text()
+    Entry { name, kind: kind_of(listed.stat), is_kept: is_kept(folder, name, kept_paths) }
   })
 }
 
