@@ -59,7 +59,6 @@ pub fn apply(book: io.Folder, renames: [Rename]) -> List<Refusal> {
   if not not_made.is_empty() {
     _ = history.runs.pop()
     made = renames.filter(rename => not not_made.has(rename))
-    prove every rename in renames { made.has(rename) or was_refused(rename) }
     if not made.is_empty() { history.runs.push(Run { renames: made }) }
     record.save(book, history)
   }

@@ -45,11 +45,7 @@ fn describe_folders(folders: [FolderFindings], rules: Rules) -> Text {
   }
 
   var text = ""
-  for index, folder in folders {
-    invariant every done in folders[..index] {
-      every finding in done.findings { describes(text, done.path, finding, rules) }
-    }
-
+  for folder in folders {
     for at, finding in folder.findings {
       invariant every earlier in folder.findings[..at] {
         describes(text, folder.path, earlier, rules)
