@@ -53,6 +53,29 @@ or `forget` there first. `forget` names it too, after it has deleted the book's 
 
 The exit code is 0 if all is well, 1 if problems remain or you declined, and 2 after an error.
 
+## Saying which name stays
+If your layout links to a file, give its path to `check` or `fix` with `--keep`, as many times as you need.
+
+    $ mkdir -p thơ/Links
+    $ touch thơ/Links/Bìa.tif thơ/Links/bìa.tif
+    $ vnclash check thơ --keep Links/bìa.tif
+    Clash in "Links":
+      rename  "Bìa.tif" -> "Bìa_2.tif"
+      keep    "bìa.tif"
+    Found 3 names: 1 rename proposed.
+
+That name is then *kept*, and so are the folders on the way to it. Keeping a folder says nothing of what's
+inside it, and keeping a link nothing of its target. The option isn't remembered, so give it on each run.
+`undo` and `forget` don't take it.
+
+Write the path from inside the book's folder, with its names as they are now. A leading `./` and a closing
+`/` are ignored. Each name means the one that's stored exactly so, or else the one that differs only in how
+its Vietnamese accents are stored. Case must match. If a name has no match, or several, that's an error,
+and nothing is planned or renamed.
+
+A kept name is never renamed. If it's too long or unfit for Windows, or clashes with another kept name that
+stays, it's reported as stuck, for you to mend by hand. The other renames go ahead.
+
 ## A printer who uses Windows
 Give `check` or `fix` the option `--windows`. `undo` and `forget` need no option.
 
@@ -99,7 +122,8 @@ the names without their closing dots and spaces.
 - Every name that's over the limit or unfit is reported, any two that clash are reported together, and no
   others are reported together.
 - The names that stay are within the limit, aren't unfit and don't clash. A name that's neither too long
-  nor unfit changes only if one that it clashes with stays. So no plan could rename fewer.
+  nor unfit changes only if one that it clashes with stays or is kept. So no plan could rename fewer.
+- A kept name gets no new name. Afterward, any name that clashes with it is stuck, or is kept too.
 - Every new name is within the limit, isn't unfit, and makes no new clash. Even without `--windows`, it
   isn't reserved.
 - If nothing is stuck, a plan with the same options for the names that result renames nothing.
@@ -107,16 +131,18 @@ the names without their closing dots and spaces.
   serial, any number and the extension. A cut never comes before a Vietnamese mark, after a space or a
   dot, or between two digits, and never brings two digits together. So each run of digits that it leaves
   was a whole run in the old name.
-- A name is stuck only if every cut that fits is in use or reserved by Windows, and the numbers are in
-  use up to one that leaves no room for its shortest cut, or for any that isn't reserved. A number counts
-  as in use if it's on any cut of that name, or on a name that clashes with one. A cut counts as reserved
-  even with a closing tab or line break.
+- A name that isn't kept is stuck only if every cut that fits is in use or reserved by Windows, and the
+  numbers are in use up to one that leaves no room for its shortest cut, or for any that isn't reserved. A
+  number counts as in use if it's on any cut of that name, or on a name that clashes with one. A cut counts
+  as reserved even with a closing tab or line break.
 
 **From the folder to the renames.**
 - The walk tries every folder that it finds, and plans for every UTF-8 name but the record's own. It
   notes each name or folder that it can't read. `check` prints every folder's findings.
 - `fix` prints the plan before it asks, and renames only after approval, or with `--yes`. Each rename was
   printed under its folder with both names, and is still in the plan when the folder is read again.
+- `fix` renames none of the paths that it found for `--keep`. Finding them, and the folders on their way,
+  is only tested.
 - Your files are changed only by asking the disk for a rename that refuses to replace. Not every disk
   has one, as the end of this page explains. `check` changes nothing.
 
@@ -137,6 +163,7 @@ the names without their closing dots and spaces.
   tone, and that its spellings are the right ones is tested against Unicode's data, and Python's.
 - Which name of a group stays, what counts as an extension or as reserved by Windows, and that a new
   name is the longest cut with the first free number, and isn't the undo record's.
+- That `--keep` leaves the report's order alone, and changes nothing for a name that would stay anyway.
 - Whether tidying leaves a space, a hyphen or an underscore.
 - Which paths are too long, and that `check` finds the same ones and no rename after a whole book is fixed.
 - The report's headings, reasons and escapes, its lines about links and what couldn't be read, its totals
