@@ -119,8 +119,7 @@ the names without their closing dots and spaces.
 **Tidying.** It never drops a letter, a mark or a digit, and never joins two words or two numbers.
 
 **The plan for a folder.** Here a name only counts as unfit with `--windows`.
-- Every name that's over the limit or unfit is reported, any two that clash are reported together, and no
-  others are reported together.
+- The plan lists every name that's over the limit or unfit. It groups any two that clash, and no others.
 - The names that stay are within the limit, aren't unfit and don't clash. A name that's neither too long
   nor unfit changes only if one that it clashes with stays or is kept. So no plan could rename fewer.
 - A kept name gets no new name. Afterward, any name that clashes with it is stuck, or is kept too.
@@ -131,16 +130,18 @@ the names without their closing dots and spaces.
   serial, any number and the extension. A cut never comes before a Vietnamese mark, after a space or a
   dot, or between two digits, and never brings two digits together. So each run of digits that it leaves
   was a whole run in the old name.
-- A name that isn't kept is stuck only if every cut that fits is in use or reserved by Windows, and the
-  numbers are in use up to one that leaves no room for its shortest cut, or for any that isn't reserved. A
-  number counts as in use if it's on any cut of that name, or on a name that clashes with one. A cut counts
-  as reserved even with a closing tab or line break.
+- A name that isn't kept is stuck only if it has run out of both cuts and numbers:
+  - Every cut that fits is in use, or is reserved by Windows once any closing tab or line break is ignored.
+  - Every number is in use, up to one that's too long to fit on its shortest cut that isn't reserved. A
+    number counts as in use if it's on any cut of that name, or on a name that clashes with one.
 
 **From the folder to the renames.**
-- The walk tries every folder that it finds, and plans for every UTF-8 name but the record's own. It
-  notes each name or folder that it can't read. `check` prints every folder's findings.
-- `fix` prints the plan before it asks, and renames only after approval, or with `--yes`. Each rename was
-  printed under its folder with both names, and is still in the plan when the folder is read again.
+- The program tries to read every folder that it finds, and notes each name or folder that it can't read.
+  It passes over only the undo record's names, and anything in a folder with one of them. That each folder's
+  plan is made from all its names, with your options, is only tested.
+- `check` and `fix` print every proposed rename, under its folder and with both names.
+- `fix` prints the plan before it asks. It makes only those renames, and only after approval or with `--yes`.
+  That it reads the book again after you answer, and stops if the plan has changed, is only tested.
 - `fix` renames none of the paths that it found for `--keep`. Finding them, and the folders on their way,
   is only tested.
 - Your files are changed only by asking the disk for a rename that refuses to replace. Not every disk
@@ -151,11 +152,13 @@ the names without their closing dots and spaces.
   only renames that the system refused.
 - `undo` reverses only recorded renames. It drops one only if it has reversed it, if it found the old
   name in use and the new one free, or if you passed `--skip-missing` and the file was missing. It goes by
-  names, so it can't tell whether the same file has them.
+  names, so it can't tell whether the same file has them. That it gives every name back is only tested.
 - A record that still has runs is replaced by a synced draft that holds them all, and is deleted only
   by `forget`, on approval. One that can't be read is never taken for an empty one.
 - `fix` and `undo` change a name or save a record only if their latest search found no record in a folder
-  inside. The search is only tested, and so is that any order of fixes and undos keeps every old name.
+  inside. The search is only tested, and so is that fixes and undos, run one at a time in any order, keep
+  every old name. Don't fix a book and a folder inside it at the same time: each `undo` may then refuse
+  until the other is done, as [REVIEWS.md](REVIEWS.md) shows.
 
 ## What's only tested
 - Where one letter ends, which letters outside the table clash, and lengths that aren't in bytes. The
@@ -166,12 +169,14 @@ the names without their closing dots and spaces.
 - That `--keep` leaves the report's order alone, and changes nothing for a name that would stay anyway.
 - Whether tidying leaves a space, a hyphen or an underscore.
 - Which paths are too long, and that `check` finds the same ones and no rename after a whole book is fixed.
-- The report's headings, reasons and escapes, its lines about links and what couldn't be read, its totals
-  and the exit code.
+- The report's `keep` and `stuck` lines, its headings, reasons and escapes, its lines about links and what
+  couldn't be read, its totals and the exit code.
+- That a rename's folder and names are joined into the right paths for the disk, in `fix` and in `undo`.
 - Reading the command line and your answer.
 - The order of the renames and syncs, and so that undo restores every name after a kill, a power cut or
   a disk error at each file operation.
-- That a file which appears at any moment isn't overwritten, and that two commands can run at once.
+- That a file which appears at any moment isn't overwritten, and that two commands can run at once on the
+  same folder.
 
 ## Disks that can't rename safely
 Refusing to replace is the file system's job. Linux's usual ones do it in one step, and on NFS a hard
