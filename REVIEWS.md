@@ -65,3 +65,80 @@ The owner has already accepted these two, which are still so:
   rename was overwritten, with exit 0.
 - A cut drops a number from the middle of a name. At `--limit 13`, `Hình 3.12 mới.tif` and `Hình 3.13 mới.tif`
   become `Hình 3.tif` and `Hình 3_2.tif`, which look like other figures.
+
+## 2027-01-06, again, at 45cef13
+This looked where the review above didn't, and found three more bugs. None of them loses a file's contents.
+
+### What was tried
+- 3,280 runs on a real disk, each with one system call given an error (EIO, ENOSPC, EINTR, ESTALE, ENOMEM) or
+  a signal (INT, TERM, HUP) by strace, also on an imitation of NFS. None passed as fine when it wasn't, or
+  overlooked an inner record. One `undo` then gave back every name, except after 23 signals on that NFS,
+  which left a file with both names, as README.md warns.
+- Closed, read-only and unlistable folders on a real disk, with root's exemption from file modes dropped.
+- 57,214 names made from every character that has another case or a decomposed form. By Python's Unicode
+  data, `fix` made the fewest renames and left no clash, and `undo` gave back every name.
+- A book replaced during the question, a file or folder moved during the renames, a folder fixed during its
+  book's undo, a copy of a fixed book inside itself, and a file delivered again after a fix.
+- Hard links, chains of links, extreme file times and sizes, names of only dots and spaces, invisible
+  characters, and odd folder arguments, limits and answers.
+- Depth. 670 nested folders with a clash in each take 1 s to fix, 750 take 11 s, and 1,500 weren't done in
+  200 s. No book is that deep, so it isn't counted. 1,000 clashes under a path of 5,000 bytes take 1 s.
+
+### Bugs
+**1. If a folder is fixed while its book is being undone, that folder's fix can't be undone.**
+
+    mkdir -p b/a b/s/illustrations
+    touch 'b/s/illustrations/ai?.tif' b/a/{A,a}{1..20000}    # a only keeps the undo busy
+    vnclash fix b --limit 10 --yes >/dev/null
+    vnclash undo b &
+    until [ -e b/a/a1 ]; do sleep 0.01; done
+    vnclash fix b/s --windows --yes; wait
+    vnclash undo b/s; vnclash undo b
+
+- Right answer: `ai?.tif` comes back, or else one of the two commands waits or stops. That's rule 8 of NOTES.md.
+  The notes allow for a fix inside during an `undo`, and README.md warns only against two fixes at once.
+- What it did, 3 times in 3: the undo and the fix both exit with 0, leaving `s/illustrations/ai.tif`. Then
+  `undo b/s` exits with 1, says that `illustrati/ai.tif` is gone, and advises undoing the folder around it.
+  `undo b` exits with 1 and points back to `s`. `undo b/s --skip-missing` exits with 0 and loses the old name.
+- It's akin to bug 1 above, but the way out given there doesn't apply, since the book's record has been deleted.
+
+**2. If the book is replaced during the question, `fix` renames in the old copy and reports success.**
+
+    mkdir b; touch b/{Bìa,bìa}.tif
+    (sleep 1; mv b b.old; cp -r b.old b; touch b/{X,x}; echo y) | vnclash fix b
+
+- Right answer: it renames nothing, and says that the folder has changed. `b` now needs two renames, and
+  NOTES.md says "If the plan would be different by the time it's approved, nothing is renamed". Even if
+  following the moved folder is wanted, the editor has to be told that `b` wasn't fixed.
+- What it did: it printed `Renamed 1 of 1.` and exited with 0. `b`, which goes to the printer, still has both
+  clashes. The rename and the record are in the backup `b.old`, and `undo b` restores 0 names, with exit 0.
+
+**3. Minor: a link that reaches a renamed file through another link breaks with no warning.**
+
+    mkdir -p b/Links; touch b/Links/{Bìa,bìa}.tif
+    ln -s b/Links/bìa.tif current.tif; ln -s ../current.tif b/cover.tif
+    vnclash fix b --yes
+
+- Right answer: the line for `cover.tif` has a warning. README.md says that links are listed "with a warning
+  if a rename may break one".
+- What it did: it listed the link, warned of nothing and exited with 0, and `b/cover.tif` now leads nowhere.
+  If both links are inside the book, both break, and only the one that names `bìa.tif` is warned of.
+
+### Gaps that could hurt, for the owner to decide
+Each was tried, and follows from what README.md or NOTES.md says.
+1. **A cut changes a chapter's Roman number.** At `--limit 15`, `Chương VI.docx` and `Chương XII.docx` become
+   `Chương V.docx` and `Chương X.docx`. Among chapters I to X, IX becomes `Chương_5.docx`, between IV's `_4`
+   and VI's `_6`. The owner had this harm mended for digits.
+2. **Other programs' hidden folders are renamed in too.** In a book that's kept in Git, `fix --limit 30 --yes`
+   cuts the names in `.git/objects` and exits with 0. `git log` then fails with `bad object HEAD`. No option
+   leaves a folder's contents out.
+3. **Two twins can both be "stored separately".** With `Việt.tif` stored as ê and a dot, and as e and two marks,
+   both lines have the same label, and `--keep Việt.tif`, typed composed, is an error. The editor can't see
+   which one will change, or easily choose.
+4. **A record under a folder that can't be listed can be stranded.** With `b/s/t/illustrations/ai?.tif`, fix `b`
+   at `--limit 10`, fix `b/s/t` with `--windows`, and `chmod 311 b/s`. `undo b` renames `illustrati` back, and
+   then exits with 2. Once `s` is opened again, each undo refuses and points to the other, against rule 8.
+5. **On NFS, fixing again after an interruption can send a file twice.** If `fix` is stopped while a file has
+   both names, the next leaves it as `bìa_2.tif` and `bìa_3.tif`, with exit 0. Only `undo` points that out.
+6. **`--windows` passes `COM¹.txt` and `CONIN$`.** They aren't in the owner's list, but Windows also takes them
+   for devices. That wasn't tried on Windows.
