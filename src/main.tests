@@ -716,6 +716,50 @@ test "a folder that's fixed during a command on the book loses no old name" with
   })
 }
 
+// Undoes a folder, after any that the messages say to undo first.
+fn undo_as_told(folder: Str) {
+  told = run_command("undo {folder}")
+  if told.exit_code == 0 { return }
+  for line in told.stdout.lines().filter(it => it.contains("has its own undo record")) {
+    undo_as_told("{folder}/{reading.quoted_names(line)[0].utf8_lossy()}")
+  }
+
+  again = run_command("undo {folder}")
+  expect (again.exit_code, again.stderr) == (0, "")
+}
+
+// Pauses a command before each of its file operations in turn, and runs another meanwhile.
+fn overlap(paused: Str, meanwhile: Str) {
+  operation = each(1..=200)
+  (_, result) = sim.pause_at_file_operation(
+    operation,
+    1s,
+    () => run_command(paused),
+    _ => run_command(meanwhile),
+  )
+
+  if operation == 200 { expect result is none }
+}
+
+test "a folder that's fixed while the book's fix renames in it loses no old name" with scenarios {
+  paths: List<Text> = ["s/illustrations/AB", "s/illustrations/ab", "z/A", "z/a"]
+  with_book(paths, () => {
+    overlap("fix book --limit 10 --yes", "fix book/s --yes")
+    undo_as_told("book")
+    expect book_files() == paths
+  })
+}
+
+test "a folder that's fixed while the book's undo renames in it loses no old name" with scenarios {
+  paths: List<Text> = ["a/A", "a/a", "s/illustrations/ai?.tif"]
+  with_book(paths, () => {
+    expect run_command("fix book --limit 10 --yes").exit_code == 0
+    overlap("undo book", "fix book/s --windows --yes")
+    undo_as_told("book")
+    expect book_files() == paths
+  })
+}
+
 test "without --windows, a reserved name is mended only if it has to change" with scenarios {
   with_book(["Ai?.txt", "Bìa", "Bìa.", "aux.txt", "con.mèo đen.txt"], () => {
     expect run_command("check book --limit 11") == printed(1, [
