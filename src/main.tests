@@ -3,6 +3,7 @@ import file_details
 import io
 import sim
 import system
+import tasks
 import unicode
 import server/scenarios {
   CommandResult, becomes_true, check_concurrent, power_loss, main_host, read_file, remove_file,
@@ -602,19 +603,21 @@ fn Place.path_now(self) -> Text {
   markers.keys()[0].trim_suffix("/+")
 }
 
+fn Action.command_at(self, place: Place) -> Text {
+  folder = place.path_now()
+  match self {
+    :fix(none) => "fix {folder} -y"
+    :fix(some(most)) => "fix {folder} -y --limit {most}"
+    :undo(false) => "undo {folder}"
+    :undo(true) => "undo {folder} --skip-missing"
+  }
+}
+
 test "in whatever order folders are fixed and undone, every old name can be had back" (steps: Steps)
     with scenarios {
   paths: List<Text> = ["+", "D/+", "D/long", "d/+", "d/AB", "d/ab", "d/e/+", "d/e/CD", "d/e/cd"]
   with_book(paths, () => {
-    for (place, action) in steps {
-      folder = place.path_now()
-      _ = run_command(match action {
-        :fix(none) => "fix {folder} -y"
-        :fix(some(most)) => "fix {folder} -y --limit {most}"
-        :undo(false) => "undo {folder}"
-        :undo(true) => "undo {folder} --skip-missing"
-      })
-    }
+    for (place, action) in steps { _ = run_command(action.command_at(place)) }
 
     // The editor doesn't remember the order, so she goes round the folders until no record is left.
     for _ in steps {
@@ -757,6 +760,26 @@ test "a folder that's fixed while the book's undo renames in it loses no old nam
     overlap("undo book", "fix book/s --windows --yes")
     undo_as_told("book")
     expect book_files() == paths
+  })
+}
+
+// Each place has a folder that a limit renames, and the deepest has names that any fix does.
+const layered: List<Text> = [
+  "+", "D/+", "d/+", "d/e/+", "d/e/longer/AB", "d/e/longer/ab", "d/long/x",
+]
+
+type Crowd = List<(Place, Action)> where 2 <= it.size <= 4
+
+test "however fixes and undos overlap, undoing as told gives back every name" (
+  earlier: Fixes,
+  crowd: Crowd,
+) with scenarios {
+  with_book(layered, () => {
+    for (place, maximum) in earlier { _ = run_command(Action.fix(maximum).command_at(place)) }
+    commands = crowd.map(((place, action)) => action.command_at(place))
+    _ = simulate(only: [], () => tasks.map(commands, command => run_command(command)))
+    undo_as_told("book")
+    expect book_files() == layered
   })
 }
 
