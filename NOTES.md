@@ -14,7 +14,8 @@
 5. Shortening a name never separates a letter from its marks.
 6. Nothing is renamed until I approve, and then only what I was shown.
 7. Whenever the program or the computer stops, I can still get every old name back.
-8. In whatever order I fix and undo a book and the folders inside it, I can still get every old name back.
+8. In whatever order I fix and undo a book and the folders inside it, and however those commands overlap,
+   I can still get every old name back.
 9. The program never looks above the folder that it's given.
 10. A new name keeps its serial, and never shows part of a run of digits, or two runs joined into one.
 11. With `--windows`, every unfit name is reported, and no name that stays or is proposed is unfit.
@@ -77,6 +78,8 @@
 - A draft in a folder inside counts as that folder's own record. No command looks for a record in a
   folder that the editor may not open, so `--skip-missing` skips nothing there. Any other error in
   looking for one stops the command.
-- Commands on the same folder take turns, but those on a folder and one inside it don't. If a folder
-  inside is fixed during an `undo`, which then can't find a name, the undo stops and names that folder.
-  What it was undoing stays in the record, even with `--skip-missing`.
+- Commands on the same folder take turns. `fix` and `undo` also wait for any command on a folder inside,
+  before they rename in it or below it, and keep others waiting until they've left it. If that folder now
+  has its own record, they stop there, name it and exit with 1. The book's record then has just the
+  renames that are still to be undone, even with `--skip-missing`.
+- A rename counts as refused if a folder on the way to it can't be opened or locked.

@@ -51,6 +51,9 @@ Each folder that you pass to `fix` has its own undo record, and you needn't reme
 a folder inside has one, `fix` and `undo` change nothing, and name that folder so that you can run `undo`
 or `forget` there first. `forget` names it too, after it has deleted the book's own record.
 
+Commands on a book and its folders may run at the same time. One may wait for another, or stop partway
+and name a folder that has just been fixed. Undo that folder first, and then the book.
+
 The exit code is 0 if all is well, 1 if problems remain or you declined, and 2 after an error.
 
 ## Saying which name stays
@@ -149,16 +152,16 @@ the names without their closing dots and spaces.
 
 **The undo record.**
 - `fix` saves its renames before it makes any. Each of its saves keeps the earlier runs, and leaves out
-  only renames that the system refused.
+  only renames that the system refused or that it hasn't tried.
 - `undo` reverses only recorded renames. It drops one only if it has reversed it, if it found the old
   name in use and the new one free, or if you passed `--skip-missing` and the file was missing. It goes by
   names, so it can't tell whether the same file has them. That it gives every name back is only tested.
 - A record that still has runs is replaced by a synced draft that holds them all, and is deleted only
   by `forget`, on approval. One that can't be read is never taken for an empty one.
 - `fix` and `undo` change a name or save a record only if their latest search found no record in a folder
-  inside. The search is only tested, and so is that fixes and undos, run one at a time in any order, keep
-  every old name. Don't fix a book and a folder inside it at the same time: each `undo` may then refuse
-  until the other is done, as [REVIEWS.md](REVIEWS.md) shows.
+  inside. Each rename also comes after a check of the folders on its way has let it through. The search
+  and that check are only tested, as are the locks that it takes, and so that fixes and undos keep every
+  old name, in any order and however they overlap.
 
 ## What's only tested
 - Where one letter ends, which letters outside the table clash, and lengths that aren't in bytes. The

@@ -3,6 +3,7 @@ import error
 import io
 import system
 import ./length { Limit }
+import ./locking
 import ./record
 import ./renaming
 import ./report
@@ -27,10 +28,16 @@ claim never uses renaming.apply except [fix]
 claim never uses record.save except [renaming.apply, renaming.undo]
 claim never uses record.remove except [record.save, forget]
 
-// A folder's names and record stay as they are while one inside it has its own record. So an inner
-// record is always the newer, and is undone first.
+// Neither command starts on a folder while one inside it has its own record. So an inner record is
+// always the newer, and is undone first.
 claim before io.Folder.rename_new(_, _, _) { has_found_no_inner_record() }
 claim before record.save(_, _) { has_found_no_inner_record() }
+
+// One may appear after that search, so each rename also needs the locks on the way to its folder.
+claim before io.Folder.rename_new(_, from, _) {
+  last locking.Locks.move_to(_, _, folder) returned :granted
+    and any name: record.Name { from == record.join(folder, name) }
+}
 
 spec fn has_found_no_inner_record() -> Bool {
   last record.find_inner returned folders and folders.is_empty()
@@ -187,8 +194,9 @@ fn fix(folder: Path, rules: Rules, is_preapproved: Bool) -> Outcome {
     fail error.other("the folder has changed since the plan was made, so nothing was renamed")
   }
 
-  refusals = renaming.apply(book, renames) catch io.Error(cause) { fail Interrupted { cause } }
-  io.write_stdout(report.of_applied(renames.size, refusals))
+  applied = renaming.apply(book, renames) catch io.Error(cause) { fail Interrupted { cause } }
+  io.write_stdout(report.of_applied(renames.size, applied))
+  if not applied.waits_for.is_empty() { return :problems_left }
   outcome = outcome_of(survey.of(book, rules))
   if outcome is :problems_left {
     io.write_stdout("Problems remain, which `vnclash check` lists.\n")
@@ -207,11 +215,7 @@ fn undo(folder: Path, skips_missing: Bool) -> Outcome {
   _lock = book.lock()
   undone = renaming.undo(book, skips_missing)
   io.write_stdout(report.of_undone(undone))
-  if undone.refusals.is_empty() and undone.waits_for.is_empty() {
-    :all_well
-  } else {
-    :problems_left
-  }
+  if undone.is_held_up() { :problems_left } else { :all_well }
 }
 
 fn forget(folder: Path, is_preapproved: Bool) -> Outcome {

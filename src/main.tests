@@ -540,6 +540,20 @@ test "a record in a folder that can't be listed costs no old name" with scenario
   })
 }
 
+test "undo renames nothing under a folder that can't be listed, which may hide a record"
+    with scenarios {
+  with_book(["s/t/illustrations/ai?.tif"], () => {
+    expect run_command("fix book -y --limit 10").exit_code == 0
+    expect run_command("fix book/s/t -y --windows").exit_code == 0
+    main_host().run_function(() => file_details.chmod("book/s", 0o311))
+    expect run_command("undo book").exit_code == 1
+
+    main_host().run_function(() => file_details.chmod("book/s", 0o700))
+    undo_as_told("book")
+    expect book_files() == ["s/t/illustrations/ai?.tif"]
+  })
+}
+
 test "fixes of a folder and the book around it lose no old name" with scenarios {
   with_book(["s/AB", "s/ab"], () => {
     for command in ["fix book/s", "fix book --limit 1", "fix book --limit 2"] {
@@ -759,6 +773,48 @@ test "a folder that's fixed while the book's undo renames in it loses no old nam
     expect run_command("fix book --limit 10 --yes").exit_code == 0
     overlap("undo book", "fix book/s --windows --yes")
     undo_as_told("book")
+    expect book_files() == paths
+  })
+}
+
+// Holds a command up at the folder `busy`, as a command there would, while book/s is fixed.
+fn run_around_inner_fix(arguments: Str, busy: Str) -> CommandResult {
+  process = main_host().run_function(() => {
+    _lock = io.lock("book/{busy}/")
+    started = start_command(arguments)
+    expect started.wait_for_exit(1s) is none
+    expect run_command("fix book/s --windows --yes").exit_code == 0
+    started
+  })
+
+  exit_code = process.wait_for_exit(1m) else panic("the command is still waiting")
+  CommandResult { exit_code, stdout: process.stdout(), stderr: process.stderr() }
+}
+
+test "a fix stops at a folder that has since been fixed, and records only what it did"
+    with scenarios {
+  with_book(["A", "a", "s/B", "s/b", "z/C", "z/c"], () => {
+    result = run_around_inner_fix("fix book --yes", busy: "z")
+    expect result.exit_code == 1
+    expect result.stdout.ends_with("Renamed 1 of 3.\n{undo_hint}{inner_record_line("s")}\n")
+
+    expect run_command("forget book/s --yes").exit_code == 0
+    expect run_command("undo book") == printed(0, ["Restored 1 name."])
+    expect book_files() == ["A", "a", "s/B", "s/b -> s/b_2", "z/C", "z/c"]
+  })
+}
+
+test "an undo stops at a folder that has since been fixed, and skips nothing there" with scenarios {
+  paths: List<Text> = ["a/A", "a/a", "s/b?", "s/b?long", "z/C", "z/c"]
+  with_book(paths, () => {
+    expect run_command("fix book --yes --limit 4").exit_code == 0
+    expect run_around_inner_fix("undo book --skip-missing", busy: "a")
+      == printed(1, ["Restored 1 name.", inner_record_line("s")])
+
+    for folder in ["book/s", "book"] {
+      expect run_command("undo {folder}") == printed(0, ["Restored 2 names."])
+    }
+
     expect book_files() == paths
   })
 }

@@ -88,6 +88,9 @@ pub fn remove(book: io.Folder) {
   book.remove(draft_name)
 }
 
+// Returns true if the folder has its own record or draft.
+pub fn is_in(folder: io.Folder) -> Bool { own_names.any(name => folder.stat(name)?.kind == :file) }
+
 // Returns the folders below the book's that were fixed by themselves, and so have their own record
 // or draft. It passes over a folder that the editor may not open, such as lost+found.
 pub fn find_inner(book: io.Folder) -> List<Text> {

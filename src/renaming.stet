@@ -1,36 +1,39 @@
 // Makes and undoes the renames on the disk. The caller holds the lock on the book's folder.
 import io
 import system
+import ./locking { Access, Locks, way_to }
 import ./record { Record, Rename, Run }
 
 pub data Refusal { rename: Rename, reason: system.FsError }
 
-// Records the renames and then makes them. Returns those that the system refused.
-pub fn apply(book: io.Folder, renames: [Rename]) -> List<Refusal> {
-  // Each rename is one of those given, and is in the record that was last saved.
-  claim before io.Folder.rename_new(_, from, to) {
-    any rename in renames { from == rename.old_path() and to == rename.new_path() }
-  }
+pub data Applied {
+  renamed_count: Int = 0,
+  refusals: List<Refusal> = [],
+  waits_for: List<Text> = [],  // It stopped here, as this folder now has its own record.
+}
 
+// Records the renames and then makes them.
+pub fn apply(book: io.Folder, renames: [Rename]) -> Applied {
+  // Each rename is one of those given, and is in the record that was last saved.
+  claim before io.Folder.rename_new(_, from, to) { has_move(renames, from, to) }
   claim before io.Folder.rename_new(_, _, _) {
     last record.save(_, saved) returned _
       and saved.runs.last() is some(run)
       and run.renames == renames
   }
 
-  // Every save keeps the earlier runs, and each of these renames unless the system refused it.
+  // Every save keeps the earlier runs, and each rename that has been made or may have been.
   claim record.load.calls.size <= 1
   claim before record.save(_, saved) {
     last record.load returned loaded
       and loaded.runs.is_prefix_of(saved.runs)
-      and every rename in renames {
-        is_recorded(saved, loaded.runs.size, rename) or was_refused(rename)
-      }
+      and has_all_made(if saved.runs.get(loaded.runs.size) is some(run) { run.renames } else { [] })
   }
 
-  // No rename is left out.
+  // No rename is left out, unless its folder can't be locked, or one on the way has a record.
   claim if succeeds {
-    every rename in renames { was_tried(rename) }
+    (every rename in renames { was_tried(rename) or was_shut_out(rename) })
+      or any Locks.move_to returned access { access is :has_record(_) }
   }
 
   var history = record.load(book)
@@ -41,29 +44,59 @@ pub fn apply(book: io.Folder, renames: [Rename]) -> List<Refusal> {
   record.save(book, history)
 
   // Going backward renames what's in a folder while the folder still has its old path.
-  var refusals = List<Refusal>()
-  for index, rename in reverse renames {
-    invariant every refusal in refusals { refusal.reason is :other or was_refused(refusal.rename) }
+  var applied = Applied {}, made = List<Rename>(), locks = Locks.new()
+  for rename in reverse renames {
+    invariant has_all_made(made)
 
-    book.rename_new(rename.old_path(), rename.new_path(), durable: false) catch e {
-      refusals.push(Refusal { rename, reason: e.reason })
+    access = locks.move_to(book, rename.folder)
+    if access is :has_record(folder) {
+      applied.waits_for.push(folder)
+      break
     }
 
-    if index == 0 or renames[index - 1].folder != rename.folder { book.sync(rename.folder) }
+    if access is :refused(cause) {
+      applied.refusals.push(Refusal { rename, reason: cause.reason })
+      continue
+    }
+
+    book.rename_new(rename.old_path(), rename.new_path(), durable: false) catch e {
+      applied.refusals.push(Refusal { rename, reason: e.reason })
+
+      // After `other`, the rename may have been made, so it stays in the record.
+      if e.reason is :other { made.push(rename) }
+      continue
+    }
+
+    applied.renamed_count += 1
+    made.push(rename)
   }
 
-  // An undo mustn't take someone else's file for one that was renamed. After `other`, the rename
-  // may have been made, so it stays in the record.
-  not_made = Set.of(refusals.filter(refusal => refusal.reason is not :other).map(it => it.rename))
-  prove every rename in not_made { was_refused(rename) }
-  if not not_made.is_empty() {
+  locks.release(book)
+
+  // An undo mustn't take someone else's file for one that was renamed.
+  if made.size < renames.size {
     _ = history.runs.pop()
-    made = renames.filter(rename => not not_made.has(rename))
-    if not made.is_empty() { history.runs.push(Run { renames: made }) }
+    if not made.is_empty() { history.runs.push(Run { renames: made.reversed() }) }
     record.save(book, history)
   }
 
-  refusals
+  applied
+}
+
+spec fn has_all_made(renames: [Rename]) -> Bool {
+  (every io.Folder.rename_new(_, from, to) returned _ { has_move(renames, from, to) })
+    and every io.Folder.rename_new(_, from, to) failed e {
+      e.reason is not :other or has_move(renames, from, to)
+    }
+}
+
+spec fn has_move(renames: [Rename], from: Str, to: Str) -> Bool {
+  any rename in renames { moves(rename, from, to) }
+}
+
+spec fn moves(rename: Rename, from: Str, to: Str) -> Bool {
+  opaque
+  from == rename.old_path() and to == rename.new_path()
 }
 
 spec fn is_recorded(saved: Record, run: Int, rename: Rename) -> Bool {
@@ -74,9 +107,9 @@ spec fn was_tried(rename: Rename) -> Bool {
   io.Folder.rename_new(from: rename.old_path(), to: rename.new_path()) called
 }
 
-spec fn was_refused(rename: Rename) -> Bool {
-  any io.Folder.rename_new(_, from, to) failed e {
-    from == rename.old_path() and to == rename.new_path() and e.reason is not :other
+spec fn was_shut_out(rename: Rename) -> Bool {
+  any Locks.move_to(_, _, folder) returned access {
+    folder == rename.folder and access is :refused(_)
   }
 }
 
@@ -86,6 +119,8 @@ pub data Undone {
   refusals: List<Refusal> = [],  // These stay in the record, for another try.
   waits_for: List<Text> = [],    // These folders have their own records, which are undone first.
 }
+
+pub fn Undone.is_held_up(self) -> Bool { not @refusals.is_empty() or not @waits_for.is_empty() }
 
 // Gives the old names back, from the newest run to the oldest. It's safe to repeat after a crash.
 //
@@ -122,20 +157,12 @@ pub fn undo(book: io.Folder, skips_missing: Bool) -> Undone {
     invariant keeps_what_is_owed(at_first, history, skips_missing)
 
     if history.runs.pop() is some(run) {
-      restored_before = undone.restored_count
       left = undo_run(book, run, skips_missing, edit undone)
       if not left.is_empty() { history.runs.push(Run { renames: left }) }
-
-      // A fix of a folder inside doesn't wait for the book's lock, so it may just have changed a
-      // name that wasn't found. Then the whole run stays in the record, as it does after a crash.
-      if undone.restored_count - restored_before < run.renames.size {
-        undone.waits_for = record.find_inner(book)
-        if not undone.waits_for.is_empty() { return undone }
-      }
     }
 
     record.save(book, history)
-    if history.runs.is_empty() or not undone.refusals.is_empty() { return undone }
+    if history.runs.is_empty() or undone.is_held_up() { return undone }
   }
 }
 
@@ -150,7 +177,7 @@ spec fn keeps_what_is_owed(loaded: Record, saved: Record, skips_missing: Bool) -
 spec fn is_settled(rename: Rename, skips_missing: Bool) -> Bool {
   is_back(rename)
     or (skips_missing
-      and any restore(_, tried) failed e { tried == rename and e.reason is :missing })
+      and any restore(_, tried, _) failed e { tried == rename and e.reason is :missing })
 }
 
 spec fn is_back(rename: Rename) -> Bool {
@@ -165,9 +192,9 @@ fn undo_run(book: io.Folder, run: Run, skips_missing: Bool, edit undone: Undone)
     every rename in run.renames { result.has(rename) or is_settled(rename, skips_missing) }
   }
 
-  claim if succeeds and not result.is_empty() { not undone.refusals.is_empty() }
+  claim if succeeds and not result.is_empty() { undone.is_held_up() }
 
-  var left = List<Rename>(), done = List<Rename>(), refused_paths = Set<Text>()
+  var left = List<Rename>(), refused_paths = Set<Text>(), locks = Locks.new()
   for index, rename in run.renames {
     invariant if undone.refusals.is_empty() { left.is_empty() and refused_paths.is_empty() }
     invariant every earlier in run.renames[..index] {
@@ -175,12 +202,19 @@ fn undo_run(book: io.Folder, run: Run, skips_missing: Bool, edit undone: Undone)
     }
 
     // If a folder didn't get its old name back, that path may lead into someone else's folder.
-    if folders_above(rename).any(path => refused_paths.has(path)) {
+    if way_to(rename.folder).any(path => refused_paths.has(path)) {
       left.push(rename)
       continue
     }
 
-    has_moved = restore(book, rename) catch e {
+    access = locks.move_to(book, rename.folder)
+    if access is :has_record(folder) {
+      undone.waits_for.push(folder)
+      left.extend(run.renames[index..])
+      break
+    }
+
+    has_moved = restore(book, rename, access) catch e {
       if skips_missing and e.reason is :missing {
         undone.skipped.push(rename)
       } else {
@@ -193,45 +227,26 @@ fn undo_run(book: io.Folder, run: Run, skips_missing: Bool, edit undone: Undone)
     }
 
     if has_moved { undone.restored_count += 1 }
-    done.push(rename)
   }
 
-  // This covers the names that were back already, since a killed undo may not have synced them.
-  sync_folders(book, done)
+  // This syncs even the names that were back already, since a killed undo may not have.
+  locks.release(book)
   left
 }
 
 // Returns false if the file has its old name already, as it may after a crash.
-fn restore(book: io.Folder, rename: Rename) -> Bool {
+fn restore(book: io.Folder, rename: Rename, access: Access) -> Bool {
+  // A folder that doesn't open may hide the record of a later fix.
+  if access is :refused(cause) { fail cause }
   if not book.exists(rename.new_path()) and book.exists(rename.old_path()) { return false }
-  book.rename_new(rename.new_path(), rename.old_path(), durable: false) catch e {
-    // A file only counts as gone if the folders above it open, since one that doesn't may hide the
-    // record of a later fix.
-    if e.reason is :missing {
-      for folder in folders_above(rename) {
-        if not folder.is_empty() { _ = book.subfolder(folder) }
-      }
-    }
-
-    fail e
-  }
-
+  book.rename_new(rename.new_path(), rename.old_path(), durable: false)
   true
 }
 
 // Makes the names durable in each rename's folder, and in the folders above it.
 fn sync_folders(book: io.Folder, renames: [Rename]) {
+  book.sync()
   var folders = Set<Text>()
-  for rename in renames { folders.extend(folders_above(rename)) }
+  for rename in renames { folders.extend(way_to(rename.folder)) }
   for folder in folders { book.sync(folder) }
-}
-
-fn folders_above(rename: Rename) -> List<Text> {
-  var paths: List<Text> = [""], path = ""
-  for name in rename.folder.split('/') {
-    path = record.join(path, name)
-    paths.push(path)
-  }
-
-  paths
 }

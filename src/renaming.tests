@@ -16,20 +16,20 @@ fn recorded(book: io.Folder) -> List<Text> {
 
 test "only a refused rename is left out of the record" {
   book = book_with(["a", "b", "c", "c_2", "d"])
-  expect apply(book, [numbered("a")]).is_empty()
+  expect apply(book, [numbered("a")]).refusals.is_empty()
 
   refusal = Refusal { rename: numbered("c"), reason: :exists }
-  expect apply(book, [numbered("b"), numbered("c"), numbered("d")]) == [refusal]
+  expect apply(book, [numbered("b"), numbered("c"), numbered("d")]).refusals == [refusal]
   expect recorded(book) == ["a", "b d"]
 
-  expect apply(book, [numbered("c")]) == [refusal]
+  expect apply(book, [numbered("c")]).refusals == [refusal]
   expect recorded(book) == ["a", "b d"]
 }
 
 test "undo keeps what it couldn't put back, and every earlier run" {
   book = book_with(["a", "b", "c", "d"])
-  expect apply(book, [numbered("a")]).is_empty()
-  expect apply(book, [numbered("b"), numbered("c"), numbered("d")]).is_empty()
+  expect apply(book, [numbered("a")]).refusals.is_empty()
+  expect apply(book, [numbered("b"), numbered("c"), numbered("d")]).refusals.is_empty()
   Fs.files["book/b"] = []
   book.remove("d_2")
 
@@ -41,10 +41,10 @@ test "undo keeps what it couldn't put back, and every earlier run" {
 
 test "a rename that two runs made is undone for each of them" {
   book = book_with(["a"])
-  expect apply(book, [numbered("a")]).is_empty()
-  expect apply(book, [numbered("a_2")]).is_empty()
+  expect apply(book, [numbered("a")]).refusals.is_empty()
+  expect apply(book, [numbered("a_2")]).refusals.is_empty()
   Fs.files["book/a"] = []
-  expect apply(book, [numbered("a")]).is_empty()
+  expect apply(book, [numbered("a")]).refusals.is_empty()
 
   undone = undo(book, skips_missing: false)
   expect undone.refusals == [Refusal { rename: numbered("a"), reason: :exists }]

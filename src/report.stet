@@ -2,7 +2,7 @@
 import system
 import ./plan { Finding, Verdict }
 import ./record { Rename }
-import ./renaming { Refusal, Undone }
+import ./renaming { Applied, Undone }
 import ./rules { Rules }
 import ./spelling
 import ./survey { FolderFindings, Link, Survey }
@@ -155,16 +155,20 @@ fn describe_link(link: Link, changing: Set<Text>) -> Text {
   "{start} -> {quote_path(target)}{if may_break { " (a rename may break it)" } else { "" }}\n"
 }
 
-pub fn of_applied(rename_count: Int, refusals: [Refusal]) -> Text {
+pub fn of_applied(rename_count: Int, applied: Applied) -> Text {
   var text = ""
-  for refusal in refusals {
+  for refusal in applied.refusals {
     (from, to) = (quote_path(refusal.rename.old_path()), quote_path(refusal.rename.new_name))
     text.add("Couldn't rename {from} to {to}: {refusal.reason}\n")
   }
 
-  text.add("Renamed {rename_count - refusals.size} of {rename_count}.\n")
-  if refusals.size == rename_count { return text }
-  text + "`vnclash undo` puts the old names back. `vnclash forget` deletes their hidden record.\n"
+  text.add("Renamed {applied.renamed_count} of {rename_count}.\n")
+  if applied.renamed_count > 0 {
+    text.add("`vnclash undo` puts the old names back. ")
+    text.add("`vnclash forget` deletes their hidden record.\n")
+  }
+
+  text + of_inner_records(applied.waits_for, :first)
 }
 
 pub fn of_undone(undone: Undone) -> Text {
