@@ -839,6 +839,19 @@ test "however fixes and undos overlap, undoing as told gives back every name" (
   })
 }
 
+test "whatever fails while a book and a folder in it are both at work, no old name is lost"
+    with scenarios {
+  paths: List<Text> = ["s/long/AB", "s/long/ab", "s/long/c?"]
+  with_book(paths, () => {
+    outer = each("fix book -y --limit 3", "undo book")
+    if outer == "undo book" { expect run_command("fix book -y --limit 3").exit_code == 0 }
+    _ = simulate(() => tasks.all(() => run_command(outer), () => run_command("fix book/s -y -l 2")))
+    power_loss()
+    undo_as_told("book")
+    expect book_files() == paths
+  })
+}
+
 test "without --windows, a reserved name is mended only if it has to change" with scenarios {
   with_book(["Ai?.txt", "Bìa", "Bìa.", "aux.txt", "con.mèo đen.txt"], () => {
     expect run_command("check book --limit 11") == printed(1, [

@@ -3,6 +3,7 @@
 import os
 import random
 import re
+import resource
 import subprocess
 import time
 import unicodedata
@@ -196,9 +197,62 @@ def large_folder_and_a_kill():
     assert snapshot("large") == before
 
 
+def add_clashing_pairs(folder, count):
+    os.makedirs(folder)
+    for number in range(count):
+        touch(f"{folder}/A{number}")
+        touch(f"{folder}/a{number}")
+
+
+def undo_as_told(folder):
+    told = subprocess.run([PROGRAM, "undo", folder], capture_output=True, text=True, timeout=120)
+    for inner in re.findall(r'^"(.*)" has its own undo record', told.stdout, re.M):
+        undo_as_told(f"{folder}/{inner}")
+    run(0, "undo", folder)
+
+
+def overlap(outer, sign, inner):
+    """Runs `inner` as soon as `outer` has made the file `sign`."""
+    with subprocess.Popen([PROGRAM, *outer], stdout=subprocess.DEVNULL) as process:
+        while process.poll() is None and not os.path.exists(sign):
+            time.sleep(0.001)
+        subprocess.run([PROGRAM, *inner], capture_output=True, timeout=120)
+
+
+def overlapping_commands():
+    """The pairs only keep the book's command busy."""
+    add_clashing_pairs("both/z", 20_000)
+    os.makedirs("both/s/illustrations")
+    for name in ["AB", "ab", "ai?.tif"]:
+        touch(f"both/s/illustrations/{name}")
+
+    before = snapshot("both")
+    fix = ["fix", "both", "--limit", "10", "--yes"]
+    overlap(fix, "both/.vnclash-undo", ["fix", "both/s", "--yes"])
+    undo_as_told("both")
+    assert snapshot("both") == before
+
+    os.rename("both/z", "both/a")
+    before = snapshot("both")
+    run(0, *fix)
+    overlap(["undo", "both"], "both/a/a1", ["fix", "both/s", "--windows", "--yes"])
+    undo_as_told("both")
+    assert snapshot("both") == before
+
+
+def more_folders_than_open_files():
+    """This lowers the limit for good, so it comes last."""
+    for number in range(5_000):
+        add_clashing_pairs(f"many/{number}", 1)
+    resource.setrlimit(resource.RLIMIT_NOFILE, (256, 256))
+    fix_and_undo("many", 255)
+
+
 random_books()
 unfit_names()
 kept_paths()
 longest_names_and_paths()
 odd_entries()
 large_folder_and_a_kill()
+overlapping_commands()
+more_folders_than_open_files()
