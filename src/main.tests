@@ -282,6 +282,42 @@ test "a file that takes or clashes with a new name during the question stops the
   })
 }
 
+// Starts a command, and approves it once `meanwhile` has run.
+fn approve_after(arguments: Str, meanwhile: fn()) -> CommandResult {
+  process = start_command(arguments)
+  expect becomes_true(1s, () => process.stderr().contains("[y/N]"))
+  meanwhile()
+  process.type_text("y\n")
+  exit_code = process.wait_for_exit(1m) else panic("the command is still running")
+  CommandResult { exit_code, stdout: process.stdout(), stderr: process.stderr() }
+}
+
+fn all_files() -> Map<Text, List<u8>> { main_host().edit_disk(disk => disk.files) }
+
+// Moves a folder aside, and puts a copy of its files in its place.
+fn replace_with_copy(folder: Str) {
+  files = all_files()
+  main_host().run_function(() => io.rename("./{folder}", "aside"))
+  for path, contents in files {
+    if path.starts_with("{folder}/") { write_file(path, contents) }
+  }
+}
+
+test "neither copy changes if the book is replaced during the question" with scenarios {
+  with_book(["Bìa.tif", "bìa.tif"], () => {
+    command = each("fix book", "forget book")
+    if command == "forget book" { expect run_command("fix book -y").exit_code == 0 }
+    var replaced = all_files()
+    result = approve_after(command, () => {
+      replace_with_copy("book")
+      replaced = all_files()
+    })
+
+    expect result.exit_code == 2 and result.stderr.contains("the folder has changed")
+    expect all_files() == replaced
+  })
+}
+
 const most_operations = 90
 
 // The second kind of disk is like NFS, which has no rename that refuses to replace.
