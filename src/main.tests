@@ -318,6 +318,89 @@ test "neither copy changes if the book is replaced during the question" with sce
   })
 }
 
+// What may become of the path shelf/link, which leads to shelf/book.
+table Mishap     | is_same_book: Bool {
+  moved          | false
+  deleted        | false
+  made_again     | false
+  copied         | false
+  shelf_copied   | false
+  shelf_now_file | false
+  now_file       | false
+  link_elsewhere | false
+  link_loops     | false
+  moved_back     | true
+  link_follows   | true
+}
+
+fn Mishap.happen(self) {
+  match self {
+    :copied => replace_with_copy("shelf/book")
+    :shelf_copied => replace_with_copy("shelf")
+    else => {}
+  }
+
+  main_host().run_function(() => match self {
+    :moved => io.rename("shelf/book", "aside")
+    :deleted => io.remove_tree("shelf/book")
+    :made_again => {
+      io.remove_tree("shelf/book")
+      io.make_folders("shelf/book")
+    }
+    :copied => {}
+    :shelf_copied => file_details.make_symlink("book", "shelf/link")
+    :shelf_now_file => put_file_at("shelf")
+    :now_file => put_file_at("shelf/book")
+    :link_elsewhere => point_link_at("other")
+    :link_loops => point_link_at("link")
+    :moved_back => {
+      io.rename("shelf/book", "aside")
+      io.rename("aside", "shelf/book")
+    }
+    :link_follows => {
+      io.rename("shelf/book", "shelf/moved")
+      point_link_at("moved")
+    }
+  })
+}
+
+fn put_file_at(path: Path) {
+  io.rename(path, "aside")
+  io.save(path, "")
+}
+
+fn point_link_at(target: Str) {
+  io.remove("shelf/link")
+  file_details.make_symlink("./{target}", "shelf/link")
+}
+
+test "an approval counts only while the path that was given leads to the same folder"
+    with scenarios {
+  with_book([], () => {
+    for path in ["book/A", "book/a", "book/long", "other/A", "other/a", "other/long"] {
+      write_file("shelf/{path}", path)
+    }
+
+    main_host().run_function(() => file_details.make_symlink("book", "shelf/link"))
+    for name in ["book", "other"] { expect run_command("fix shelf/{name} -y").exit_code == 0 }
+
+    command = each("fix shelf/link --limit 3 --keep A", "forget shelf/link")
+    mishap = each(Mishap.all)
+    var before = all_files()
+    result = approve_after(command, () => {
+      mishap.happen()
+      before = all_files()
+    })
+
+    if mishap.is_same_book {
+      expect result.exit_code == 0 and all_files() != before
+    } else {
+      expect result.exit_code == 2 and result.stderr.contains("the folder has changed")
+      expect all_files() == before
+    }
+  })
+}
+
 const most_operations = 90
 
 // The second kind of disk is like NFS, which has no rename that refuses to replace.
