@@ -25,6 +25,7 @@
 14. No new name is one that Windows reserves, with or without `--windows`.
 15. `fix` never changes a path that I gave to `--keep`.
 16. Without `--keep`, every answer is as it was before that option, which isn't remembered between runs.
+17. If my book was replaced before I approved, neither copy changes.
 
 ## Other rules
 - Names are compared only within one folder. The name of the book's own folder isn't checked.
@@ -68,6 +69,9 @@
   can't find it. The path of a folder that can't be opened is measured.
 - Approval is y, yes, c or có, in any case. Anything else, or the end of input, declines.
 - If the plan would be different by the time it's approved, nothing is renamed.
+- On approval, even by `--yes`, the path that was given has to lead to the folder that it did at first,
+  through links or not. If it leads to another, even an exact copy, or to none, `fix` and `forget` change
+  nothing, say that `the folder has changed` and exit with 2.
 - If the system refuses one rename, it's reported and left out of the record, and the others go ahead.
 - The names `.vnclash-undo` and `.vnclash-undo.new` are the program's own, in any folder, and aren't
   checked or renamed. Nor is anything in a folder of that name. The second is a draft, which is deleted

@@ -54,6 +54,9 @@ or `forget` there first. `forget` names it too, after it has deleted the book's 
 Commands on a book and its folders may run at the same time. One may wait for another, or stop partway
 and name a folder that has just been fixed. Undo that folder first, and then the book.
 
+If the book is moved or replaced before you approve, `fix` and `forget` stop with an error, and change
+neither copy.
+
 The exit code is 0 if all is well, 1 if problems remain or you declined, and 2 after an error.
 
 ## Saying which name stays
@@ -145,6 +148,8 @@ the names without their closing dots and spaces.
 - `check` and `fix` print every proposed rename, under its folder and with both names.
 - `fix` prints the plan before it asks. It makes only those renames, and only after approval or with `--yes`.
   That it reads the book again after you answer, and stops if the plan has changed, is only tested.
+- After your answer, `fix` and `forget` check that your path still leads to the same folder, and change
+  nothing unless it does. The check itself is only tested.
 - `fix` renames none of the paths that it found for `--keep`. Finding them, and the folders on their way,
   is only tested.
 - Your files are changed only by asking the disk for a rename that refuses to replace. Not every disk

@@ -43,6 +43,10 @@ spec fn has_found_no_inner_record() -> Bool {
   last record.find_inner returned folders and folders.is_empty()
 }
 
+// Between the answer and any change, the path that was given is found to lead to the same folder.
+claim before ask_approval(_) { leads_to never called }
+claim before renaming.apply(_, _) { last leads_to returned true }
+
 // Finds filenames that would clash or be too long on another computer, and renames them safely.
 type Command =
   | check(folder: cli.File, CheckOptions)  // report problems and propose renames, changing nothing
@@ -187,7 +191,7 @@ fn fix(folder: Path, rules: Rules, is_preapproved: Bool) -> Outcome {
   }
 
   // The editor may have taken a long time to answer.
-  _lock = book.lock()
+  _lock = lock_if_still_at(book, folder)
   latest = survey.of(book, rules)
   if report_inner_records(book, :first) is :problems_left { return rename_nothing() }
   if latest.renames() != renames {
@@ -220,6 +224,7 @@ fn undo(folder: Path, skips_missing: Bool) -> Outcome {
 
 fn forget(folder: Path, is_preapproved: Bool) -> Outcome {
   claim before record.remove(_) { is_preapproved or last ask_approval returned true }
+  claim before record.remove(_) { last leads_to returned true }
 
   book = io.Folder.open_to_edit(folder)
   if not is_preapproved and not ask_approval("Delete the undo record, and lose the old names?") {
@@ -227,10 +232,27 @@ fn forget(folder: Path, is_preapproved: Bool) -> Outcome {
     return :problems_left
   }
 
-  _lock = book.lock()
+  _lock = lock_if_still_at(book, folder)
   record.remove(book)
   io.write_stdout("The folder has no undo record now.\n")
   report_inner_records(book, :too)
+}
+
+// An open folder stays the same one wherever it's moved, but the editor approves a change to the
+// one at her path. The lock comes first, since that too may take a long time.
+fn lock_if_still_at(book: io.Folder, folder: Path) -> io.Lock {
+  lock = book.lock()
+  if not leads_to(folder, book) {
+    fail error.other("the folder has changed: it was moved or replaced, so nothing was done")
+  }
+
+  lock
+}
+
+fn leads_to(folder: Path, book: io.Folder) -> Bool {
+  // These are the errors for a link that now leads elsewhere, or round in a loop.
+  now = io.stat(folder) catch io.Error { reason: :denied | :invalid, .. } { none }
+  now is some(found) and book.stat() is some(opened) and found.is_same_file(opened)
 }
 
 // A command only uses the book's own record, so the editor has to be told of any other.

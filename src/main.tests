@@ -297,7 +297,7 @@ fn all_files() -> Map<Text, List<u8>> { main_host().edit_disk(disk => disk.files
 // Moves a folder aside, and puts a copy of its files in its place.
 fn replace_with_copy(folder: Str) {
   files = all_files()
-  main_host().run_function(() => io.rename("./{folder}", "aside"))
+  main_host().run_function(() => io.rename(system.any_path(folder), "aside"))
   for path, contents in files {
     if path.starts_with("{folder}/") { write_file(path, contents) }
   }
@@ -369,9 +369,9 @@ fn put_file_at(path: Path) {
   io.save(path, "")
 }
 
-fn point_link_at(target: Str) {
+fn point_link_at(target: Path) {
   io.remove("shelf/link")
-  file_details.make_symlink("./{target}", "shelf/link")
+  file_details.make_symlink(target, "shelf/link")
 }
 
 test "an approval counts only while the path that was given leads to the same folder"
