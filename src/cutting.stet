@@ -200,3 +200,31 @@ spec fn is_digit_run(text: [u8], from: Int, to: Int) -> Bool {
     and not has_digit_at(text, from - 1)
     and not has_digit_at(text, to)
 }
+
+// A run of unmarked capitals I, V and X that stands by itself in a name without its extension.
+spec fn is_roman_number(title: [u8], from: Int, to: Int) -> Bool {
+  0 <= from < to <= title.size
+    and (every at in from..to { title[at] is 'I' | 'V' | 'X' })
+    and (from == 0 or title[from - 1] is ' ' | '.' | '-' | '_')
+    and (to == title.size or is_space_or_punctuation(title[to]))
+}
+
+spec fn is_space_or_punctuation(byte: u8) -> Bool {
+  ' ' <= byte <= '~' and byte is not '0'..='9' | 'A'..='Z' | 'a'..='z'
+}
+
+// Wherever a name is cut, each Roman number is dropped whole, or is kept whole and touches no
+// digit. One that closes the name is in the serial, and so is kept.
+pub proof fn a_cut_changes_no_roman_number(parts: Parts, end: Size, from: Size, to: Size) {
+  require is_serial_after(parts.stem, parts.serial), may_end_at(parts, end)
+
+  spec whole = parts.stem.bytes + parts.serial.bytes
+  spec cut = parts.stem.bytes[..end] + parts.serial.bytes
+  spec is_dropped = end <= from and to <= parts.stem.size
+  spec shift = if from < end { 0 } else { parts.stem.size - end }
+  claim if is_roman_number(whole, from, to) and to == whole.size { from >= parts.stem.size }
+  claim if is_roman_number(whole, from, to) and not is_dropped {
+    is_roman_number(cut, from - shift, to - shift)
+      and cut[from - shift..to - shift] == whole[from..to]
+  }
+}
