@@ -24,8 +24,9 @@
     no rename, and lists the same long paths.
 14. No new name is one that Windows reserves, with or without `--windows`.
 15. `fix` never changes a path that I gave to `--keep`.
-16. Without `--keep`, every answer is as it was before that option, which isn't remembered between runs.
+16. `--keep` changes no answer of a run that isn't given it, and isn't remembered between runs.
 17. If my book was replaced before I approved, neither copy changes.
+18. A new name keeps its closing Roman number, and never shows part of any Roman number.
 
 ## Other rules
 - Names are compared only within one folder. The name of the book's own folder isn't checked.
@@ -53,8 +54,8 @@
   It takes the first free number of `_2`, `_3` and so on, if it needs one. If there's no room for
   that number, it's cut further, to the longest name that's free.
 - A new name keeps the tidied name's first letter, which may be that `_`, its serial and its extension,
-  and is at most 255 bytes. One that starts with a number keeps all of it. If there's no such name, the
-  old one is reported as stuck, and the other renames go ahead.
+  and is at most 255 bytes. One that starts with a number, Roman or not, keeps all of it. If there's no such
+  name, the old one is reported as stuck, and the other renames go ahead.
 - An extension is a last dot and 1 to 10 ASCII letters or digits, with any `.tar` before it. A folder
   has none. So a file that's just called `Hình 3.12` has the serial ` 3`, and can become `Hình 3_2.12`.
 - A cut never ends on a space or a dot, and never makes a name that Windows reserves, such as con.txt.

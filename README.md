@@ -41,6 +41,12 @@ cut never parts two digits, or brings two together. A name that can't be made to
 for you to mend by hand. A cut may still shorten a word, drop a whole number from the middle of a name,
 or take `.pages` off a folder, so read the plan before you approve it.
 
+A Roman number counts as a run of digits, so `Chương VI.docx` becomes `Chươn VI.docx`, and `Hình II.3.tif`
+has the serial ` II.3`. It's a run of the unmarked capitals I, V and X, in the tidied name without its
+extension, that starts the name or follows a space, dot, hyphen or underscore, and that ends the name or
+comes before a space or ASCII punctuation. So `vi` and `XL` don't count, and may be cut like any word. And
+a cut word may still look like a number, as when `Mùa Xuân` becomes `Mùa X`.
+
 Links are listed, and never followed or rewritten, with a warning if a rename may break one. A name
 that isn't UTF-8, one that the disk lists but can't find, and a folder that can't be opened are
 reported for you to mend by hand. Names that Windows can't store, such as `aux.txt` and `hỏi?.txt`, are
@@ -136,6 +142,8 @@ the names without their closing dots and spaces.
   serial, any number and the extension. A cut never comes before a Vietnamese mark, after a space or a
   dot, or between two digits, and never brings two digits together. So each run of digits that it leaves
   was a whole run in the old name.
+- A cut drops a Roman number whole, or keeps it whole and apart from any digit. One that closes the name
+  is always kept.
 - A name that isn't kept is stuck only if it has run out of both cuts and numbers:
   - Every cut that fits is in use, or is reserved by Windows once any closing tab or line break is ignored.
   - Every number is in use, up to one that's too long to fit on its shortest cut that isn't reserved. A

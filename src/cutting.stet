@@ -63,6 +63,7 @@ fn find_cuts(stem: Str, serial: Str) -> List<Size> {
   claim are_all_cuts(stem, serial, result)
 
   letters = spelling.letters(stem)
+  title = stem + serial
   var ends = List<Size>(), end: Size = 0
   for index, letter in letters {
     invariant end == spelling.joined(letters[..index]).size
@@ -79,8 +80,8 @@ fn find_cuts(stem: Str, serial: Str) -> List<Size> {
     is_before_mark =
       stem.bytes.decode_char(end) is some((next, _)) and next is '\u{300}'..='\u{36f}'
     prove is_before_mark == starts_with_mark(stem.bytes[end..])
-    changes_number = stem[end - 1].is_digit()
-      and (stem.get(end) is some('0'..='9') or serial.get(0) is some('0'..='9'))
+    changes_number =
+      is_in_number(title, end - 1) and (is_in_number(title, end) or is_in_number(title, stem.size))
     if stem[end - 1] is not ' ' | '.' and not is_before_mark and not changes_number {
       ends.push(end)
     }
@@ -91,10 +92,32 @@ fn find_cuts(stem: Str, serial: Str) -> List<Size> {
 
 // Returns where the serial of a name without its extension starts, or else its size.
 fn serial_start(title: Str) -> Size {
-  if title.bytes.last() is not some('0'..='9') { return title.size }
-  before = title.bytes.find_last_where(byte => byte is not '0'..='9' | ' ' | '.' | '-' | '_')
-  if before is some(at) { at + 1 } else { 0 }
+  claim result <= title.size and is_serial_after(title.bytes[..result], title.bytes[result..])
+
+  if not is_in_number(title, title.size - 1) { return title.size }
+  for at in reverse 0..title.size {
+    if not is_separator(title[at]) and not is_in_number(title, at) { return at + 1 }
+  }
+
+  0
 }
+
+// Returns true if a name without its extension has a digit there, or part of a Roman number.
+fn is_in_number(title: [u8], at: Int) -> Bool {
+  claim result == has_numeral_at(title, at)
+
+  byte = title.get(at) else return false
+  if not is_roman_letter(byte) { return byte.is_digit() }
+
+  var from = at, to = at + 1
+  while from > 0 and is_roman_letter(title[from - 1]) { from -= 1 }
+  while to < title.size and is_roman_letter(title[to]) { to += 1 }
+  (from == 0 or is_separator(title[from - 1]))
+    and (to == title.size or title[to] is ' '..='/' | ':'..='@' | '['..='`' | '{'..='~')
+}
+
+fn is_roman_letter(byte: u8) -> Bool { byte is 'I' | 'V' | 'X' }
+fn is_separator(byte: u8) -> Bool { byte is ' ' | '.' | '-' | '_' }
 
 // Returns where an ending such as .docx or .tar.gz starts, or else the name's size.
 fn extension_start(name: Str) -> Size {
@@ -130,27 +153,42 @@ pub spec fn may_end_at(parts: Parts, end: Int) -> Bool {
 
 // A cut comes after a whole letter, and never before a mark. Nor does it come after a space or a
 // dot, which Windows would drop from the end of a name, and so could make a clash. It neither parts
-// two digits nor brings two together.
+// two numerals nor brings two together.
 pub spec fn is_cut(stem: Str, serial: Str, end: Int) -> Bool {
   0 < end <= stem.size
     and is_end_of_letter(spelling.letters(stem), end)
     and not starts_with_mark(stem.bytes[end..])
     and stem[end - 1] is not ' ' | '.'
-    and not (has_digit_at(stem, end - 1) and has_digit_at(stem, end))
-    and not (has_digit_at(stem, end - 1) and has_digit_at(serial, 0))
+    and not are_numerals(stem.bytes + serial.bytes, end - 1, end)
+    and not are_numerals(stem.bytes + serial.bytes, end - 1, stem.size)
+}
+
+spec fn are_numerals(title: [u8], a: Int, b: Int) -> Bool {
+  has_numeral_at(title, a) and has_numeral_at(title, b)
+}
+
+// A numeral is a digit, or a letter of a Roman number.
+spec fn has_numeral_at(title: [u8], at: Int) -> Bool {
+  has_digit_at(title, at) or any from in 0..=at {
+    any to in at + 1..=title.size { is_roman_number(title, from, to) }
+  }
 }
 
 spec fn has_digit_at(text: [u8], at: Int) -> Bool { 0 <= at < text.size and text[at] is '0'..='9' }
 
-// If the two together end in a digit, the serial is their longest ending of digits and separators.
+// If the two together end in a numeral, the serial is their longest ending of numerals and
+// separators.
 spec fn is_serial_after(stem: [u8], serial: [u8]) -> Bool {
-  if serial.is_empty() { return not has_digit_at(stem, stem.size - 1) }
-  has_digit_at(serial, serial.size - 1)
-    and (every byte in serial { suits_serial(byte) })
-    and (stem.is_empty() or not suits_serial(stem[stem.size - 1]))
+  title = stem + serial
+  if serial.is_empty() { return not has_numeral_at(title, title.size - 1) }
+  has_numeral_at(title, title.size - 1)
+    and (every at in stem.size..title.size { suits_serial(title, at) })
+    and not suits_serial(title, stem.size - 1)
 }
 
-spec fn suits_serial(byte: u8) -> Bool { byte is '0'..='9' | ' ' | '.' | '-' | '_' }
+spec fn suits_serial(title: [u8], at: Int) -> Bool {
+  has_numeral_at(title, at) or (0 <= at < title.size and title[at] is ' ' | '.' | '-' | '_')
+}
 
 spec fn are_all_cuts(stem: Str, serial: Str, ends: [Size]) -> Bool {
   (every end in ends { is_cut(stem, serial, end) and ends[0] <= end })

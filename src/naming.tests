@@ -118,6 +118,16 @@ test "a cut neither parts two digits nor brings two together" {
   expect proposal("2027 báo cáo.doc", 7) is none
 }
 
+test "a Roman number needs a separator before it, and a space or punctuation after it" {
+  byte = each(1..128)
+  if byte == '/' { return }
+  sign = "{Char(u8(byte))}"
+  is_word = u8(byte).is_letter() or u8(byte).is_digit()
+  expect Parts.of("a{sign}VI", is_folder: true).serial.ends_with("VI") == " .-_".contains(sign)
+  expect Parts.of("a VI{sign} b", is_folder: true).cuts.has(3)
+    == (sign is not "I" | "V" | "X" and (is_word or byte < 32 or byte == 127))
+}
+
 test "each serial has its own free numbers" {
   names = ["a 1", "a 1", "a 2"]
   var namer = Namer.new(Limit {}, Set.of(names.map(name => clash_key(name))))
@@ -167,6 +177,10 @@ table Whole  | stored: Str        | composed: Str {
   hyphen     | "-"                | "-"
   one        | "1"                | "1"
   seven      | "7"                | "7"
+  roman_one  | "I"                | "I"
+  roman_ten  | "X"                | "X"
+  marked_ten | "X\u{301}"         | "X\u{301}"
+  comma      | ","                | ","
 }
 
 table Extension | text: Str {

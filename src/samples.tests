@@ -27,30 +27,52 @@ pub fn text(pieces: [Piece]) -> Text { pieces.map(piece => piece.text).join("") 
 // This is Unicode's definition of a canonical caseless match. It doesn't use the program's table.
 pub fn unicode_key(name: Str) -> Text { unicode.nfd(unicode.fold_full(unicode.nfd(name))) }
 
+// Writes 0 for each letter of a Roman number, which the owner says counts as a run of digits.
+fn with_roman_as_digits(title: Str) -> List<u8> {
+  openers = " .-_"
+  closers = " !\"#$%&'()*+,-./:;<=>?@[\\]^_`\{|}~"
+  padded = " {title} "
+  var bytes = copy title.bytes
+  for from in 0..title.size {
+    for to in from + 1..=title.size {
+      if not "IVX".bytes.has(title[to - 1]) { break }
+      if openers.bytes.has(padded[from]) and closers.bytes.has(padded[to + 1]) {
+        for at in from..to { bytes[at] = '0' }
+      }
+    }
+  }
+
+  bytes
+}
+
 // This follows the owner's words, and tries every ending in turn.
 pub fn serial(title: Str) -> Text {
-  if title.bytes.last() is not some('0'..='9') { return "" }
-  endings = List.filled_by(title.size, at => title.bytes[at..].utf8_lossy())
-  endings.filter(ending => ending.bytes.all(byte => "0123456789 .-_".bytes.has(byte)))[0]
+  digits = with_roman_as_digits(title)
+  if digits.last() is not some('0'..='9') { return "" }
+  endings = List.filled_by(title.size, at => digits[at..].utf8_lossy())
+  longest = endings.filter(ending => ending.bytes.all(byte => "0123456789 .-_".bytes.has(byte)))[0]
+  title.last_bytes(longest.size)
 }
 
 // Returns all that a title with these letters may be cut to, from the shortest to the whole title.
 pub fn shortenings(letters: [Text]) -> List<Text> {
   title = letters.join("")
   ending = serial(title)
+  digits = with_roman_as_digits(title)
   var found = List<Text>()
   for count in 1..letters.size - ending.size {
     start = letters[..count].join("")
     if start.ends_with(" ") or start.ends_with(".") { continue }
-    if digits_meet(start, letters[count]) or digits_meet(start, ending) { continue }
+    if digits_meet(digits[..start.size], digits[start.size..]) { continue }
+    if digits_meet(digits[..start.size], digits.last_items(ending.size)) { continue }
     found.push(start + ending)
   }
 
   found + [title]
 }
 
-fn digits_meet(left: Str, right: Str) -> Bool {
-  left.bytes.last() is some('0'..='9') and right.bytes.first() is some('0'..='9')
+fn digits_meet(left: [u8], right: [u8]) -> Bool {
+  left.last() is some('0'..='9') and right.first() is some('0'..='9')
 }
 
 // Names made of these are often unfit for Windows, in each way.
