@@ -1452,3 +1452,40 @@ test "Roman numbers are found in the tidied name" with scenarios {
     ])
   })
 }
+
+test "a name with any accents stored separately gives way, and is labelled" with scenarios {
+  (muller, espana) = ("Mu\u{308}ller", "Espan\u{303}a")
+  paths: List<Text> = [
+    "Müller.tif",
+    "{muller}.tif",
+    "España.tif",
+    "{espana}.tif",
+    "Franc\u{327}ois.tif",
+  ]
+  with_book(paths, () => {
+    spanish: List<Text> = [
+      `Clash in ".":`,
+      `  keep    "España.tif"`,
+      "  rename  \"{espana}.tif\" (accents stored separately) -> \"{espana}_2.tif\"",
+    ]
+    expect run_command("check book") == printed(
+      1,
+      spanish + [
+        `Clash in ".":`,
+        `  keep    "Müller.tif"`,
+        "  rename  \"{muller}.tif\" (accents stored separately) -> \"{muller}_2.tif\"",
+        "Found 5 names: 2 renames proposed.",
+      ],
+    )
+    expect run_command("check book --keep {muller}.tif") == printed(
+      1,
+      spanish + [
+        `Clash in ".":`,
+        `  rename  "Müller.tif" -> "Müller_2.tif"`,
+        "  keep    \"{muller}.tif\" (accents stored separately)",
+        "Found 5 names: 2 renames proposed.",
+      ],
+    )
+    expect run_command("check book --keep François.tif").exit_code == 2
+  })
+}
