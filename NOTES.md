@@ -33,7 +33,8 @@
 - Letters that aren't Vietnamese clash too, as in Müller and MÜLLER. Unicode's data decides those.
 - Case is ignored by full case folding, so ß clashes with ss. hòa and hoà don't clash, and nor do đ and d.
 - Of the names that clash and are neither too long nor unfit, a folder stays before a file, and a file
-  before a link. Then a name with composed accents stays, and then the first in byte order.
+  before a link. Then a name in Unicode's composed form (NFC) stays, and then the first in byte order.
+  Any other name, in any language, is listed after those and labelled `accents stored separately`.
 - A name is kept if it's given to `--keep`, or is a folder on the way to one that is. Every name that
   clashes with it and isn't kept has to change, even if the kept one is stuck. Of kept names that clash,
   the order above says which stays, and the rest are stuck.

@@ -2,7 +2,7 @@
 import ./cutting { Parts, has_room }
 import ./naming { Namer }
 import ./rules { Rules }
-import ./spelling { compose }
+import ./spelling { is_composed }
 import ./windows
 
 // An earlier kind has the better right to its name. Renaming a folder changes every path in it.
@@ -161,7 +161,7 @@ fn judge(entries: [Entry], rules: Rules, own_names: [Text]) -> List<Verdict> {
 
 // Names are listed and numbered in this order, whether or not they're kept.
 fn rank(entry: Entry) -> (Int, Bool, Text) {
-  (Int(entry.kind), compose(entry.name) != entry.name, entry.name)
+  (Int(entry.kind), not is_composed(entry.name), entry.name)
 }
 
 // Returns each entry's fate. Of the names that clash, the first that's allowed stays. If any of

@@ -1,6 +1,7 @@
 import unicode
 import ./length { Limit, Unit }
 import ./samples { Awkward, Piece, unicode_key, windows_key }
+import ./spelling { compose }
 
 fn file(name: Str) -> Entry { Entry { name, kind: :file } }
 fn kept(name: Str) -> Entry { Entry { name, kind: :file, is_kept: true } }

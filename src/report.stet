@@ -125,7 +125,7 @@ fn describe_verdict(verdict: Verdict, rules: Rules) -> Text {
   if verdict.entry.kind is not :file { details.push(verdict.entry.kind.name) }
 
   // Without this, two names that clash can look exactly alike.
-  if spelling.compose(name) != name { details.push("accents stored separately") }
+  if not spelling.is_composed(name) { details.push("accents stored separately") }
   if not rules.limit.allows(name) {
     details.push("{rules.limit.unit.measure(name)} {rules.limit.unit.plural}")
   }

@@ -85,6 +85,9 @@ fn letter_key(letter: Str) -> Text {
   unicode.nfd(unicode.fold_full(unicode.nfd(letter)))
 }
 
+// Returns true if the name is in Unicode's composed form, whatever its language.
+pub fn is_composed(name: Str) -> Bool { unicode.nfc(name) == name }
+
 // Stores each Vietnamese letter as one character, and leaves all others as they are.
 pub fn compose(text: Str) -> Text {
   claim result.bytes == letters(text).flat_map(letter => compose_letter(letter).bytes)
