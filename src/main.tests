@@ -1489,3 +1489,24 @@ test "a name with any accents stored separately gives way, and is labelled" with
     expect run_command("check book --keep François.tif").exit_code == 2
   })
 }
+
+test "the count of names to mend by hand has commas" with scenarios {
+  with_book(List.filled_by(1201, index => "{index + 1000}"), () => {
+    expect run_command("check book --limit 2").stdout
+      .ends_with("Found 1,201 names: 0 renames proposed, 1,201 to mend by hand.\n")
+  })
+}
+
+test "the counts of renames have commas" with scenarios {
+  with_book(List.filled_by(1200, index => "ab{index + 1000}"), () => {
+    expect run_command("fix book --limit 5 --yes").stdout
+      .ends_with("Found 1,200 names: 1,200 renames proposed.\nRenamed 1,200 of 1,200.\n{undo_hint}")
+    expect run_command("undo book") == printed(0, ["Restored 1,200 names."])
+  })
+}
+
+test "a length has no commas" with scenarios {
+  with_book([List.filled(6, "a".repeat(200)).join("/")], () => {
+    expect run_command("check book --windows").stdout.contains("(1205 characters)")
+  })
+}
