@@ -69,6 +69,7 @@
   are listed in byte order, and each is one to mend by hand, even if its name is stuck too.
 - A path isn't measured if any name in it isn't UTF-8 or is the record's, or if the disk lists it but
   can't find it. The path of a folder that can't be opened is measured.
+- Every count of names or renames has commas, as in 1,200. A length has none.
 - Approval is y, yes, c or có, in any case. Anything else, or the end of input, declines.
 - If the plan would be different by the time it's approved, nothing is renamed.
 - On approval, even by `--yes`, the path that was given has to lead to the folder that it did at first,

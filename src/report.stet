@@ -89,7 +89,7 @@ fn describe_rest(found: Survey) -> Text {
   if found.is_clean() { return text + "nothing to rename.\n" }
   text.add("{renames.size.with_noun("rename", "renames")} proposed")
   by_hand = found.stuck_count() + found.unreadable.size + found.long_paths.size
-  if by_hand > 0 { text.add(", {by_hand} to mend by hand") }
+  if by_hand > 0 { text.add(", {by_hand.with_commas()} to mend by hand") }
   text + ".\n"
 }
 
@@ -162,7 +162,7 @@ pub fn of_applied(rename_count: Int, applied: Applied) -> Text {
     text.add("Couldn't rename {from} to {to}: {refusal.reason}\n")
   }
 
-  text.add("Renamed {applied.renamed_count} of {rename_count}.\n")
+  text.add("Renamed {applied.renamed_count.with_commas()} of {rename_count.with_commas()}.\n")
   if applied.renamed_count > 0 {
     text.add("`vnclash undo` puts the old names back. ")
     text.add("`vnclash forget` deletes their hidden record.\n")
