@@ -1,10 +1,5 @@
 # Notes
 
-## Open questions
-- What should `--keep` do with a name that's too long or unfit, or with two names that clash? Rule 15 forbids
-  renaming them, and rules 3 and 11 forbid passing them as fine. For now they're reported as stuck, to mend
-  by hand, and the other renames go ahead. Would you rather have an error, with no plan?
-
 ## Rules that must always hold
 1. No rename overwrites a file, even one that appeared after the plan was made. README.md names the disks
    that can't keep this rule, on which `fix` still goes ahead.
