@@ -172,9 +172,9 @@ the names without their closing dots and spaces.
 - A record that still has runs is replaced by a synced draft that holds them all, and is deleted only
   by `forget`, on approval. One that can't be read is never taken for an empty one.
 - `fix` and `undo` change a name or save a record only if their latest search found no record in a folder
-  inside. Each rename also comes after a check of the folders on its way has let it through. The search
-  and that check are only tested, as are the locks that it takes, and so that fixes and undos keep every
-  old name, in any order and however they overlap.
+  inside. Nor do they rename anything until they've been granted its folder, by the code that locks the way
+  there and looks for a newer record. That code and the search are only tested, and so is that fixes and
+  undos keep every old name, in any order and however they overlap.
 
 ## What's only tested
 - Where one letter ends, which letters outside the table clash, and lengths that aren't in bytes. The
