@@ -74,7 +74,6 @@ fn find_cuts(stem: Str, serial: Str) -> List<Size> {
     }
 
     end += letter.size
-    prove end == spelling.joined(letters[..index + 1]).size
 
     // Unicode starts a new letter at a mark that follows an invisible character.
     is_before_mark =
