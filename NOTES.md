@@ -4,24 +4,22 @@
 1. No rename overwrites a file, even one that appeared after the plan was made. README.md names the disks
    that can't keep this rule, on which `fix` still goes ahead.
 2. Names that differ by a tone mark, like bán and bàn, are never reported as a clash.
-3. Every clash and every name over the limit is reported, and no more names change than have to.
-4. A proposed name is within the limit, and never creates a new clash.
+3. Every clash and every name over the limit is reported, and so is every unfit name with `--windows`.
+   No more names change than have to.
+4. A proposed name is within the limit, never creates a new clash, and isn't one that Windows reserves.
+   With `--windows`, no name that stays or is proposed is unfit.
 5. Shortening a name never separates a letter from its marks.
-6. Nothing is renamed until I approve, and then only what I was shown.
-7. Whenever the program or the computer stops, I can still get every old name back.
-8. In whatever order I fix and undo a book and the folders inside it, and however those commands overlap,
-   I can still get every old name back.
-9. The program never looks above the folder that it's given.
-10. A new name keeps its serial, and never shows part of a run of digits, or two runs joined into one.
-11. With `--windows`, every unfit name is reported, and no name that stays or is proposed is unfit.
-12. Tidying never drops a letter, a mark or a digit, and never joins two words or two numbers.
-13. After an approved `fix --windows` with nothing stuck or refused, `check` with the same options proposes
-    no rename, and lists the same long paths.
-14. No new name is one that Windows reserves, with or without `--windows`.
-15. `fix` never changes a path that I gave to `--keep`.
-16. `--keep` changes no answer of a run that isn't given it, and isn't remembered between runs.
-17. If my book was replaced before I approved, neither copy changes.
-18. A new name keeps its closing Roman number, and never shows part of any Roman number.
+6. A new name keeps its serial, and so its closing Roman number. It never shows part of a run of digits
+   or of a Roman number, or two runs joined into one.
+7. Tidying never drops a letter, a mark or a digit, and never joins two words or two numbers.
+8. After an approved `fix --windows` with nothing stuck or refused, `check` with the same options proposes
+   no rename, and lists the same long paths.
+9. `fix` never changes a path that I gave to `--keep`.
+10. Nothing is renamed until I approve, and then only what I was shown. If my book was replaced before I
+    approved, neither copy changes.
+11. I can always get every old name back: whenever the program or the computer stops, in whatever order I
+    fix and undo a book and the folders inside it, and however those commands overlap.
+12. The program never looks above the folder that it's given.
 
 ## Other rules
 - Names are compared only within one folder. The name of the book's own folder isn't checked.
