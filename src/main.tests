@@ -23,10 +23,19 @@ fn with_book(paths: [Text], scene: fn()) {
 
 fn add_file(path: Str) { write_file("book/{path}", path) }
 
+fn add_link(name: Str, target: Path) {
+  main_host().run_function(() => file_details.make_symlink(target, "book/{name}"))
+}
+
+fn set_mode(name: Str, mode: u32) {
+  main_host().run_function(() => file_details.chmod("book/{name}", mode))
+}
+
+fn all_files() -> Map<Text, List<u8>> { main_host().edit_disk(disk => disk.files) }
+
 // Returns the paths in the book, sorted. A file that has moved is written as "OLD -> NEW".
 fn book_files() -> List<Text> {
-  files = main_host().edit_disk(disk => disk.files)
-  files
+  all_files()
     .filter_map((key, contents) => {
       path = try key.strip_prefix("book/")
       origin = contents.utf8_lossy()
@@ -79,7 +88,7 @@ test "files, folders and links keep their serials, or are stuck" with scenarios 
     "Ảnh 2027-01-05.tif",
   ]
   with_book(paths, () => {
-    main_host().run_function(() => file_details.make_symlink("x", "book/Liên kết số 45.tif"))
+    add_link("Liên kết số 45.tif", "x")
     expect run_command("check book --limit 17") == printed(1, [
       `Too long in ".":`,
       `  rename  "Hình minh họa 07" (folder, 19 bytes) -> "Hình minh h 07"`,
@@ -100,11 +109,8 @@ test "a link is reported and not followed, and its name can clash" with scenario
   with_book(["A", "a", "b"], () => {
     write_file("outside/x", "")
     write_file("outside/X", "")
-    main_host().run_function(() => {
-      file_details.make_symlink("../outside", "book/B")
-      file_details.make_symlink("a", "book/c")
-    })
-
+    add_link("B", "../outside")
+    add_link("c", "a")
     expect run_command("check book") == printed(1, [
       `Clash in ".":`,
       `  keep    "A"`,
@@ -122,7 +128,7 @@ test "a link is reported and not followed, and its name can clash" with scenario
 test "what can't be read is reported, and the rest is still checked" with scenarios {
   legacy = system.decode_file_name([0x62, 0xe1, 0x6e])
   with_book(["{legacy}/A", "{legacy}/a", "locked/x"], () => {
-    main_host().run_function(() => file_details.chmod("book/locked", 0))
+    set_mode("locked", 0)
     expect run_command("check book") == printed(1, [
       `Clash in "b\xe1n":`,
       `  keep    "A"`,
@@ -136,7 +142,7 @@ test "what can't be read is reported, and the rest is still checked" with scenar
 
 test "fix still checks a folder that it may not change" with scenarios {
   with_book(["A", "a", "fixed/B", "fixed/b"], () => {
-    main_host().run_function(() => file_details.chmod("book/fixed", 0o555))
+    set_mode("fixed", 0o555)
     result = run_command("fix book -y")
     expect result.exit_code == 1
     expect result.stdout.contains(`Couldn't rename "fixed/b" to "b_2": access is denied`)
@@ -194,28 +200,38 @@ type DrawnPath = List<DrawnName> where 1 <= it.size <= 3
 type DrawnBook = List<DrawnPath> where it.size <= 6
 type Small = Int where 1 <= it <= 10
 
-// Returns those of the paths that one disk can hold, with twins that differ in the case of a name.
+// Returns the paths of a drawn book, with twins that differ in the case of one name.
 fn paths_of(drawn: DrawnBook) -> List<Text> {
+  with_twins(drawn.map(path => path.map(pieces => samples.text(pieces))), case_twins)
+}
+
+fn case_twins(names: [Text]) -> List<Text> {
+  List.filled_by(names.size, index => {
+    var twin = copy names
+    twin[index] = unicode.upper(names[index])
+    twin.join("/")
+  })
+}
+
+// Each path is given as its names. Returns those of the paths and their twins that one disk can
+// hold, after a file "+" that keeps the book from being empty.
+fn with_twins(drawn: [List<Text>], twins_of: fn([Text]) -> List<Text>) -> List<Text> {
   var paths = Set<Text>()
-  for path in drawn {
-    names = path.map(pieces => samples.text(pieces))
+  for names in drawn {
     if names.any(name => name is "." | "..") { continue }
     paths.add(names.join("/"))
-    for index, name in names {
-      var twin = copy names
-      twin[index] = unicode.upper(name)
-      paths.add(twin.join("/"))
-    }
+    paths.extend(twins_of(names))
   }
 
-  paths.keys().filter(path => not paths.any(other => other.starts_with("{path}/"))).sorted()
+  files = paths.keys().filter(path => not paths.any(other => other.starts_with("{path}/")))
+  ["+"] + files.sorted()
 }
 
 test "a fix makes exactly the renames that it shows, and undo reverses them" (
   drawn: DrawnBook,
   maximum: Small?,
 ) with scenarios {
-  paths = ["+"] + paths_of(drawn)
+  paths = paths_of(drawn)
   options = if maximum is some(most) { "--limit {most}" } else { "" }
   with_book(paths, () => {
     printed_plan = run_command("fix book {options}", input: "y\n").stdout
@@ -271,13 +287,9 @@ test "fix makes the renames that it can, and says that others remain" with scena
 test "a file that takes or clashes with a new name during the question stops the fix"
     with scenarios {
   with_book(["A", "a"], () => {
-    process = start_command("fix book")
-    expect becomes_true(1s, () => process.stderr().contains("[y/N]"))
     newcomer = each("a_2", "A_2")
-    add_file(newcomer)
-    process.type_text("y\n")
-    expect process.wait_for_exit(1m) == 2
-    expect process.stderr().contains("the folder has changed")
+    result = approve_after("fix book", () => add_file(newcomer))
+    expect result.exit_code == 2 and result.stderr.contains("the folder has changed")
     expect book_files() == ["A", "a", newcomer].map(name => "{name}").sorted()
   })
 }
@@ -288,11 +300,13 @@ fn approve_after(arguments: Str, meanwhile: fn()) -> CommandResult {
   expect becomes_true(1s, () => process.stderr().contains("[y/N]"))
   meanwhile()
   process.type_text("y\n")
+  result_of(process)
+}
+
+fn result_of(process: scenarios.HostProcess) -> CommandResult {
   exit_code = process.wait_for_exit(1m) else panic("the command is still running")
   CommandResult { exit_code, stdout: process.stdout(), stderr: process.stderr() }
 }
-
-fn all_files() -> Map<Text, List<u8>> { main_host().edit_disk(disk => disk.files) }
 
 // Moves a folder aside, and puts a copy of its files in its place.
 fn replace_with_copy(folder: Str) {
@@ -522,7 +536,7 @@ test "a folder that's gone is skipped along with what was in it" with scenarios 
 test "a planted record can't reach outside the book" with scenarios {
   with_book(["a"], () => {
     write_file("outside/x", "")
-    main_host().run_function(() => file_details.make_symlink("../outside", "book/link"))
+    add_link("link", "../outside")
     rename = each(
       `"folder":"../outside","old_name":"y","new_name":"x"`,
       `"folder":"link","old_name":"y","new_name":"x"`,
@@ -625,20 +639,21 @@ test "fix names inner records at every depth, but only if it has renames" with s
 test "a record that appears inside during the question stops the fix" with scenarios {
   // Only with the second of these does the inner fix change the book's plan too.
   with_book(["A", "a", "s/LONG", each("s/x", "s/long")], () => {
-    process = start_command("fix book")
-    expect becomes_true(1s, () => process.stderr().contains("[y/N]"))
-    expect run_command("fix book/s -y --limit 3").exit_code == 0
-    fixed_inside = book_files()
-    process.type_text("y\n")
-    expect process.wait_for_exit(1m) == 1
-    expect process.stdout().ends_with("{inner_record_line("s")}\nNothing was renamed.\n")
+    var fixed_inside = List<Text>()
+    result = approve_after("fix book", () => {
+      expect run_command("fix book/s -y --limit 3").exit_code == 0
+      fixed_inside = book_files()
+    })
+
+    expect result.exit_code == 1
+    expect result.stdout.ends_with("{inner_record_line("s")}\nNothing was renamed.\n")
     expect book_files() == fixed_inside
   })
 }
 
 test "a folder that can't be opened doesn't stop undo from finding an inner record" with scenarios {
   with_book(["closed/x", "d/A", "d/a"], () => {
-    main_host().run_function(() => file_details.chmod("book/closed", 0))
+    set_mode("closed", 0)
     expect run_command("undo book") == printed(0, ["Restored 0 names."])
     expect run_command("fix book/d -y").exit_code == 0
     expect run_command("undo book") == printed(1, ["Restored 0 names.", inner_record_line("d")])
@@ -649,11 +664,11 @@ test "a record in a folder that can't be listed costs no old name" with scenario
   with_book(["s/t/AB", "s/t/ab"], () => {
     expect run_command("fix book -y").exit_code == 0
     expect run_command("fix book/s/t -y --limit 3").exit_code == 0
-    mode = each(0, 0o300, 0o600)
-    main_host().run_function(() => file_details.chmod("book/s", mode))
+    mode: u32 = each(0, 0o300, 0o600)
+    set_mode("s", mode)
     expect run_command("undo book --skip-missing").exit_code == 1
 
-    main_host().run_function(() => file_details.chmod("book/s", 0o700))
+    set_mode("s", 0o700)
     for folder in ["book/s/t", "book"] { expect run_command("undo {folder}").exit_code == 0 }
     expect book_files() == ["s/t/AB", "s/t/ab"]
   })
@@ -664,10 +679,10 @@ test "undo renames nothing under a folder that can't be listed, which may hide a
   with_book(["s/t/illustrations/ai?.tif"], () => {
     expect run_command("fix book -y --limit 10").exit_code == 0
     expect run_command("fix book/s/t -y --windows").exit_code == 0
-    main_host().run_function(() => file_details.chmod("book/s", 0o311))
+    set_mode("s", 0o311)
     expect run_command("undo book").exit_code == 1
 
-    main_host().run_function(() => file_details.chmod("book/s", 0o700))
+    set_mode("s", 0o700)
     undo_as_told("book")
     expect book_files() == ["s/t/illustrations/ai?.tif"]
   })
@@ -731,8 +746,7 @@ type Steps = List<(Place, Action)> where it.size <= 8
 
 // A fix may have renamed the place, so this finds it by the file "+" that it holds.
 fn Place.path_now(self) -> Text {
-  files = main_host().edit_disk(disk => disk.files)
-  markers = files.filter((_, contents) => "book/{contents.utf8_lossy()}" == "{@path}/+")
+  markers = all_files().filter((_, contents) => "book/{contents.utf8_lossy()}" == "{@path}/+")
   markers.keys()[0].trim_suffix("/+")
 }
 
@@ -838,15 +852,7 @@ test "a folder that's fixed during a command on the book loses no old name" with
   with_book(["s/AB", "s/ab"], () => {
     expect run_command("fix book -y").exit_code == 0
     outer = each("fix book -y --limit 3", "undo book", "undo book --skip-missing")
-    operation = each(1..=150)
-    (_, inner) = sim.pause_at_file_operation(
-      operation,
-      1m,
-      () => run_command(outer),
-      _ => run_command("fix book/s -y --limit 3"),
-    )
-
-    if operation == 150 { expect inner is none }
+    overlap(outer, "fix book/s -y --limit 3")
     for folder in ["book/s", "book"] { expect run_command("undo {folder}").exit_code == 0 }
     expect book_files() == ["s/AB", "s/ab"]
   })
@@ -906,8 +912,7 @@ fn run_around_inner_fix(arguments: Str, busy: Str) -> CommandResult {
     started
   })
 
-  exit_code = process.wait_for_exit(1m) else panic("the command is still waiting")
-  CommandResult { exit_code, stdout: process.stdout(), stderr: process.stderr() }
+  result_of(process)
 }
 
 test "a fix stops at a folder that has since been fixed, and records only what it did"
@@ -1099,11 +1104,8 @@ test "a path may have 200 UTF-16 units, and is measured only with --windows" wit
 test "long paths come last, in byte order, without unreadable names or records" with scenarios {
   legacy = system.decode_file_name([0x62, 0xe1, 0x6e])
   with_book(["{legacy}/x", "a/x", "a b", "?zz", "locked/x", "a/.vnclash-undo.new/x"], () => {
-    main_host().run_function(() => {
-      file_details.chmod("book/locked", 0)
-      file_details.make_symlink("a", "book/link")
-    })
-
+    set_mode("locked", 0)
+    add_link("link", "a")
     expect run_command("check book --windows --path-limit 1") == printed(1, [
       `Not for Windows in ".":`,
       `  rename  "?zz" (forbidden character) -> "zz"`,
@@ -1147,15 +1149,8 @@ test "after a fix for Windows, check proposes nothing, and lists the same long p
   maximum: Small?,
   path_limit: Small,
 ) with scenarios {
-  var wanted = Set<Text>()
-  wanted.add("+")
-  for path in drawn {
-    names = path.map(pieces => samples.awkward_text(pieces))
-    if names.any(name => name is "." | "..") { continue }
-    wanted.extend([names.join("/"), names.join(" /") + " ."])
-  }
-
-  paths = wanted.keys().filter(path => not wanted.any(other => other.starts_with("{path}/")))
+  named = drawn.map(path => path.map(pieces => samples.awkward_text(pieces)))
+  paths = with_twins(named, names => [names.join(" /") + " ."])
   options = "--windows --path-limit {path_limit} --limit {maximum else 255}"
   with_book(paths, () => {
     fixed = run_command("fix book {options}", input: "y\n")
@@ -1303,7 +1298,7 @@ test "a link can be kept, and so can a path with a leading dash or odd bytes" wi
   legacy = system.decode_file_name([0x62, 0xe1, 0x6e])
   escape = system.decode_file_name("\u{10fee1}")
   with_book(["-A", "-a", "B", "{legacy}/C{escape}", "{legacy}/c{escape}"], () => {
-    main_host().run_function(() => file_details.make_symlink("nowhere", "book/b"))
+    add_link("b", "nowhere")
 
     // The name that isn't UTF-8 is still to mend by hand.
     expect run_command("fix book -y --keep -a --keep b --keep {legacy}/c{escape}").exit_code == 1
@@ -1314,11 +1309,8 @@ test "a link can be kept, and so can a path with a leading dash or odd bytes" wi
 
 test "a path to keep is looked up again after the question" with scenarios {
   with_book(["A", "a", "b"], () => {
-    process = start_command("fix book --keep b")
-    expect becomes_true(1s, () => process.stderr().contains("[y/N]"))
-    remove_file("book/b")
-    process.type_text("y\n")
-    expect process.wait_for_exit(1m) == 2 and process.stderr().contains("can't keep b:")
+    result = approve_after("fix book --keep b", () => remove_file("book/b"))
+    expect result.exit_code == 2 and result.stderr.contains("can't keep b:")
     expect book_files() == ["A", "a"]
   })
 }
@@ -1331,7 +1323,7 @@ test "after a fix, a kept path leads to its own file, on the printer's computer 
   maximum: Small?,
   is_for_windows: Bool,
 ) with scenarios {
-  paths = ["+"] + paths_of(drawn)
+  paths = paths_of(drawn)
   kept = picks.map(pick => paths[pick % paths.size])
   var options = "--limit {maximum else 255} {if is_for_windows { "--windows" } else { "" }}"
   for path in kept { options.add(" --keep '{path}'") }
@@ -1343,7 +1335,7 @@ test "after a fix, a kept path leads to its own file, on the printer's computer 
 
     if not is_stuck {
       expect run_command("check book {options}").stdout.ends_with("nothing to rename.\n")
-      keys = main_host().edit_disk(disk => disk.files).map((path, _) => unicode_key(path))
+      keys = all_files().map((path, _) => unicode_key(path))
       for path in kept {
         expect keys.count(key => key == unicode_key("book/{path}")) == 1
       }
