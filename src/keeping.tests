@@ -1,16 +1,11 @@
 import file_details
 import system { FakeDisk }
+import ./fake_book { book_with }
 
 with Fs, Disk, FileInfo, FileControl = FakeDisk.new()
 
-fn book_of(paths: [Text]) -> io.Folder {
-  io.make_folders("book")
-  for path in paths { Fs.files["book/{path}"] = [] }
-  io.Folder.open_to_read("book")
-}
-
 test "a path keeps the folders on its way, and nothing inside it" {
-  book = book_of(["a/b/c", "a/b/d", "a/e", "f"])
+  book = book_with(["a/b/c", "a/b/d", "a/e", "f"])
   expect find(book, [each("a/b", "./a/b", "a/b/", "./a/b/")]).keys() == ["a", "a/b"]
   expect find(book, ["a/b/c", "f/", "a/b/c"]).keys() == ["a", "a/b", "a/b/c", "f"]
   expect find(book, []).is_empty()
@@ -27,7 +22,7 @@ const spellings_of_e: List<Text> = [
 
 test "a name means the one that's stored so, or else the only other spelling of it" {
   stored = spellings_of_e.filter(_ => each(false, true))
-  book = book_of(stored + ["Ệ", "ề", "ê", "e"])
+  book = book_with(stored + ["Ệ", "ề", "ê", "e"])
   for typed in spellings_of_e {
     if stored.has(typed) {
       expect find(book, [typed]).keys() == [typed]
@@ -42,13 +37,13 @@ test "a name means the one that's stored so, or else the only other spelling of 
 }
 
 test "a folder is chosen by its own name, whatever is inside it" {
-  book = book_of(["ệ/a", "ê\u{323}/b"])
+  book = book_with(["ệ/a", "ê\u{323}/b"])
   expect find(book, ["ệ/b"]) fails BadPath { problem: :no_match("b"), .. }
   expect find(book, ["ẹ\u{302}/b"]) fails BadPath { problem: :several(_), .. }
 }
 
 test "nothing else about a path is ignored" {
-  book = book_of(["a/b", "Müller"])
+  book = book_with(["a/b", "Müller"])
   given = each(
     "A/b",
     "a./b",
@@ -69,7 +64,7 @@ test "nothing else about a path is ignored" {
 }
 
 test "a path may end at a file, a link or a closed folder, but not go through one" {
-  book = book_of(["file", "open/x", "closed/x"])
+  book = book_with(["file", "open/x", "closed/x"])
   file_details.make_symlink("open", "book/link")
   file_details.chmod("book/closed", 0)
   name = each("file", "link", "closed")
@@ -79,5 +74,5 @@ test "a path may end at a file, a link or a closed folder, but not go through on
 
 test "the undo record and its draft can't be kept" {
   path = each(".vnclash-undo", ".vnclash-undo.new", "a/.vnclash-undo/b")
-  expect find(book_of([path]), [path]) fails BadPath { problem: :own_name, .. }
+  expect find(book_with([path]), [path]) fails BadPath { problem: :own_name, .. }
 }

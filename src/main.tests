@@ -11,7 +11,7 @@ import server/scenarios {
 }
 import ./reading
 import ./record
-import ./samples { Awkward, Piece, unicode_key }
+import ./samples { AwkwardName, DrawnName, LimitUpTo10, unicode_key }
 
 // Runs a scene with these files in the folder "book". Each holds the path that it started with.
 fn with_book(paths: [Text], scene: fn()) {
@@ -195,10 +195,8 @@ test "fix shows the plan, and on approval renames folders and what's in them" wi
   })
 }
 
-type DrawnName = List<Piece> where 1 <= it.size <= 3
 type DrawnPath = List<DrawnName> where 1 <= it.size <= 3
 type DrawnBook = List<DrawnPath> where it.size <= 6
-type Small = Int where 1 <= it <= 10
 
 // Returns the paths of a drawn book, with twins that differ in the case of one name.
 fn paths_of(drawn: DrawnBook) -> List<Text> {
@@ -229,7 +227,7 @@ fn with_twins(drawn: [List<Text>], twins_of: fn([Text]) -> List<Text>) -> List<T
 
 test "a fix makes exactly the renames that it shows, and undo reverses them" (
   drawn: DrawnBook,
-  maximum: Small?,
+  maximum: LimitUpTo10?,
 ) with scenarios {
   paths = paths_of(drawn)
   options = if maximum is some(most) { "--limit {most}" } else { "" }
@@ -707,7 +705,7 @@ table Place | path: Str {
   twin      | "book/D"
 }
 
-type Fixes = List<(Place, Small?)> where it.size <= 3
+type Fixes = List<(Place, LimitUpTo10?)> where it.size <= 3
 
 // Returns the folders in the book that hold a record, with "" for the book's own.
 fn folders_with_records() -> List<Text> {
@@ -741,7 +739,7 @@ test "whichever folders were fixed, undo and forget finish or name each one that
   })
 }
 
-type Action = fix(maximum: Small?) | undo(skips_missing: Bool)
+type Action = fix(maximum: LimitUpTo10?) | undo(skips_missing: Bool)
 type Steps = List<(Place, Action)> where it.size <= 8
 
 // A fix may have renamed the place, so this finds it by the file "+" that it holds.
@@ -1136,7 +1134,6 @@ test "--path-limit has to be at least 1, and needs --windows" with scenarios {
   })
 }
 
-type AwkwardName = List<Awkward> where 1 <= it.size <= 3
 type AwkwardPath = List<AwkwardName> where 1 <= it.size <= 3
 type AwkwardBook = List<AwkwardPath> where it.size <= 6
 
@@ -1146,8 +1143,8 @@ fn long_path_lines(report: Str) -> List<Text> {
 
 test "after a fix for Windows, check proposes nothing, and lists the same long paths" (
   drawn: AwkwardBook,
-  maximum: Small?,
-  path_limit: Small,
+  maximum: LimitUpTo10?,
+  path_limit: LimitUpTo10,
 ) with scenarios {
   named = drawn.map(path => path.map(pieces => samples.awkward_text(pieces)))
   paths = with_twins(named, names => [names.join(" /") + " ."])
@@ -1320,7 +1317,7 @@ type Picks = List<u8> where 1 <= it.size <= 4
 test "after a fix, a kept path leads to its own file, on the printer's computer too" (
   drawn: DrawnBook,
   picks: Picks,
-  maximum: Small?,
+  maximum: LimitUpTo10?,
   is_for_windows: Bool,
 ) with scenarios {
   paths = paths_of(drawn)

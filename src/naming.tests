@@ -1,6 +1,6 @@
 import unicode
 import ./length { Unit }
-import ./samples { Piece }
+import ./samples { LimitUpTo24, Piece }
 
 // Proposes a name for a file in a folder that also holds `others`.
 fn proposal(
@@ -135,11 +135,9 @@ test "each serial has its own free numbers" {
     == ["a 1_2", "a 1_3", "a 2_2"]
 }
 
-type Small = Int where 1 <= it <= 24
-
 test "a cut never separates a letter from its marks" (
   pieces: List<Piece>,
-  maximum: Small,
+  maximum: LimitUpTo24,
   unit: Unit,
 ) {
   stem = "x" + samples.text(pieces)
@@ -237,7 +235,7 @@ type Requests = List<(Title, Copies)> where it.size <= 4
 test "each name is the first that's free, and there's none only if none is" (
   requests: Requests,
   extension: Extension,
-  maximum: Small,
+  maximum: LimitUpTo24,
   unit: Unit,
 ) {
   limit = Limit { maximum, unit }

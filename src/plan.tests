@@ -1,6 +1,6 @@
 import unicode
 import ./length { Limit, Unit }
-import ./samples { Awkward, Piece, unicode_key, windows_key }
+import ./samples { LimitUpTo16, LongerAwkwardName, LongerDrawnName, unicode_key, windows_key }
 import ./spelling { compose }
 
 fn file(name: Str) -> Entry { Entry { name, kind: :file } }
@@ -96,9 +96,6 @@ test "no name is left to clash with a kept one that's stuck" {
     == ["Vie\u{323}\u{302}t -> Vi_2, vie\u{323}\u{302}t stuck"]
 }
 
-type Small = Int where 1 <= it <= 16
-type ShortName = List<Piece> where 1 <= it.size <= 4
-
 // Returns the names that keep the least that they may of the entry's, with no number or one up to
 // `most`.
 fn shortest_names(entry: Entry, most: Int) -> List<Text> {
@@ -110,8 +107,8 @@ fn shortest_names(entry: Entry, most: Int) -> List<Text> {
 }
 
 test "a plan mends a folder with the fewest renames" (
-  drawn: List<(ShortName, Kind)>,
-  maximum: Small?,
+  drawn: List<(LongerDrawnName, Kind)>,
+  maximum: LimitUpTo16?,
   unit: Unit,
 ) {
   kinds = Map.of(drawn, ((pieces, kind)) => (samples.text(pieces), kind))
@@ -194,11 +191,9 @@ fn keeps_numbers(old_title: Str, new_title: Str) -> Bool {
     and digit_runs(new_title) == kept + digit_runs(serial)
 }
 
-type AwkwardName = List<Awkward> where 1 <= it.size <= 5
-
 test "a plan for Windows leaves no unfit name and no clash, with the fewest renames" (
-  drawn: List<(AwkwardName, Kind)>,
-  maximum: Small?,
+  drawn: List<(LongerAwkwardName, Kind)>,
+  maximum: LimitUpTo16?,
   unit: Unit,
 ) {
   var kinds = Map<Text, Kind>()
@@ -230,8 +225,8 @@ fn listed_names(found: [Finding]) -> List<List<Text>> {
 }
 
 test "keeping names doesn't reorder a plan, and keeping those that stay doesn't change it" (
-  drawn: List<(ShortName, Kind, Bool)>,
-  maximum: Small?,
+  drawn: List<(LongerDrawnName, Kind, Bool)>,
+  maximum: LimitUpTo16?,
   is_for_windows: Bool,
 ) {
   var kinds = Map<Text, Kind>(), chosen = Set<Text>()

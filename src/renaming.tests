@@ -1,11 +1,7 @@
 import system { FakeDisk }
+import ./fake_book { editable_book_with }
 
 with Fs, Disk, FileInfo, FileControl = FakeDisk.new()
-
-fn book_with(names: [Text]) -> io.Folder {
-  for name in names { Fs.files["book/{name}"] = [] }
-  io.Folder.open_to_edit("book")
-}
 
 fn numbered(name: Str) -> Rename { Rename { folder: "", old_name: name, new_name: "{name}_2" } }
 
@@ -15,7 +11,7 @@ fn recorded(book: io.Folder) -> List<Text> {
 }
 
 test "only a refused rename is left out of the record" {
-  book = book_with(["a", "b", "c", "c_2", "d"])
+  book = editable_book_with(["a", "b", "c", "c_2", "d"])
   expect apply(book, [numbered("a")]).refusals.is_empty()
 
   refusal = Refusal { rename: numbered("c"), reason: :exists }
@@ -27,7 +23,7 @@ test "only a refused rename is left out of the record" {
 }
 
 test "undo keeps what it couldn't put back, and every earlier run" {
-  book = book_with(["a", "b", "c", "d"])
+  book = editable_book_with(["a", "b", "c", "d"])
   expect apply(book, [numbered("a")]).refusals.is_empty()
   expect apply(book, [numbered("b"), numbered("c"), numbered("d")]).refusals.is_empty()
   Fs.files["book/b"] = []
@@ -40,7 +36,7 @@ test "undo keeps what it couldn't put back, and every earlier run" {
 }
 
 test "a rename that two runs made is undone for each of them" {
-  book = book_with(["a"])
+  book = editable_book_with(["a"])
   expect apply(book, [numbered("a")]).refusals.is_empty()
   expect apply(book, [numbered("a_2")]).refusals.is_empty()
   Fs.files["book/a"] = []

@@ -1,6 +1,11 @@
 // Generated names, and references to compare keys and cuts with.
 import unicode
 
+// Limits are drawn from a range near the length of a test's names, so that some fit and some don't.
+pub type LimitUpTo10 = Int where 1 <= it <= 10
+pub type LimitUpTo16 = Int where 1 <= it <= 16
+pub type LimitUpTo24 = Int where 1 <= it <= 24
+
 // There are few pieces, so that generated names often clash.
 pub table Piece | text: Str {
   a             | "a"
@@ -21,6 +26,9 @@ pub table Piece | text: Str {
   number        | "_2"
   extension     | ".txt"
 }
+
+pub type DrawnName = List<Piece> where 1 <= it.size <= 3
+pub type LongerDrawnName = List<Piece> where 1 <= it.size <= 4
 
 pub fn text(pieces: [Piece]) -> Text { pieces.map(piece => piece.text).join("") }
 
@@ -93,6 +101,9 @@ pub table Awkward | text: Str {
   picture         | "📖"
   extension       | ".c"
 }
+
+pub type AwkwardName = List<Awkward> where 1 <= it.size <= 3
+pub type LongerAwkwardName = List<Awkward> where 1 <= it.size <= 5
 
 pub fn awkward_text(pieces: [Awkward]) -> Text { pieces.map(piece => piece.text).join("") }
 

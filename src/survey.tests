@@ -1,17 +1,17 @@
 import system { FakeDisk }
+import ./fake_book { book_with }
 import ./reading
 import ./report
-import ./samples { Piece }
+import ./samples { DrawnName }
 
 with Fs, Disk, FileInfo, FileControl = FakeDisk.new()
 
 // Surveys a book whose disk lists the `lost` names too, and then says that they don't exist. A
 // damaged disk can do that, and so can a share that's mounted with the wrong character set.
 fn survey_with_lost(present: [Text], lost: [Text], rules: Rules = Rules {}) -> Survey {
-  io.make_folders("book")
-  for name in present { Fs.files["book/{name}"] = [] }
+  book = book_with(present)
   Fs.list.answer_next(:ok((present + lost).sorted()))
-  of(io.Folder.open_to_read("book"), rules)
+  of(book, rules)
 }
 
 test "a name that's listed but can't be looked up is reported, and so is its clash" {
@@ -28,8 +28,6 @@ test "the path of a name that can't be looked up isn't measured" {
   rules = Rules { is_for_windows: true, path_limit: 2 }
   expect survey_with_lost(["Bìa"], ["ảnh"], rules).long_paths == ["Bìa"]
 }
-
-type DrawnName = List<Piece> where 1 <= it.size <= 3
 
 test "whichever names can't be looked up, each is counted, planned for and reported" (
   drawn: List<(DrawnName, Bool)>,
