@@ -4,48 +4,20 @@ import io
 import sim
 import system
 import tasks
-import unicode
 import server/scenarios {
-  CommandResult, becomes_true, check_concurrent, power_loss, main_host, read_file, remove_file,
-  run_command, start_command, write_file,
+  CommandResult, check_concurrent, main_host, power_loss, read_file, remove_file, run_command,
+  start_command, write_file,
 }
 import ./reading
 import ./record
-import ./samples { AwkwardName, DrawnName, LimitUpTo10, unicode_key }
-
-// Runs a scene with these files in the folder "book". Each holds the path that it started with.
-fn with_book(paths: [Text], scene: fn()) {
-  scenarios.run(main, autostart: false, () => {
-    for path in paths { add_file(path) }
-    scene()
-  })
+import ./samples { AwkwardName, LimitUpTo10, unicode_key }
+import ./scenes/book {
+  add_file, add_link, all_files, book_files, nested, nested_fixed, nested_longer, set_mode,
+  with_book,
 }
-
-fn add_file(path: Str) { write_file("book/{path}", path) }
-
-fn add_link(name: Str, target: Path) {
-  main_host().run_function(() => file_details.make_symlink(target, "book/{name}"))
-}
-
-fn set_mode(name: Str, mode: u32) {
-  main_host().run_function(() => file_details.chmod("book/{name}", mode))
-}
-
-fn all_files() -> Map<Text, List<u8>> { main_host().edit_disk(disk => disk.files) }
-
-// Returns the paths in the book, sorted. A file that has moved is written as "OLD -> NEW".
-fn book_files() -> List<Text> {
-  all_files()
-    .filter_map((key, contents) => {
-      path = try key.strip_prefix("book/")
-      origin = contents.utf8_lossy()
-      if path == record.file_name or path == origin { "{path}" } else { "{origin} -> {path}" }
-    })
-    .sorted()
-}
-
-fn printed(exit_code: Int, lines: [Text]) -> CommandResult {
-  CommandResult { exit_code, stdout: lines.join("\n") + "\n" }
+import ./scenes/drawn { Action, DrawnBook, Fixes, Place, paths_of, with_twins }
+import ./scenes/editor {
+  approve_after, inner_record_line, later_fix_hint, printed, result_of, undo_as_told, undo_hint,
 }
 
 test "different tones, and one name in two folders, are fine" with scenarios {
@@ -160,25 +132,6 @@ test "a wrong command line or folder exits with 2" with scenarios {
   })
 }
 
-const undo_hint =
-  "`vnclash undo` puts the old names back. `vnclash forget` deletes their hidden record.\n"
-
-const later_fix_hint =
-  "If you've since fixed a folder around or inside this one, undo that before you skip anything."
-
-const nested: List<Text> = ["D/x", "d/E/y", "d/e/Z", "d/e/z"]
-
-// The names that a fix gives these, such as dd_2, can be cut again by a limit of 3.
-const nested_longer: List<Text> = ["DD/x", "dd/EE/y", "dd/ee/ZZ", "dd/ee/zz"]
-
-const nested_fixed: List<Text> = [
-  ".vnclash-undo",
-  "D/x",
-  "d/E/y -> d_2/E/y",
-  "d/e/Z -> d_2/e_2/Z",
-  "d/e/z -> d_2/e_2/z_2",
-]
-
 test "fix shows the plan, and on approval renames folders and what's in them" with scenarios {
   with_book(nested, () => {
     plan = run_command("check book").stdout
@@ -193,36 +146,6 @@ test "fix shows the plan, and on approval renames folders and what's in them" wi
     // The record is neither counted nor too long.
     expect run_command("fix book --limit 3") == printed(0, ["Found 8 names: nothing to rename."])
   })
-}
-
-type DrawnPath = List<DrawnName> where 1 <= it.size <= 3
-type DrawnBook = List<DrawnPath> where it.size <= 6
-
-// Returns the paths of a drawn book, with twins that differ in the case of one name.
-fn paths_of(drawn: DrawnBook) -> List<Text> {
-  with_twins(drawn.map(path => path.map(pieces => samples.text(pieces))), case_twins)
-}
-
-fn case_twins(names: [Text]) -> List<Text> {
-  List.filled_by(names.size, index => {
-    var twin = copy names
-    twin[index] = unicode.upper(names[index])
-    twin.join("/")
-  })
-}
-
-// Each path is given as its names. Returns those of the paths and their twins that one disk can
-// hold, after a file "+" that keeps the book from being empty.
-fn with_twins(drawn: [List<Text>], twins_of: fn([Text]) -> List<Text>) -> List<Text> {
-  var paths = Set<Text>()
-  for names in drawn {
-    if names.any(name => name is "." | "..") { continue }
-    paths.add(names.join("/"))
-    paths.extend(twins_of(names))
-  }
-
-  files = paths.keys().filter(path => not paths.any(other => other.starts_with("{path}/")))
-  ["+"] + files.sorted()
 }
 
 test "a fix makes exactly the renames that it shows, and undo reverses them" (
@@ -290,20 +213,6 @@ test "a file that takes or clashes with a new name during the question stops the
     expect result.exit_code == 2 and result.stderr.contains("the folder has changed")
     expect book_files() == ["A", "a", newcomer].map(name => "{name}").sorted()
   })
-}
-
-// Starts a command, and approves it once `meanwhile` has run.
-fn approve_after(arguments: Str, meanwhile: fn()) -> CommandResult {
-  process = start_command(arguments)
-  expect becomes_true(1s, () => process.stderr().contains("[y/N]"))
-  meanwhile()
-  process.type_text("y\n")
-  result_of(process)
-}
-
-fn result_of(process: scenarios.HostProcess) -> CommandResult {
-  exit_code = process.wait_for_exit(1m) else panic("the command is still running")
-  CommandResult { exit_code, stdout: process.stdout(), stderr: process.stderr() }
 }
 
 // Moves a folder aside, and puts a copy of its files in its place.
@@ -556,10 +465,6 @@ test "forget deletes only the record, on approval" with scenarios {
   })
 }
 
-fn inner_record_line(folder: Str, when: Str = "first") -> Text {
-  "\"{folder}\" has its own undo record, so run `vnclash undo` or `vnclash forget` on it {when}."
-}
-
 test "undo and forget point to a folder inside that was fixed by itself" with scenarios {
   with_book(["d/A", "d/a"], () => {
     expect run_command("fix book/d -y").exit_code == 0
@@ -698,15 +603,6 @@ test "fixes of a folder and the book around it lose no old name" with scenarios 
   })
 }
 
-table Place | path: Str {
-  book      | "book"
-  chapter   | "book/d"
-  pictures  | "book/d/e"
-  twin      | "book/D"
-}
-
-type Fixes = List<(Place, LimitUpTo10?)> where it.size <= 3
-
 // Returns the folders in the book that hold a record, with "" for the book's own.
 fn folders_with_records() -> List<Text> {
   book_files().filter_map(line => {
@@ -739,24 +635,7 @@ test "whichever folders were fixed, undo and forget finish or name each one that
   })
 }
 
-type Action = fix(maximum: LimitUpTo10?) | undo(skips_missing: Bool)
 type Steps = List<(Place, Action)> where it.size <= 8
-
-// A fix may have renamed the place, so this finds it by the file "+" that it holds.
-fn Place.path_now(self) -> Text {
-  markers = all_files().filter((_, contents) => "book/{contents.utf8_lossy()}" == "{@path}/+")
-  markers.keys()[0].trim_suffix("/+")
-}
-
-fn Action.command_at(self, place: Place) -> Text {
-  folder = place.path_now()
-  match self {
-    :fix(none) => "fix {folder} -y"
-    :fix(some(most)) => "fix {folder} -y --limit {most}"
-    :undo(false) => "undo {folder}"
-    :undo(true) => "undo {folder} --skip-missing"
-  }
-}
 
 test "in whatever order folders are fixed and undone, every old name can be had back" (steps: Steps)
     with scenarios {
@@ -854,18 +733,6 @@ test "a folder that's fixed during a command on the book loses no old name" with
     for folder in ["book/s", "book"] { expect run_command("undo {folder}").exit_code == 0 }
     expect book_files() == ["s/AB", "s/ab"]
   })
-}
-
-// Undoes a folder, after any that the messages say to undo first.
-fn undo_as_told(folder: Str) {
-  told = run_command("undo {folder}")
-  if told.exit_code == 0 { return }
-  for line in told.stdout.lines().filter(it => it.contains("has its own undo record")) {
-    undo_as_told("{folder}/{reading.quoted_names(line)[0].utf8_lossy()}")
-  }
-
-  again = run_command("undo {folder}")
-  expect (again.exit_code, again.stderr) == (0, "")
 }
 
 // Pauses a command before each of its file operations in turn, and runs another meanwhile.
