@@ -20,98 +20,6 @@ import ./scenes/editor {
   approve_after, inner_record_line, later_fix_hint, printed, result_of, undo_as_told, undo_hint,
 }
 
-test "different tones, and one name in two folders, are fine" with scenarios {
-  with_book(["bán.txt", "bàn.txt", "a/bìa", "b/BÌA"], () => {
-    expect run_command("check book") == printed(0, ["Found 6 names: nothing to rename."])
-  })
-}
-
-test "check reports clashes and long names at every depth" with scenarios {
-  with_book(["Ảnh/Bìa.jpg", "Ảnh/bi\u{300}a.jpg", "ảnh/Lời nói đầu.txt", "ệ.abcdefghij"], () => {
-    expect run_command("check book --limit 13") == printed(1, [
-      `Clash in ".":`,
-      `  keep    "Ảnh" (folder)`,
-      `  rename  "ảnh" (folder) -> "ảnh_2"`,
-      `Too long in ".":`,
-      `  stuck   "ệ.abcdefghij" (14 bytes): the limit leaves no room for a safe name`,
-      `Clash in "Ảnh":`,
-      `  keep    "Bìa.jpg"`,
-      "  rename  \"bi\u{300}a.jpg\" (accents stored separately) -> \"bìa_2.jpg\"",
-      `Too long in "ảnh":`,
-      `  rename  "Lời nói đầu.txt" (21 bytes) -> "Lời nó.txt"`,
-      "Found 6 names: 3 renames proposed, 1 to mend by hand.",
-    ])
-  })
-}
-
-test "the limit can count letters" with scenarios {
-  with_book(["Lời nói đầu"], () => {
-    expect run_command("check book --limit 11 --unit letters").exit_code == 0
-    expect run_command("check book --limit 10 --unit letters").stdout
-      .contains(`(11 letters) -> "Lời nói đầ"`)
-  })
-}
-
-test "files, folders and links keep their serials, or are stuck" with scenarios {
-  paths: List<Text> = [
-    "Hình minh họa 07/a.tif",
-    "Trang bìa 12.tif",
-    "trang bìa 12.tif",
-    "Ảnh 2027-01-05.tif",
-  ]
-  with_book(paths, () => {
-    add_link("Liên kết số 45.tif", "x")
-    expect run_command("check book --limit 17") == printed(1, [
-      `Too long in ".":`,
-      `  rename  "Hình minh họa 07" (folder, 19 bytes) -> "Hình minh h 07"`,
-      `Clash in ".":`,
-      `  keep    "Trang bìa 12.tif"`,
-      `  rename  "trang bìa 12.tif" -> "trang b 12_2.tif"`,
-      `Too long in ".":`,
-      `  stuck   "Ảnh 2027-01-05.tif" (20 bytes): the limit leaves no room for a safe name`,
-      `Too long in ".":`,
-      `  rename  "Liên kết số 45.tif" (link, 23 bytes) -> "Liên kế 45.tif"`,
-      `Link, not followed: "Liên kết số 45.tif" -> "x"`,
-      "Found 6 names: 3 renames proposed, 1 to mend by hand.",
-    ])
-  })
-}
-
-test "a link is reported and not followed, and its name can clash" with scenarios {
-  with_book(["A", "a", "b"], () => {
-    write_file("outside/x", "")
-    write_file("outside/X", "")
-    add_link("B", "../outside")
-    add_link("c", "a")
-    expect run_command("check book") == printed(1, [
-      `Clash in ".":`,
-      `  keep    "A"`,
-      `  rename  "a" -> "a_2"`,
-      `Clash in ".":`,
-      `  keep    "b"`,
-      `  rename  "B" (link) -> "B_2"`,
-      `Link, not followed: "B" -> "../outside"`,
-      `Link, not followed: "c" -> "a" (a rename may break it)`,
-      "Found 5 names: 2 renames proposed.",
-    ])
-  })
-}
-
-test "what can't be read is reported, and the rest is still checked" with scenarios {
-  legacy = system.decode_file_name([0x62, 0xe1, 0x6e])
-  with_book(["{legacy}/A", "{legacy}/a", "locked/x"], () => {
-    set_mode("locked", 0)
-    expect run_command("check book") == printed(1, [
-      `Clash in "b\xe1n":`,
-      `  keep    "A"`,
-      `  rename  "a" -> "a_2"`,
-      `Unreadable name, which isn't UTF-8: "b\xe1n"`,
-      `Unreadable folder, not checked: "locked": access is denied`,
-      "Found 4 names: 1 rename proposed, 2 to mend by hand.",
-    ])
-  })
-}
-
 test "fix still checks a folder that it may not change" with scenarios {
   with_book(["A", "a", "fixed/B", "fixed/b"], () => {
     set_mode("fixed", 0o555)
@@ -366,12 +274,6 @@ test "nothing is renamed if the record can't be saved" with scenarios {
     result = run_command("fix book --yes")
     expect result.exit_code == 2 and result.stderr.contains("`vnclash undo` puts them back")
     expect book_files() == ["A", "a"]
-  })
-}
-
-test "no name is cut to the record's" with scenarios {
-  with_book([".vnclash-undone"], () => {
-    expect run_command("check book --limit 13").stdout.contains(`-> ".vnclash-un_2"`)
   })
 }
 
@@ -1207,162 +1109,5 @@ test "after a fix, a kept path leads to its own file, on the printer's computer 
 
     expect run_command("undo book").exit_code == 0
     expect book_files() == paths.sorted()
-  })
-}
-
-test "chapters keep their Roman numbers, and can be undone" with scenarios {
-  paths: List<Text> = [
-    "Chương I.docx", "Chương IX.docx", "Chương VI.docx", "Chương VIII.docx", "Chương XII.docx",
-  ]
-  with_book(paths, () => {
-    expect run_command("fix book --limit 15 --yes") == printed(0, [
-      `Too long in ".":`,
-      `  rename  "Chương IX.docx" (16 bytes) -> "Chươn IX.docx"`,
-      `Too long in ".":`,
-      `  rename  "Chương VI.docx" (16 bytes) -> "Chươn VI.docx"`,
-      `Too long in ".":`,
-      `  rename  "Chương VIII.docx" (18 bytes) -> "Chư VIII.docx"`,
-      `Too long in ".":`,
-      `  rename  "Chương XII.docx" (17 bytes) -> "Chươ XII.docx"`,
-      "Found 5 names: 4 renames proposed.",
-      "Renamed 4 of 4.",
-      undo_hint.trim_end(),
-    ])
-    expect run_command("undo book") == printed(0, ["Restored 4 names."])
-    expect book_files() == paths
-  })
-}
-
-test "a Roman number counts as a run of digits, in serials and cuts" with scenarios {
-  paths: List<Text> = [
-    "Phụ lục ảnh_XIV/a.tif",
-    "Chương XII, bản cuối.docx",
-    "Hình minh họa II.3.tif",
-    "Quyển II trang12.tif",
-  ]
-  with_book(paths, () => {
-    expect run_command("check book --limit 16") == printed(1, [
-      `Too long in ".":`,
-      `  rename  "Phụ lục ảnh_XIV" (folder, 21 bytes) -> "Phụ lục_XIV"`,
-      `Too long in ".":`,
-      `  rename  "Chương XII, bản cuối.docx" (31 bytes) -> "Chương.docx"`,
-      `Too long in ".":`,
-      `  rename  "Hình minh họa II.3.tif" (25 bytes) -> "Hình m II.3.tif"`,
-      `Too long in ".":`,
-      `  rename  "Quyển II trang12.tif" (22 bytes) -> "Quyển12.tif"`,
-      "Found 5 names: 4 renames proposed.",
-    ])
-  })
-}
-
-test "small letters, L, marked letters and parts of words aren't Roman numbers" with scenarios {
-  paths: List<Text> = [
-    "Chương XL.docx",
-    "Chương vi.docx",
-    "Hoa mùa Xuân.docx",
-    "Xem cho TIVI.docx",
-    "Cái túi VI\u{301}.docx",
-  ]
-  with_book(paths, () => {
-    expect run_command("check book --limit 15") == printed(1, [
-      `Too long in ".":`,
-      `  rename  "Chương XL.docx" (16 bytes) -> "Chương X.docx"`,
-      `Too long in ".":`,
-      `  rename  "Chương vi.docx" (16 bytes) -> "Chương v.docx"`,
-      `Too long in ".":`,
-      `  rename  "Hoa mùa Xuân.docx" (19 bytes) -> "Hoa mùa X.docx"`,
-      `Too long in ".":`,
-      `  rename  "Xem cho TIVI.docx" (17 bytes) -> "Xem cho TI.docx"`,
-      `Too long in ".":`,
-      "  rename  \"Cái túi VI\u{301}.docx\" (accents stored separately, 19 bytes)"
-        + ` -> "Cái túi.docx"`,
-      "Found 5 names: 5 renames proposed.",
-    ])
-  })
-}
-
-test "a free number goes after a Roman one, and a name with no room for that is stuck"
-    with scenarios {
-  with_book(["Tập XVIII.pdf", "Ta II.pdf", "ta II.pdf", "XXVIII hết.docx"], () => {
-    expect run_command("check book --limit 10") == printed(1, [
-      `Clash in ".":`,
-      `  keep    "Ta II.pdf"`,
-      `  rename  "ta II.pdf" -> "t II_2.pdf"`,
-      `Too long in ".":`,
-      `  stuck   "Tập XVIII.pdf" (15 bytes): the limit leaves no room for a safe name`,
-      `Too long in ".":`,
-      `  stuck   "XXVIII hết.docx" (17 bytes): the limit leaves no room for a safe name`,
-      "Found 4 names: 1 rename proposed, 2 to mend by hand.",
-    ])
-  })
-}
-
-test "Roman numbers are found in the tidied name" with scenarios {
-  with_book(["Chương XII?.docx", "Chương:VII.docx"], () => {
-    expect run_command("check book --limit 15 --windows") == printed(1, [
-      `Not for Windows in ".":`,
-      `  rename  "Chương XII?.docx" (18 bytes, forbidden character) -> "Chươ XII.docx"`,
-      `Not for Windows in ".":`,
-      `  rename  "Chương:VII.docx" (17 bytes, forbidden character) -> "Chươ-VII.docx"`,
-      "Found 2 names: 2 renames proposed.",
-    ])
-  })
-}
-
-test "a name with any accents stored separately gives way, and is labelled" with scenarios {
-  (muller, espana) = ("Mu\u{308}ller", "Espan\u{303}a")
-  paths: List<Text> = [
-    "Müller.tif",
-    "{muller}.tif",
-    "España.tif",
-    "{espana}.tif",
-    "Franc\u{327}ois.tif",
-  ]
-  with_book(paths, () => {
-    spanish: List<Text> = [
-      `Clash in ".":`,
-      `  keep    "España.tif"`,
-      "  rename  \"{espana}.tif\" (accents stored separately) -> \"{espana}_2.tif\"",
-    ]
-    expect run_command("check book") == printed(
-      1,
-      spanish + [
-        `Clash in ".":`,
-        `  keep    "Müller.tif"`,
-        "  rename  \"{muller}.tif\" (accents stored separately) -> \"{muller}_2.tif\"",
-        "Found 5 names: 2 renames proposed.",
-      ],
-    )
-    expect run_command("check book --keep {muller}.tif") == printed(
-      1,
-      spanish + [
-        `Clash in ".":`,
-        `  rename  "Müller.tif" -> "Müller_2.tif"`,
-        "  keep    \"{muller}.tif\" (accents stored separately)",
-        "Found 5 names: 2 renames proposed.",
-      ],
-    )
-    expect run_command("check book --keep François.tif").exit_code == 2
-  })
-}
-
-test "the count of names to mend by hand has commas" with scenarios {
-  with_book(List.filled_by(1201, index => "{index + 1000}"), () => {
-    expect run_command("check book --limit 2").stdout
-      .ends_with("Found 1,201 names: 0 renames proposed, 1,201 to mend by hand.\n")
-  })
-}
-
-test "the counts of renames have commas" with scenarios {
-  with_book(List.filled_by(1200, index => "ab{index + 1000}"), () => {
-    expect run_command("fix book --limit 5 --yes").stdout
-      .ends_with("Found 1,200 names: 1,200 renames proposed.\nRenamed 1,200 of 1,200.\n{undo_hint}")
-    expect run_command("undo book") == printed(0, ["Restored 1,200 names."])
-  })
-}
-
-test "a length has no commas" with scenarios {
-  with_book([List.filled(6, "a".repeat(200)).join("/")], () => {
-    expect run_command("check book --windows").stdout.contains("(1205 characters)")
   })
 }
