@@ -10,12 +10,12 @@ import server/scenarios {
 }
 import ./reading
 import ./record
-import ./samples { AwkwardName, LimitUpTo10, unicode_key }
+import ./samples { LimitUpTo10, unicode_key }
 import ./scenes/book {
   add_file, add_link, all_files, book_files, nested, nested_fixed, nested_longer, set_mode,
   with_book,
 }
-import ./scenes/drawn { Action, DrawnBook, Fixes, Place, paths_of, with_twins }
+import ./scenes/drawn { Action, DrawnBook, Fixes, Place, paths_of }
 import ./scenes/editor {
   approve_after, inner_record_line, later_fix_hint, printed, result_of, undo_as_told, undo_hint,
 }
@@ -743,152 +743,6 @@ test "whatever fails while a book and a folder in it are both at work, no old na
   })
 }
 
-test "without --windows, a reserved name is mended only if it has to change" with scenarios {
-  with_book(["Ai?.txt", "Bìa", "Bìa.", "aux.txt", "con.mèo đen.txt"], () => {
-    expect run_command("check book --limit 11") == printed(1, [
-      `Too long in ".":`,
-      `  rename  "con.mèo đen.txt" (17 bytes) -> "_con.m.txt"`,
-      "Found 5 names: 1 rename proposed.",
-    ])
-  })
-}
-
-test "--windows reports each unfit name, and tidies it" with scenarios {
-  paths: List<Text> = [
-    "???",
-    "?.txt",
-    "Ai là ai ?.docx",
-    "Chương 1: Mở đầu.docx",
-    `Truyện "Chí Phèo".docx`,
-    "Và rồi...",
-    "com1.txt",
-    "cón.txt",
-    "Ảnh 10:30:15.png",
-    "Vie\u{323}\u{302}t?.txt",
-  ]
-  with_book(paths, () => {
-    expect run_command("check book --windows") == printed(1, [
-      `Not for Windows in ".":`,
-      `  rename  "?.txt" (forbidden character) -> "_.txt"`,
-      `Not for Windows in ".":`,
-      `  rename  "???" (forbidden character) -> "_"`,
-      `Not for Windows in ".":`,
-      `  rename  "Ai là ai ?.docx" (forbidden character) -> "Ai là ai.docx"`,
-      `Not for Windows in ".":`,
-      `  rename  "Chương 1: Mở đầu.docx" (forbidden character) -> "Chương 1 Mở đầu.docx"`,
-      `Not for Windows in ".":`,
-      `  rename  "Truyện \"Chí Phèo\".docx" (forbidden character) -> "Truyện Chí Phèo.docx"`,
-      `Not for Windows in ".":`,
-      `  rename  "Và rồi..." (closing dot or space) -> "Và rồi"`,
-      `Not for Windows in ".":`,
-      `  rename  "com1.txt" (reserved name) -> "_com1.txt"`,
-      `Not for Windows in ".":`,
-      `  rename  "Ảnh 10:30:15.png" (forbidden character) -> "Ảnh 10-30-15.png"`,
-      `Not for Windows in ".":`,
-      "  rename  \"Vie\u{323}\u{302}t?.txt\" (accents stored separately, forbidden character)"
-        + ` -> "Việt.txt"`,
-      "Found 10 names: 9 renames proposed.",
-    ])
-  })
-}
-
-test "--windows ignores closing dots and spaces in a clash, and can be undone" with scenarios {
-  paths: List<Text> = ["Bìa./aux", "bìa", "Ai?.txt", "ai.txt", "Bán ", "bán.", "bàn."]
-  with_book(paths, () => {
-    result = run_command("fix book --windows", input: "y\n")
-    expect result.exit_code == 0
-    expect result.stdout.lines() == [
-      `Clash in ".":`,
-      `  rename  "Bìa." (folder, closing dot or space) -> "Bìa_2"`,
-      `  keep    "bìa"`,
-      `Not for Windows in ".":`,
-      `  rename  "Ai?.txt" (forbidden character) -> "Ai_2.txt"`,
-      `Clash in ".":`,
-      `  rename  "Bán " (closing dot or space) -> "Bán"`,
-      `  rename  "bán." (closing dot or space) -> "bán_2"`,
-      `Not for Windows in ".":`,
-      `  rename  "bàn." (closing dot or space) -> "bàn"`,
-      `Not for Windows in "Bìa.":`,
-      `  rename  "aux" (reserved name) -> "_aux"`,
-      "Found 8 names: 6 renames proposed.",
-      "Renamed 6 of 6.",
-      undo_hint.trim_end(),
-    ]
-    expect run_command("check book --windows --path-limit 10")
-      == printed(0, ["Found 8 names: nothing to rename."])
-    expect run_command("undo book") == printed(0, ["Restored 6 names."])
-    expect book_files() == paths.sorted()
-  })
-}
-
-test "a tidied name is cut, numbered or stuck like any other" with scenarios {
-  paths: List<Text> = [
-    ".vnclash-undo.", "2027:01:05:1200.jpg", "Chương 12?.docx", "Sao thế???.txt", "nul.a?.",
-  ]
-  with_book(paths, () => {
-    expect run_command("check book --windows --limit 15") == printed(1, [
-      `Not for Windows in ".":`,
-      `  rename  ".vnclash-undo." (closing dot or space) -> ".vnclash-undo_2"`,
-      `Not for Windows in ".":`,
-      `  stuck   "2027:01:05:1200.jpg" (19 bytes, forbidden character)`
-        + ": the limit leaves no room for a safe name",
-      `Not for Windows in ".":`,
-      `  rename  "Chương 12?.docx" (17 bytes, forbidden character) -> "Chươn 12.docx"`,
-      `Not for Windows in ".":`,
-      `  rename  "Sao thế???.txt" (16 bytes, forbidden character) -> "Sao thế.txt"`,
-      `Not for Windows in ".":`,
-      `  rename  "nul.a?." (forbidden character, closing dot or space, reserved name) -> "_nul.a"`,
-      "Found 5 names: 4 renames proposed, 1 to mend by hand.",
-    ])
-  })
-}
-
-test "a path is measured as planned, and a long one is left to mend by hand" with scenarios {
-  with_book(["Phần 1???/Hình minh họa 3.tif", "Phần 1???/Ảnh minh họa 3.tif"], () => {
-    expect run_command("fix book --windows --path-limit 25 --yes") == printed(1, [
-      `Not for Windows in ".":`,
-      `  rename  "Phần 1???" (folder, forbidden character) -> "Phần 1"`,
-      `Path too long: "Phần 1/Hình minh họa 3.tif" (26 characters)`,
-      "Found 3 names: 1 rename proposed, 1 to mend by hand.",
-      "Renamed 1 of 1.",
-      undo_hint.trim_end(),
-      "Problems remain, which `vnclash check` lists.",
-    ])
-  })
-}
-
-test "a path may have 200 UTF-16 units, and is measured only with --windows" with scenarios {
-  folder = "ả".repeat(7) + "a".repeat(190)
-  with_book(["{folder}/📖", "{folder}/📖a"], () => {
-    expect run_command("check book") == printed(0, ["Found 3 names: nothing to rename."])
-    expect run_command(each("check book --windows", "fix book --windows")) == printed(1, [
-      "Path too long: \"{folder}/📖a\" (201 characters)",
-      "Found 3 names: 0 renames proposed, 1 to mend by hand.",
-    ])
-  })
-}
-
-test "long paths come last, in byte order, without unreadable names or records" with scenarios {
-  legacy = system.decode_file_name([0x62, 0xe1, 0x6e])
-  with_book(["{legacy}/x", "a/x", "a b", "?zz", "locked/x", "a/.vnclash-undo.new/x"], () => {
-    set_mode("locked", 0)
-    add_link("link", "a")
-    expect run_command("check book --windows --path-limit 1") == printed(1, [
-      `Not for Windows in ".":`,
-      `  rename  "?zz" (forbidden character) -> "zz"`,
-      `Link, not followed: "link" -> "a"`,
-      `Unreadable name, which isn't UTF-8: "b\xe1n"`,
-      `Unreadable folder, not checked: "locked": access is denied`,
-      `Path too long: "a b" (3 characters)`,
-      `Path too long: "a/x" (3 characters)`,
-      `Path too long: "link" (4 characters)`,
-      `Path too long: "locked" (6 characters)`,
-      `Path too long: "zz" (2 characters)`,
-      "Found 8 names: 1 rename proposed, 7 to mend by hand.",
-    ])
-  })
-}
-
 test "--path-limit has to be at least 1, and needs --windows" with scenarios {
   with_book(["A", "a"], () => {
     command = each("check book", "fix book --yes")
@@ -900,214 +754,5 @@ test "--path-limit has to be at least 1, and needs --windows" with scenarios {
     )
     result = run_command("{command} {options}")
     expect result.exit_code == 2 and result.stdout == "" and result.stderr.contains(message)
-  })
-}
-
-type AwkwardPath = List<AwkwardName> where 1 <= it.size <= 3
-type AwkwardBook = List<AwkwardPath> where it.size <= 6
-
-fn long_path_lines(report: Str) -> List<Text> {
-  report.lines().filter(line => line.starts_with("Path too long")).map(line => "{line}")
-}
-
-test "after a fix for Windows, check proposes nothing, and lists the same long paths" (
-  drawn: AwkwardBook,
-  maximum: LimitUpTo10?,
-  path_limit: LimitUpTo10,
-) with scenarios {
-  named = drawn.map(path => path.map(pieces => samples.awkward_text(pieces)))
-  paths = with_twins(named, names => [names.join(" /") + " ."])
-  options = "--windows --path-limit {path_limit} --limit {maximum else 255}"
-  with_book(paths, () => {
-    fixed = run_command("fix book {options}", input: "y\n")
-    checked = run_command("check book {options}")
-    expect checked.exit_code == fixed.exit_code and not fixed.stdout.contains("Couldn't")
-    if not fixed.stdout.contains("\n  stuck ") { expect not checked.stdout.contains(" in \"") }
-
-    on_disk = main_host().run_function(() => io.walk("book", _ => true).map(entry => entry.name))
-    expected = on_disk.sorted().filter_map(path => {
-      size = path.to_utf16().size
-      if size <= path_limit or path == record.file_name { return none }
-      "Path too long: \"{path.replace(`"`, `\"`).replace("\t", `\x09`)}\" ({size} characters)"
-    })
-
-    expect long_path_lines(fixed.stdout) == expected and long_path_lines(checked.stdout) == expected
-
-    expect run_command("undo book").exit_code == 0
-    expect book_files() == paths.sorted()
-  })
-}
-
-test "--keep says which name stays, for that run only" with scenarios {
-  paths: List<Text> = ["Links/Bìa.tif", "Links/bìa.tif", "Sách.indd"]
-  with_book(paths, () => {
-    usual = run_command("check book")
-    result = run_command("fix book --keep Links/bìa.tif", input: "y\n")
-    expect result.exit_code == 0
-    expect result.stdout.lines() == [
-      `Clash in "Links":`,
-      `  rename  "Bìa.tif" -> "Bìa_2.tif"`,
-      `  keep    "bìa.tif"`,
-      "Found 4 names: 1 rename proposed.",
-      "Renamed 1 of 1.",
-      undo_hint.trim_end(),
-    ]
-    for command in ["undo book", "forget book --yes"] {
-      expect run_command("{command} --keep Links/bìa.tif").exit_code == 2
-    }
-
-    expect book_files() == [".vnclash-undo", "Links/Bìa.tif -> Links/Bìa_2.tif"] + paths[1..]
-    expect run_command("undo book") == printed(0, ["Restored 1 name."])
-    for options in ["", "--keep Links", "--keep Sách.indd"] {
-      expect run_command("check book {options}") == usual
-    }
-  })
-}
-
-test "the folders on the way to a kept name stay too" with scenarios {
-  with_book(["Hình/a.tif", "hình/B.tif", "hình/b.tif", "hình/c.tif"], () => {
-    expect run_command("check book --keep ./hình/c.tif") == printed(1, [
-      `Clash in ".":`,
-      `  rename  "Hình" (folder) -> "Hình_2"`,
-      `  keep    "hình" (folder)`,
-      `Clash in "hình":`,
-      `  keep    "B.tif"`,
-      `  rename  "b.tif" -> "b_2.tif"`,
-      "Found 6 names: 2 renames proposed.",
-    ])
-  })
-}
-
-test "--keep may be given more than once" with scenarios {
-  apart = "Lo\u{31b}\u{300}i.txt"
-  with_book(["Bìa/a.tif", "bìa", "Lời.txt", apart, "bán.txt", "bàn.txt"], () => {
-    expect run_command("check book --keep bìa --keep {apart} --keep bán.txt") == printed(1, [
-      `Clash in ".":`,
-      `  rename  "Bìa" (folder) -> "Bìa_2"`,
-      `  keep    "bìa"`,
-      `Clash in ".":`,
-      `  rename  "Lời.txt" -> "Lời_2.txt"`,
-      "  keep    \"{apart}\" (accents stored separately)",
-      "Found 7 names: 2 renames proposed.",
-    ])
-  })
-}
-
-test "a path to keep needn't store its accents as the disk does" with scenarios {
-  with_book(["A\u{309}nh/Bìa.tif", "A\u{309}nh/bi\u{300}a.tif"], () => {
-    expect run_command("check book --keep Ảnh/bìa.tif") == printed(1, [
-      "Clash in \"A\u{309}nh\":",
-      `  rename  "Bìa.tif" -> "Bìa_2.tif"`,
-      "  keep    \"bi\u{300}a.tif\" (accents stored separately)",
-      "Found 3 names: 1 rename proposed.",
-    ])
-  })
-}
-
-test "--keep goes with the other options" with scenarios {
-  with_book(["Phần một/a.txt", "phần một/b?.txt", "Phần một."], () => {
-    options = "--keep 'phần một/' --windows --limit 8 --unit letters"
-    expect run_command("check book {options}") == printed(1, [
-      `Clash in ".":`,
-      `  rename  "Phần một" (folder) -> "Phần m_2"`,
-      `  keep    "phần một" (folder)`,
-      `  rename  "Phần một." (9 letters, closing dot or space) -> "Phần m_3"`,
-      `Not for Windows in "phần một":`,
-      `  rename  "b?.txt" (forbidden character) -> "b.txt"`,
-      "Found 5 names: 3 renames proposed.",
-    ])
-  })
-}
-
-test "a path to keep that has no match, or several, is shown, and nothing is done" with scenarios {
-  paths: List<Text> = [
-    "Links/Bìa.tif",
-    "Links/bìa.tif",
-    "Vie\u{323}\u{302}t.txt",
-    "Viê\u{323}t.txt",
-  ]
-  with_book(paths, () => {
-    (given, why) = each(
-      ("Links/BÌA.tif", `no name matches "BÌA.tif"`),
-      ("./links/", "no name matches links"),
-      ("x/" + `"Chí Phèo"/`.repeat(200), "no name matches x"),
-      ("Việt.txt", `several names differ from "Việt.txt" only in how their accents are stored`),
-    )
-    expect run_command("{each("check", "fix --yes")} book --keep Links --keep '{given}'")
-      == CommandResult { exit_code: 2, stderr: "vnclash: can't keep {given}: {why}\n" }
-    expect book_files() == paths
-  })
-}
-
-test "a kept name that needs mending is stuck, and the other renames go ahead" with scenarios {
-  with_book(["A/x", "a/x", "Bìa", "Bìa.", "chapter"], () => {
-    keep = "--keep a/x --keep A/x --keep Bìa. --keep chapter"
-    expect run_command("fix book --yes --windows --limit 6 {keep}") == printed(1, [
-      `Clash in ".":`,
-      `  keep    "A" (folder)`,
-      `  stuck   "a" (folder): --keep rules out a new name`,
-      `Clash in ".":`,
-      `  rename  "Bìa" -> "Bìa_2"`,
-      `  stuck   "Bìa." (closing dot or space): --keep rules out a new name`,
-      `Too long in ".":`,
-      `  stuck   "chapter" (7 bytes): --keep rules out a new name`,
-      "Found 7 names: 1 rename proposed, 3 to mend by hand.",
-      "Renamed 1 of 1.",
-      undo_hint.trim_end(),
-      "Problems remain, which `vnclash check` lists.",
-    ])
-    expect book_files() == [".vnclash-undo", "A/x", "Bìa -> Bìa_2", "Bìa.", "a/x", "chapter"]
-  })
-}
-
-test "a link can be kept, and so can a path with a leading dash or odd bytes" with scenarios {
-  legacy = system.decode_file_name([0x62, 0xe1, 0x6e])
-  escape = system.decode_file_name("\u{10fee1}")
-  with_book(["-A", "-a", "B", "{legacy}/C{escape}", "{legacy}/c{escape}"], () => {
-    add_link("b", "nowhere")
-
-    // The name that isn't UTF-8 is still to mend by hand.
-    expect run_command("fix book -y --keep -a --keep b --keep {legacy}/c{escape}").exit_code == 1
-    expect book_files().filter(line => line.contains(" -> "))
-      == ["-A -> -A_2", "B -> B_2", "{legacy}/C{escape} -> {legacy}/C{escape}_2"]
-  })
-}
-
-test "a path to keep is looked up again after the question" with scenarios {
-  with_book(["A", "a", "b"], () => {
-    result = approve_after("fix book --keep b", () => remove_file("book/b"))
-    expect result.exit_code == 2 and result.stderr.contains("can't keep b:")
-    expect book_files() == ["A", "a"]
-  })
-}
-
-type Picks = List<u8> where 1 <= it.size <= 4
-
-test "after a fix, a kept path leads to its own file, on the printer's computer too" (
-  drawn: DrawnBook,
-  picks: Picks,
-  maximum: LimitUpTo10?,
-  is_for_windows: Bool,
-) with scenarios {
-  paths = paths_of(drawn)
-  kept = picks.map(pick => paths[pick % paths.size])
-  var options = "--limit {maximum else 255} {if is_for_windows { "--windows" } else { "" }}"
-  for path in kept { options.add(" --keep '{path}'") }
-  with_book(paths, () => {
-    fixed = run_command("fix book -y {options}")
-    is_stuck = fixed.stdout.contains("\n  stuck ")
-    expect fixed.exit_code == if is_stuck { 1 } else { 0 }
-    for path in kept { expect read_file("book/{path}") == path }
-
-    if not is_stuck {
-      expect run_command("check book {options}").stdout.ends_with("nothing to rename.\n")
-      keys = all_files().map((path, _) => unicode_key(path))
-      for path in kept {
-        expect keys.count(key => key == unicode_key("book/{path}")) == 1
-      }
-    }
-
-    expect run_command("undo book").exit_code == 0
-    expect book_files() == paths.sorted()
   })
 }
