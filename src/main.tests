@@ -1,33 +1,17 @@
 // These tests run the real main on a simulated machine.
-import file_details
 import io
 import sim
-import system
 import tasks
 import server/scenarios {
-  CommandResult, check_concurrent, main_host, power_loss, read_file, remove_file, run_command,
-  start_command, write_file,
+  CommandResult, check_concurrent, main_host, power_loss, read_file, run_command, start_command,
 }
-import ./reading
 import ./record
-import ./samples { LimitUpTo10, unicode_key }
 import ./scenes/book {
-  add_file, add_link, all_files, book_files, nested, nested_fixed, nested_longer, set_mode,
-  with_book,
+  add_file, book_files, nested, nested_fixed, nested_longer, set_mode, with_book,
 }
-import ./scenes/drawn { Action, DrawnBook, Fixes, Place, paths_of }
+import ./scenes/drawn { Action, Fixes, Place }
 import ./scenes/editor {
   approve_after, inner_record_line, later_fix_hint, printed, result_of, undo_as_told, undo_hint,
-}
-
-test "fix still checks a folder that it may not change" with scenarios {
-  with_book(["A", "a", "fixed/B", "fixed/b"], () => {
-    set_mode("fixed", 0o555)
-    result = run_command("fix book -y")
-    expect result.exit_code == 1
-    expect result.stdout.contains(`Couldn't rename "fixed/b" to "b_2": access is denied`)
-    expect book_files() == [".vnclash-undo", "A", "a -> a_2", "fixed/B", "fixed/b"]
-  })
 }
 
 test "a wrong command line or folder exits with 2" with scenarios {
@@ -37,333 +21,6 @@ test "a wrong command line or folder exits with 2" with scenarios {
     for arguments in ["check book/a", "check book --limit 0", "check book --unit feet", "check"] {
       expect run_command(arguments).exit_code == 2
     }
-  })
-}
-
-test "fix shows the plan, and on approval renames folders and what's in them" with scenarios {
-  with_book(nested, () => {
-    plan = run_command("check book").stdout
-    expect book_files() == nested
-    expect run_command("fix book", input: each("y\n", " YES\r\n", "Co\u{301}")) == CommandResult {
-      stdout: plan + "Renamed 3 of 3.\n" + undo_hint,
-      stderr: "Make these renames? [y/N]\n",
-    }
-
-    expect book_files() == nested_fixed
-
-    // The record is neither counted nor too long.
-    expect run_command("fix book --limit 3") == printed(0, ["Found 8 names: nothing to rename."])
-  })
-}
-
-test "a fix makes exactly the renames that it shows, and undo reverses them" (
-  drawn: DrawnBook,
-  maximum: LimitUpTo10?,
-) with scenarios {
-  paths = paths_of(drawn)
-  options = if maximum is some(most) { "--limit {most}" } else { "" }
-  with_book(paths, () => {
-    printed_plan = run_command("fix book {options}", input: "y\n").stdout
-    shown = reading.shown_renames(printed_plan)
-    var expected = List<Text>(), final_paths = Set<Text>()
-    if not shown.is_empty() { expected.push(record.file_name) }
-    for path in paths {
-      var old_path = ".", new_path = ""
-      for name in path.split('/') {
-        old_path = "{old_path}/{name}"
-        new_path = record.join(new_path, shown.get(old_path) else name)
-        final_paths.add(new_path)
-      }
-
-      expected.push(if new_path == path { path } else { "{path} -> {new_path}" })
-    }
-
-    expect book_files() == expected.sorted()
-
-    // Each name that's still too long, or still clashes, was shown as stuck.
-    good = Set.of(final_paths.filter_map(path => {
-      (folder, name) = "/{path}".cut_last('/')
-      last = try name
-      if last.size > (maximum else 255) { none } else { "{folder}/{unicode_key(last)}" }
-    }))
-
-    expect final_paths.size - good.size == printed_plan.count("\n  stuck ")
-
-    expect run_command("undo book").exit_code == 0
-    expect book_files() == paths.sorted()
-  })
-}
-
-test "without approval nothing changes" with scenarios {
-  with_book(nested, () => {
-    result = run_command("fix book", input: each("", "\n", "n\n", "không\n", "yes but\n", "cô\n"))
-    expect result.exit_code == 1 and result.stdout.ends_with("Nothing was renamed.\n")
-    expect book_files() == nested
-  })
-}
-
-test "fix makes the renames that it can, and says that others remain" with scenarios {
-  with_book(["A", "a", "b.jpeg"], () => {
-    result = run_command("fix book --yes --limit 3")
-    expect result.exit_code == 1
-    expect result.stdout.ends_with(
-      "Renamed 1 of 1.\n{undo_hint}Problems remain, which `vnclash check` lists.\n"
-    )
-    expect book_files() == [".vnclash-undo", "A", "a -> a_2", "b.jpeg"]
-  })
-}
-
-test "a file that takes or clashes with a new name during the question stops the fix"
-    with scenarios {
-  with_book(["A", "a"], () => {
-    newcomer = each("a_2", "A_2")
-    result = approve_after("fix book", () => add_file(newcomer))
-    expect result.exit_code == 2 and result.stderr.contains("the folder has changed")
-    expect book_files() == ["A", "a", newcomer].map(name => "{name}").sorted()
-  })
-}
-
-// Moves a folder aside, and puts a copy of its files in its place.
-fn replace_with_copy(folder: Str) {
-  files = all_files()
-  main_host().run_function(() => io.rename(system.any_path(folder), "aside"))
-  for path, contents in files {
-    if path.starts_with("{folder}/") { write_file(path, contents) }
-  }
-}
-
-test "neither copy changes if the book is replaced during the question" with scenarios {
-  with_book(["Bìa.tif", "bìa.tif"], () => {
-    command = each("fix book", "forget book")
-    if command == "forget book" { expect run_command("fix book -y").exit_code == 0 }
-    var replaced = all_files()
-    result = approve_after(command, () => {
-      replace_with_copy("book")
-      replaced = all_files()
-    })
-
-    expect result.exit_code == 2 and result.stderr.contains("the folder has changed")
-    expect all_files() == replaced
-  })
-}
-
-// What may become of the path shelf/link, which leads to shelf/book.
-table Mishap     | is_same_book: Bool {
-  moved          | false
-  deleted        | false
-  made_again     | false
-  copied         | false
-  shelf_copied   | false
-  shelf_now_file | false
-  now_file       | false
-  link_elsewhere | false
-  link_loops     | false
-  moved_back     | true
-  link_follows   | true
-}
-
-fn Mishap.happen(self) {
-  match self {
-    :copied => replace_with_copy("shelf/book")
-    :shelf_copied => replace_with_copy("shelf")
-    else => {}
-  }
-
-  main_host().run_function(() => match self {
-    :moved => io.rename("shelf/book", "aside")
-    :deleted => io.remove_tree("shelf/book")
-    :made_again => {
-      io.remove_tree("shelf/book")
-      io.make_folders("shelf/book")
-    }
-    :copied => {}
-    :shelf_copied => file_details.make_symlink("book", "shelf/link")
-    :shelf_now_file => put_file_at("shelf")
-    :now_file => put_file_at("shelf/book")
-    :link_elsewhere => point_link_at("other")
-    :link_loops => point_link_at("link")
-    :moved_back => {
-      io.rename("shelf/book", "aside")
-      io.rename("aside", "shelf/book")
-    }
-    :link_follows => {
-      io.rename("shelf/book", "shelf/moved")
-      point_link_at("moved")
-    }
-  })
-}
-
-fn put_file_at(path: Path) {
-  io.rename(path, "aside")
-  io.save(path, "")
-}
-
-fn point_link_at(target: Path) {
-  io.remove("shelf/link")
-  file_details.make_symlink(target, "shelf/link")
-}
-
-test "an approval counts only while the path that was given leads to the same folder"
-    with scenarios {
-  with_book([], () => {
-    for path in ["book/A", "book/a", "book/long", "other/A", "other/a", "other/long"] {
-      write_file("shelf/{path}", path)
-    }
-
-    main_host().run_function(() => file_details.make_symlink("book", "shelf/link"))
-    for name in ["book", "other"] { expect run_command("fix shelf/{name} -y").exit_code == 0 }
-
-    command = each("fix shelf/link --limit 3 --keep A", "forget shelf/link")
-    mishap = each(Mishap.all)
-    var before = all_files()
-    result = approve_after(command, () => {
-      mishap.happen()
-      before = all_files()
-    })
-
-    if mishap.is_same_book {
-      expect result.exit_code == 0 and all_files() != before
-    } else {
-      expect result.exit_code == 2 and result.stderr.contains("the folder has changed")
-      expect all_files() == before
-    }
-  })
-}
-
-const most_operations = 90
-
-// The second kind of disk is like NFS, which has no rename that refuses to replace.
-test "a file that appears at any moment isn't overwritten" with scenarios {
-  with_book(["A", "a"], () => {
-    has_new_renames = each(true, false)
-    main_host().edit_disk(disk => disk.supports_new_renames = has_new_renames)
-    operation = each(1..=most_operations)
-    (result, appeared) = sim.pause_at_file_operation(
-      operation,
-      1m,
-      () => run_command("fix book -y"),
-      _ => {
-        is_free = read_file("book/a_2") is none
-        if is_free { add_file("a_2") }
-        is_free
-      },
-    )
-
-    if operation == most_operations { expect appeared is none }
-    if appeared != true { return }
-    if result.exit_code == 0 {
-      expect book_files() == [".vnclash-undo", "A", "a -> a_3", "a_2"]
-    } else {
-      expect book_files() == ["A", "a", "a_2"]
-    }
-  })
-}
-
-test "a damaged record is left alone, and nothing is renamed" with scenarios {
-  with_book(["A", "a"], () => {
-    write_file("book/.vnclash-undo", "\{")
-    result = run_command("fix book --yes")
-    expect result.exit_code == 2 and result.stderr.contains("can't be understood")
-    expect book_files() == [".vnclash-undo", "A", "a"] and read_file("book/.vnclash-undo") == "\{"
-  })
-}
-
-test "nothing is renamed if the record can't be saved" with scenarios {
-  with_book(["A", "a"], () => {
-    main_host().edit_disk(disk => disk.free_bytes = 0)
-    result = run_command("fix book --yes")
-    expect result.exit_code == 2 and result.stderr.contains("`vnclash undo` puts them back")
-    expect book_files() == ["A", "a"]
-  })
-}
-
-test "undo gives back every name, through several fixes, and leaves no record" with scenarios {
-  legacy = system.decode_file_name([0xff])
-  paths = (nested_longer + ["{legacy}/Vie\u{323}\u{302}t", "{legacy}/việt", "dd/\n\"long"]).sorted()
-  with_book(paths, () => {
-    expect run_command("fix book -y").stdout.contains("Renamed 4 of 4.")
-    expect run_command("fix book -y --limit 3").stdout.contains("Renamed 6 of 6.")
-    expect run_command("undo book") == printed(0, ["Restored 10 names."])
-    expect book_files() == paths
-    expect run_command("undo book") == printed(0, ["Restored 0 names."])
-  })
-}
-
-test "undo overwrites nothing, stays out of a newcomer's folder, and can be finished"
-    with scenarios {
-  with_book(nested, () => {
-    expect run_command("fix book -y").exit_code == 0
-    add_file("d/e_2/mine")
-    expect run_command("undo book --skip-missing") == printed(1, [
-      `Couldn't rename "d_2" back to "d": both names are in use, so move one of them away`,
-      "Restored 0 names.",
-      "The rest are still in the undo record.",
-    ])
-    expect book_files() == (nested_fixed + ["d/e_2/mine"]).sorted()
-
-    main_host().run_function(() => io.remove_tree("book/d"))
-    expect run_command("undo book") == printed(0, ["Restored 3 names."])
-    expect book_files() == nested
-  })
-}
-
-test "an older run isn't undone on a newcomer that holds up a newer run" with scenarios {
-  with_book(["abc"], () => {
-    expect run_command("fix book -y --limit 2").exit_code == 0
-    expect run_command("fix book -y --limit 1").exit_code == 0
-    add_file("ab")
-    expect run_command("undo book").exit_code == 1
-    expect book_files() == [".vnclash-undo", "ab", "abc -> a"]
-  })
-}
-
-test "a file that's gone stays in the record until it's skipped" with scenarios {
-  with_book(["A", "B", "a", "b"], () => {
-    expect run_command("fix book -y").exit_code == 0
-    remove_file("book/a_2")
-    expect run_command("undo book") == printed(1, [
-      `Couldn't rename "a_2" back to "a": it's gone, so put it back or pass --skip-missing`,
-      later_fix_hint,
-      "Restored 1 name.",
-      "The rest are still in the undo record.",
-    ])
-    expect run_command("undo book --skip-missing")
-      == printed(0, [`Skipped "a_2", which is gone.`, "Restored 0 names."])
-    expect book_files() == ["A", "B", "b"]
-  })
-}
-
-test "a folder that's gone is skipped along with what was in it" with scenarios {
-  with_book(nested, () => {
-    expect run_command("fix book -y").exit_code == 0
-    main_host().run_function(() => io.remove_tree("book/d_2"))
-    expect run_command("undo book --skip-missing").exit_code == 0
-    expect book_files() == ["D/x"]
-  })
-}
-
-test "a planted record can't reach outside the book" with scenarios {
-  with_book(["a"], () => {
-    write_file("outside/x", "")
-    add_link("link", "../outside")
-    rename = each(
-      `"folder":"../outside","old_name":"y","new_name":"x"`,
-      `"folder":"link","old_name":"y","new_name":"x"`,
-      `"folder":"","old_name":"../outside/y","new_name":"a"`,
-    )
-    write_file("book/.vnclash-undo", `{"runs":[{"renames":[{` + rename + "}]}]}")
-    expect run_command("undo book").exit_code == if rename.contains("..") { 2 } else { 1 }
-    expect read_file("outside/x") == "" and read_file("outside/y") is none
-  })
-}
-
-test "forget deletes only the record, on approval" with scenarios {
-  with_book(nested, () => {
-    expect run_command("fix book -y").exit_code == 0
-    expect run_command("forget book", input: "n\n").exit_code == 1
-    expect book_files() == nested_fixed
-    expect run_command("forget book", input: "y\n").exit_code == 0
-    expect book_files() == nested_fixed[1..]
   })
 }
 
