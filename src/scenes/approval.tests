@@ -4,13 +4,35 @@ import io
 import system
 import server/scenarios { main_host, run_command, write_file }
 import ./book { add_file, all_files, book_files, nested, nested_fixed, with_book }
-import ./editor { approve_after }
+import ./editor { approve_after, undo_hint }
 
 test "without approval nothing changes" with scenarios {
   with_book(nested, () => {
     result = run_command("fix book", input: each("", "\n", "n\n", "không\n", "yes but\n", "cô\n"))
     expect result.exit_code == 1 and result.stdout.ends_with("Nothing was renamed.\n")
     expect book_files() == nested
+  })
+}
+
+test "the answer may be in Vietnamese, and the end of input declines" with scenarios {
+  with_book(["STRASSE.tif", "Straße.tif", "Việt Nam.txt"], () => {
+    command = "fix book --limit 12 --unit decomposed"
+    plan = [
+      `Clash in ".":`,
+      `  keep    "STRASSE.tif"`,
+      `  rename  "Straße.tif" -> "Straß_2.tif"`,
+      `Too long in ".":`,
+      `  rename  "Việt Nam.txt" (16 bytes when decomposed) -> "Việt.txt"`,
+      "Found 3 names: 2 renames proposed.",
+    ].join("\n")
+    declined = run_command(command, input: "không\n")
+    expect declined.exit_code == 1 and declined.stdout == "{plan}\nNothing was renamed.\n"
+
+    approved = run_command(command, input: "CÓ\n")
+    expect approved.exit_code == 0 and approved.stdout == "{plan}\nRenamed 2 of 2.\n{undo_hint}"
+
+    unanswered = run_command("forget book", input: "")
+    expect unanswered.exit_code == 1 and unanswered.stdout == "Nothing was deleted.\n"
   })
 }
 

@@ -18,6 +18,16 @@ pub fn add_link(name: Str, target: Path) {
   main_host().run_function(() => file_details.make_symlink(target, "book/{name}"))
 }
 
+// Writes a record of one run, in which each old name in the folder was given its new one. The JSON
+// is spelled out here, so that a change to the record's format fails the tests.
+pub fn add_record(folder: Str, renames: [(Text, Text)]) {
+  written = renames.map(((old_name, new_name)) => {
+    `{"folder": "", "old_name": "` + old_name + `", "new_name": "` + new_name + `"}`
+  })
+
+  write_file("{folder}/.vnclash-undo", `{"runs": [{"renames": [` + written.join(", ") + "]}]}")
+}
+
 pub fn set_mode(name: Str, mode: u32) {
   main_host().run_function(() => file_details.chmod("book/{name}", mode))
 }

@@ -10,6 +10,12 @@ test "different tones, and one name in two folders, are fine" with scenarios {
   })
 }
 
+test "a tone on another vowel, and a stroke through d, make different names" with scenarios {
+  with_book(["bán.txt", "bàn.txt", "BẢN.txt", "hòa", "hoà", "đa", "da"], () => {
+    expect run_command("check book") == printed(0, ["Found 7 names: nothing to rename."])
+  })
+}
+
 test "check reports clashes and long names at every depth" with scenarios {
   with_book(["Ảnh/Bìa.jpg", "Ảnh/bi\u{300}a.jpg", "ảnh/Lời nói đầu.txt", "ệ.abcdefghij"], () => {
     expect run_command("check book --limit 13") == printed(1, [

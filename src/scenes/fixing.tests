@@ -92,6 +92,20 @@ test "a damaged record is left alone, and nothing is renamed" with scenarios {
   })
 }
 
+test "the plan is printed before a damaged record stops the fix" with scenarios {
+  with_book(["Bìa.tif", "bìa.tif"], () => {
+    write_file("book/.vnclash-undo", "\{")
+    result = run_command("fix book --yes")
+    expect result.exit_code == 2 and result.stderr.contains("understood")
+    expect result.stdout.lines() == [
+      `Clash in ".":`,
+      `  keep    "Bìa.tif"`,
+      `  rename  "bìa.tif" -> "bìa_2.tif"`,
+      "Found 2 names: 1 rename proposed.",
+    ]
+  })
+}
+
 test "nothing is renamed if the record can't be saved" with scenarios {
   with_book(["A", "a"], () => {
     main_host().edit_disk(disk => disk.free_bytes = 0)

@@ -2,7 +2,7 @@
 import io
 import server/scenarios { CommandResult, main_host, run_command }
 import ../record
-import ./book { book_files, set_mode, with_book }
+import ./book { add_record, book_files, set_mode, with_book }
 import ./drawn { Action, Fixes, Place }
 import ./editor {
   approve_after, inner_record_line, later_fix_hint, printed, undo_as_told, undo_hint,
@@ -17,6 +17,16 @@ test "undo and forget point to a folder inside that was fixed by itself" with sc
 
     expect run_command("undo book/d") == printed(0, ["Restored 1 name."])
     expect book_files() == ["d/A", "d/a"]
+  })
+}
+
+test "forget deletes the book's record, and leaves one inside" with scenarios {
+  with_book(["a_2", "s/b_2"], () => {
+    add_record("book", [("a", "a_2")])
+    add_record("book/s", [("b", "b_2")])
+    expect run_command("forget book --yes")
+      == printed(1, ["The folder has no undo record now.", inner_record_line("s", "too")])
+    expect folders_with_records() == ["s"]
   })
 }
 

@@ -2,7 +2,9 @@
 import io
 import system
 import server/scenarios { main_host, read_file, remove_file, run_command, write_file }
-import ./book { add_file, add_link, book_files, nested, nested_fixed, nested_longer, with_book }
+import ./book {
+  add_file, add_link, add_record, book_files, nested, nested_fixed, nested_longer, with_book,
+}
 import ./editor { later_fix_hint, printed }
 
 test "undo gives back every name, through several fixes, and leaves no record" with scenarios {
@@ -58,6 +60,33 @@ test "a file that's gone stays in the record until it's skipped" with scenarios 
     expect run_command("undo book --skip-missing")
       == printed(0, [`Skipped "a_2", which is gone.`, "Restored 0 names."])
     expect book_files() == ["A", "B", "b"]
+  })
+}
+
+test "undo reports each name that it can't put back, and skips only one that's gone"
+    with scenarios {
+  with_book(["bìa.tif", "bìa_2.tif", "lời_2.txt"], () => {
+    add_record("book", [
+      ("bìa.tif", "bìa_2.tif"),
+      ("hình.tif", "hình_2.tif"),
+      ("lời.txt", "lời_2.txt"),
+    ])
+    in_use: Text = `Couldn't rename "bìa_2.tif" back to "bìa.tif": `
+      + "both names are in use, so move one of them away"
+    expect run_command("undo book") == printed(1, [
+      in_use,
+      `Couldn't rename "hình_2.tif" back to "hình.tif": `
+        + "it's gone, so put it back or pass --skip-missing",
+      later_fix_hint,
+      "Restored 1 name.",
+      "The rest are still in the undo record.",
+    ])
+    expect run_command("undo book --skip-missing") == printed(1, [
+      `Skipped "hình_2.tif", which is gone.`,
+      in_use,
+      "Restored 0 names.",
+      "The rest are still in the undo record.",
+    ])
   })
 }
 
