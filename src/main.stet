@@ -49,12 +49,16 @@ claim before renaming.apply(_, _) { last leads_to returned true }
 
 // Finds filenames that would clash or be too long on another computer, and renames them safely.
 type Command =
-  | check(folder: cli.File, CheckOptions)  // report problems and propose renames, changing nothing
-  | fix(folder: cli.File, FixOptions)  // propose the renames, and make them if you approve
-  | undo(folder: cli.File, UndoOptions)  // give back every name that fix has changed
-  | forget(folder: cli.File, ForgetOptions)  // keep the new names, and delete the undo record
+  // report problems and propose renames, changing nothing
+  | check(folder: cli.File, RuleOptions)
+  // propose the renames, and make them if you approve
+  | fix(folder: cli.File, RuleOptions, FixOptions)
+  // give back every name that fix has changed
+  | undo(folder: cli.File, UndoOptions)
+  // keep the new names, and delete the undo record
+  | forget(folder: cli.File, ForgetOptions)
 
-data CheckOptions {
+data RuleOptions {
   limit: length.Maximum?,       // the greatest length of a name
   unit: length.Unit = :bytes,   // what the limit counts
   windows: Bool,                // also find what Windows can't store
@@ -63,13 +67,8 @@ data CheckOptions {
 } where windows or path_limit is none, "--path-limit needs --windows"
 
 data FixOptions {
-  limit: length.Maximum?,       // the greatest length of a name
-  unit: length.Unit = :bytes,   // what the limit counts
-  windows: Bool,                // also find what Windows can't store
-  path_limit: length.Maximum?,  // with --windows, the greatest length of a path, in place of 200
-  keep: List<cli.AnyText>,      // never rename this path, written from inside the folder
-  yes: Bool,                    // approve the renames without being asked
-} where windows or path_limit is none, "--path-limit needs --windows"
+  yes: Bool,  // approve the renames without being asked
+}
 
 data UndoOptions {
   skip_missing: Bool,  // give up on files that have been deleted or moved since
@@ -81,38 +80,21 @@ data ForgetOptions {
 
 Command is cli.Cli
 
-CheckOptions is cli.Cli {
+RuleOptions is cli.Cli {
   limit as "-l --limit N", unit as "--unit", path_limit as "--path-limit N", keep as "--keep PATH"
 }
 
-FixOptions is cli.Cli {
-  limit as "-l --limit N",
-  unit as "--unit",
-  path_limit as "--path-limit N",
-  keep as "--keep PATH",
-  yes as "-y --yes"
-}
-
+FixOptions is cli.Cli { yes as "-y --yes" }
 UndoOptions is cli.Cli
 ForgetOptions is cli.Cli { yes as "-y --yes" }
 
-fn CheckOptions.rules(self) -> Rules {
+fn RuleOptions.rules(self) -> Rules {
   Rules {
     limit: Limit { maximum: @limit, unit: @unit },
     is_for_windows: @windows,
     path_limit: @path_limit else default_path_limit,
     keep: @keep.map(path => path.text()),
   }
-}
-
-fn FixOptions.rules(self) -> Rules {
-  CheckOptions {
-    limit: @limit,
-    unit: @unit,
-    windows: @windows,
-    path_limit: @path_limit,
-    keep: @keep,
-  }.rules()
 }
 
 table Outcome   | exit_code: u8 {
@@ -278,7 +260,7 @@ fn ask_approval(question: Str) -> Bool {
 fn run(command: Command) -> Outcome {
   match command {
     :check(folder, options) => check(folder.path(), options.rules())
-    :fix(folder, options) => fix(folder.path(), options.rules(), options.yes)
+    :fix(folder, options, approval) => fix(folder.path(), options.rules(), approval.yes)
     :undo(folder, options) => undo(folder.path(), options.skip_missing)
     :forget(folder, options) => forget(folder.path(), options.yes)
   }

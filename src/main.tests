@@ -3,6 +3,25 @@
 import server/scenarios { CommandResult, run_command }
 import ./scenes/book { with_book }
 
+test "check and fix have the same options, but for --yes" with scenarios {
+  with_book([], () => {
+    rules: List<Text> = [
+      "  -l, --limit N   the greatest length of a name",
+      "  --unit NAME     what the limit counts (one of bytes, decomposed, letters) (bytes by default)",
+      "  --windows       also find what Windows can't store",
+      "  --path-limit N  with --windows, the greatest length of a path, in place of 200",
+      "  --keep PATH     never rename this path, written from inside the folder (can be repeated)",
+    ]
+    yes: Text = "  -y, --yes       approve the renames without being asked"
+    expect options_in_help("check") == rules and options_in_help("fix") == rules + [yes]
+  })
+}
+
+fn options_in_help(command: Str) -> List<Text> {
+  lines = run_command("{command} --help").stdout.lines().map(line => "{line}")
+  lines.filter(line => line.starts_with("  -") and line != "  -h, --help")
+}
+
 test "a wrong command line or folder exits with 2" with scenarios {
   with_book(["a"], () => {
     expect run_command("check nowhere")
