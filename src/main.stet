@@ -168,14 +168,16 @@ fn fix(folder: Path, rules: Rules, is_preapproved: Bool) -> Outcome {
   renames = shown.renames()
   if renames.is_empty() { return outcome_of(shown) }
   if not is_preapproved {
-    if report_inner_records(book, :first) is :problems_left { return rename_nothing() }
+    inner_records = record.find_inner(book)
+    if not inner_records.is_empty() { return rename_nothing(inner_records) }
     if not ask_approval("Make these renames?") { return rename_nothing() }
   }
 
   // The editor may have taken a long time to answer.
   _lock = lock_if_still_at(book, folder)
   latest = survey.of(book, rules)
-  if report_inner_records(book, :first) is :problems_left { return rename_nothing() }
+  inner_records = record.find_inner(book)
+  if not inner_records.is_empty() { return rename_nothing(inner_records) }
   if latest.renames() != renames {
     fail error.other("the folder has changed since the plan was made, so nothing was renamed")
   }
@@ -191,8 +193,9 @@ fn fix(folder: Path, rules: Rules, is_preapproved: Bool) -> Outcome {
   outcome
 }
 
-fn rename_nothing() -> Outcome {
-  io.write_stdout("Nothing was renamed.\n")
+// `inner_records` has the folders whose own records are in the way, if that's the reason.
+fn rename_nothing(inner_records: [Text] = []) -> Outcome {
+  io.write_stdout(report.of_inner_records(inner_records, :first) + "Nothing was renamed.\n")
   :problems_left
 }
 
@@ -217,7 +220,12 @@ fn forget(folder: Path, is_preapproved: Bool) -> Outcome {
   _lock = lock_if_still_at(book, folder)
   record.remove(book)
   io.write_stdout("The folder has no undo record now.\n")
-  report_inner_records(book, :too)
+
+  // Only the book's own record is deleted, so the editor has to be told of any other.
+  inner_records = record.find_inner(book)
+  if inner_records.is_empty() { return :all_well }
+  io.write_stdout(report.of_inner_records(inner_records, :too))
+  :problems_left
 }
 
 // An open folder stays the same one wherever it's moved, but the editor approves a change to the
@@ -235,14 +243,6 @@ fn leads_to(folder: Path, book: io.Folder) -> Bool {
   // These are the errors for a link that now leads elsewhere, or round in a loop.
   now = io.stat(folder) catch io.Error { reason: :denied | :invalid, .. } { none }
   now is some(found) and book.stat() is some(opened) and found.is_same_file(opened)
-}
-
-// A command only uses the book's own record, so the editor has to be told of any other.
-fn report_inner_records(book: io.Folder, when: report.When) -> Outcome {
-  folders = record.find_inner(book)
-  if folders.is_empty() { return :all_well }
-  io.write_stdout(report.of_inner_records(folders, when))
-  :problems_left
 }
 
 fn survey_between_changes(book: io.Folder, rules: Rules) -> Survey {

@@ -88,11 +88,16 @@ pub fn remove(book: io.Folder) {
   book.remove(draft_name)
 }
 
-// Returns true if the folder has its own record or draft.
-pub fn is_in(folder: io.Folder) -> Bool { own_names.any(name => folder.stat(name)?.kind == :file) }
+// A draft counts as its folder's record too. A folder or a link with one of their names doesn't.
+fn counts_as_record(name: Str, stat: io.Stat) -> Bool { stat.kind is :file and own_names.has(name) }
 
-// Returns the folders below the book's that were fixed by themselves, and so have their own record
-// or draft. It passes over a folder that the editor may not open, such as lost+found.
+// Returns true if the folder has its own record.
+pub fn is_in(folder: io.Folder) -> Bool {
+  own_names.any(name => folder.stat(name) is some(stat) and counts_as_record(name, stat))
+}
+
+// Returns the folders below the book's that were fixed by themselves, and so have their own record.
+// It passes over a folder that the editor may not open, such as lost+found.
 pub fn find_inner(book: io.Folder) -> List<Text> {
   entries = book.walk(enter: _ => true, on_failure: (_, e) => {
     if e.reason is not :denied | :missing { fail e }
@@ -101,7 +106,7 @@ pub fn find_inner(book: io.Folder) -> List<Text> {
   var folders = Set<Text>()
   for entry in entries {
     (folder, some(name)) = entry.name.cut_last('/') else continue
-    if entry.stat.kind is :file and own_names.has(name) { folders.add(folder) }
+    if counts_as_record(name, entry.stat) { folders.add(folder) }
   }
 
   folders.keys()
