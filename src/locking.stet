@@ -4,6 +4,7 @@
 // that gives way. It renames in a folder only while it has locked each folder on the way there, and
 // found no record in any. Locks are always taken from the top down, so no two commands deadlock.
 import io
+import system
 import ./record
 
 // The folders inside the book that are locked, from the top down. Only those on the way to one
@@ -14,7 +15,7 @@ type Held { path: Text, lock: io.Lock }
 pub type Access =
   | granted
   | has_record(folder: Text)  // That folder on the way was fixed by itself.
-  | refused(io.Error)
+  | refused(system.FsError)   // A folder on the way couldn't be opened or locked.
 
 pub fn Locks.new() -> Locks { Locks { held: [] } }
 
@@ -24,7 +25,7 @@ pub fn Locks.move_to(edit self, book: io.Folder, folder: Str) -> Access {
   way = way_to(folder)
   while @held.last() is some(deepest) and not way.has(deepest.path) { @release_deepest(book) }
   for path in way[@held.size..] {
-    held = lock_unless_recorded(book, path) catch cause { return :refused(cause) }
+    held = lock_unless_recorded(book, path) catch e { return :refused(e.reason) }
     @held.push(take held else return :has_record(path))
   }
 

@@ -184,7 +184,7 @@ fn fix(folder: Path, rules: Rules, is_preapproved: Bool) -> Outcome {
 
   applied = renaming.apply(book, renames) catch io.Error(cause) { fail Interrupted { cause } }
   io.write_stdout(report.of_applied(renames.size, applied))
-  if not applied.waits_for.is_empty() { return :problems_left }
+  if not applied.stopped_at.is_empty() { return :problems_left }
   outcome = outcome_of(survey.of(book, rules))
   if outcome is :problems_left {
     io.write_stdout("Problems remain, which `vnclash check` lists.\n")

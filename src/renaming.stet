@@ -1,7 +1,7 @@
 // Makes and undoes the renames on the disk. The caller holds the lock on the book's folder.
 import io
 import system
-import ./locking { Access, Locks, way_to }
+import ./locking { Locks, way_to }
 import ./record { Record, Rename, Run }
 
 pub data Refusal { rename: Rename, reason: system.FsError }
@@ -9,7 +9,7 @@ pub data Refusal { rename: Rename, reason: system.FsError }
 pub data Applied {
   renamed_count: Int = 0,
   refusals: List<Refusal> = [],
-  waits_for: List<Text> = [],  // It stopped here, as this folder now has its own record.
+  stopped_at: List<Text> = [],  // This has the folder, if one turned out to have its own record.
 }
 
 // Records the renames and then makes them.
@@ -48,15 +48,16 @@ pub fn apply(book: io.Folder, renames: [Rename]) -> Applied {
   for rename in reverse renames {
     invariant has_all_made(made)
 
-    access = locks.move_to(book, rename.folder)
-    if access is :has_record(folder) {
-      applied.waits_for.push(folder)
-      break
-    }
-
-    if access is :refused(cause) {
-      applied.refusals.push(Refusal { rename, reason: cause.reason })
-      continue
+    match locks.move_to(book, rename.folder) {
+      :granted => {}
+      :refused(reason) => {
+        applied.refusals.push(Refusal { rename, reason })
+        continue
+      }
+      :has_record(folder) => {
+        applied.stopped_at.push(folder)
+        break
+      }
     }
 
     book.rename_new(rename.old_path(), rename.new_path(), durable: false) catch e {
@@ -99,10 +100,6 @@ spec fn moves(rename: Rename, from: Str, to: Str) -> Bool {
   from == rename.old_path() and to == rename.new_path()
 }
 
-spec fn is_recorded(saved: Record, run: Int, rename: Rename) -> Bool {
-  0 <= run < saved.runs.size and saved.runs[run].renames.has(rename)
-}
-
 spec fn was_tried(rename: Rename) -> Bool {
   io.Folder.rename_new(from: rename.old_path(), to: rename.new_path()) called
 }
@@ -117,10 +114,10 @@ pub data Undone {
   restored_count: Int = 0,
   skipped: List<Rename> = [],
   refusals: List<Refusal> = [],  // These stay in the record, for another try.
-  waits_for: List<Text> = [],    // These folders have their own records, which are undone first.
+  stopped_at: List<Text> = [],   // These folders have their own records, which are undone first.
 }
 
-pub fn Undone.is_held_up(self) -> Bool { not @refusals.is_empty() or not @waits_for.is_empty() }
+pub fn Undone.is_held_up(self) -> Bool { not @refusals.is_empty() or not @stopped_at.is_empty() }
 
 // Gives the old names back, from the newest run to the oldest. It's safe to repeat after a crash.
 //
@@ -146,8 +143,8 @@ pub fn undo(book: io.Folder, skips_missing: Bool) -> Undone {
     }
   }
 
-  var undone = Undone { waits_for: record.find_inner(book) }
-  if not undone.waits_for.is_empty() { return undone }
+  var undone = Undone { stopped_at: record.find_inner(book) }
+  if not undone.stopped_at.is_empty() { return undone }
 
   var history = record.load(book)
   spec at_first = history
@@ -174,10 +171,20 @@ spec fn keeps_what_is_owed(loaded: Record, saved: Record, skips_missing: Bool) -
   }
 }
 
+spec fn is_recorded(saved: Record, run: Int, rename: Rename) -> Bool {
+  0 <= run < saved.runs.size and saved.runs[run].renames.has(rename)
+}
+
 spec fn is_settled(rename: Rename, skips_missing: Bool) -> Bool {
-  is_back(rename)
-    or (skips_missing
-      and any restore(_, tried, _) failed e { tried == rename and e.reason is :missing })
+  is_back(rename) or (skips_missing and was_missing(rename))
+}
+
+// Either the file or a folder on the way to it wasn't there.
+spec fn was_missing(rename: Rename) -> Bool {
+  (any restore(_, tried) failed e { tried == rename and e.reason is :missing })
+    or any Locks.move_to(_, _, folder) returned access {
+      folder == rename.folder and access is :refused(:missing)
+    }
 }
 
 spec fn is_back(rename: Rename) -> Bool {
@@ -207,26 +214,26 @@ fn undo_run(book: io.Folder, run: Run, skips_missing: Bool, edit undone: Undone)
       continue
     }
 
-    access = locks.move_to(book, rename.folder)
-    if access is :has_record(folder) {
-      undone.waits_for.push(folder)
-      left.extend(run.renames[index..])
-      break
+    attempt: Attempt = match locks.move_to(book, rename.folder) {
+      :granted => restore(book, rename) catch e { :refused(e.reason) }
+      :refused(reason) => :refused(reason)  // A folder that doesn't open may hide a record.
+      :has_record(folder) => {
+        undone.stopped_at.push(folder)
+        left.extend(run.renames[index..])
+        break
+      }
     }
 
-    has_moved = restore(book, rename, access) catch e {
-      if skips_missing and e.reason is :missing {
-        undone.skipped.push(rename)
-      } else {
-        undone.refusals.push(Refusal { rename, reason: e.reason })
+    match attempt {
+      :restored => undone.restored_count += 1
+      :back_already => {}
+      :refused(:missing) if skips_missing => undone.skipped.push(rename)
+      :refused(reason) => {
+        undone.refusals.push(Refusal { rename, reason })
         refused_paths.add(rename.old_path())
         left.push(rename)
       }
-
-      continue
     }
-
-    if has_moved { undone.restored_count += 1 }
   }
 
   // This syncs even the names that were back already, since a killed undo may not have.
@@ -234,13 +241,13 @@ fn undo_run(book: io.Folder, run: Run, skips_missing: Bool, edit undone: Undone)
   left
 }
 
-// Returns false if the file has its old name already, as it may after a crash.
-fn restore(book: io.Folder, rename: Rename, access: Access) -> Bool {
-  // A folder that doesn't open may hide the record of a later fix.
-  if access is :refused(cause) { fail cause }
-  if not book.exists(rename.new_path()) and book.exists(rename.old_path()) { return false }
+// After a crash, a file may have its old name already.
+type Attempt = restored | back_already | refused(system.FsError)
+
+fn restore(book: io.Folder, rename: Rename) -> Attempt {
+  if not book.exists(rename.new_path()) and book.exists(rename.old_path()) { return :back_already }
   book.rename_new(rename.new_path(), rename.old_path(), durable: false)
-  true
+  :restored
 }
 
 // Makes the names durable in each rename's folder, and in the folders above it.

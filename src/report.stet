@@ -168,7 +168,7 @@ pub fn of_applied(rename_count: Int, applied: Applied) -> Text {
     text.add("`vnclash forget` deletes their hidden record.\n")
   }
 
-  text + of_inner_records(applied.waits_for, :first)
+  text + of_inner_records(applied.stopped_at, :first)
 }
 
 pub fn of_undone(undone: Undone) -> Text {
@@ -194,7 +194,7 @@ pub fn of_undone(undone: Undone) -> Text {
   }
 
   text.add("Restored {undone.restored_count.with_noun("name", "names")}.\n")
-  text.add(of_inner_records(undone.waits_for, :first))
+  text.add(of_inner_records(undone.stopped_at, :first))
   if undone.refusals.is_empty() { text } else { text + "The rest are still in the undo record.\n" }
 }
 
