@@ -4,6 +4,7 @@
 // So case matters on any disk, and a path can't lead out of the book.
 import io
 import system
+import ./book_paths { join }
 import ./record
 import ./spelling { compose }
 
@@ -39,7 +40,7 @@ pub fn find(book: io.Folder, given_paths: [Text]) -> Set<Text> {
       }
 
       name = match_name(typed, spellings) catch problem { fail BadPath { given, problem } }
-      path = record.join(path, name)
+      path = join(path, name)
       kept.add(path)
     }
   }

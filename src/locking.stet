@@ -5,6 +5,7 @@
 // found no record in any. Locks are always taken from the top down, so no two commands deadlock.
 import io
 import system
+import ./book_paths { way_to }
 import ./record
 
 // The folders inside the book that are locked, from the top down. Only those on the way to one
@@ -48,16 +49,4 @@ fn lock_unless_recorded(book: io.Folder, path: Str) -> Held? {
   folder = book.subfolder(path)
   lock = folder.lock()
   if record.is_in(folder) { none } else { Held { path, lock } }
-}
-
-// Returns the folders inside the book on the way to `folder`, from the top down to that one.
-pub fn way_to(folder: Str) -> List<Text> {
-  if folder.is_empty() { return [] }
-  var paths = List<Text>(), path = ""
-  for name in folder.split('/') {
-    path = record.join(path, name)
-    paths.push(path)
-  }
-
-  paths
 }

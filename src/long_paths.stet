@@ -1,5 +1,6 @@
 // Finds the paths that will be too long for Windows once the plan has been carried out.
 import system
+import ./book_paths { join }
 import ./length { Maximum }
 import ./record { Rename }
 
@@ -20,7 +21,7 @@ fn after_renames(paths: [Text], renames: [Rename]) -> List<Text> {
   for path in paths {
     planned[path] = if path.cut_last('/') is (folder, some(name)) {
       above = planned.get(folder) else panic("a folder comes before what's inside it")
-      record.join(above, new_names.get(path) else name)
+      join(above, new_names.get(path) else name)
     } else {
       new_names.get(path) else path
     }

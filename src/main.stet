@@ -2,6 +2,7 @@ import cli
 import error
 import io
 import system
+import ./book_paths
 import ./length { Limit }
 import ./locking
 import ./record
@@ -36,7 +37,7 @@ claim before record.save(_, _) { has_found_no_inner_record() }
 // One may appear after that search, so each rename also needs the locks on the way to its folder.
 claim before io.Folder.rename_new(_, from, _) {
   last locking.Locks.move_to(_, _, folder) returned :granted
-    and any name: record.Name { from == record.join(folder, name) }
+    and any name: record.Name { from == book_paths.join(folder, name) }
 }
 
 spec fn has_found_no_inner_record() -> Bool {

@@ -1,6 +1,7 @@
 // The undo record, which is a hidden file in the book's folder.
 import io
 import json { Json }
+import ./book_paths { join }
 
 pub const file_name = ".vnclash-undo"
 const draft_name = ".vnclash-undo.new"
@@ -29,10 +30,6 @@ pub data Damaged { path: Text, cause: json.Error }
 
 pub Damaged is Shown {
   fn text(self) -> LogLine { "the undo record {@path} can't be understood: {@cause}" }
-}
-
-pub fn join(folder: Str, name: Str) -> Text {
-  if folder.is_empty() { name } else { "{folder}/{name}" }
 }
 
 pub fn Rename.old_path(self) -> Text { join(@folder, @old_name) }

@@ -1,7 +1,8 @@
 // Makes and undoes the renames on the disk. The caller holds the lock on the book's folder.
 import io
 import system
-import ./locking { Locks, way_to }
+import ./book_paths { way_to }
+import ./locking { Locks }
 import ./record { Record, Rename, Run }
 
 pub data Refusal { rename: Rename, reason: system.FsError }

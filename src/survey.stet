@@ -5,6 +5,7 @@
 import file_details
 import io
 import system
+import ./book_paths { join }
 import ./keeping
 import ./long_paths
 import ./plan { Entry, Finding, Verdict }
@@ -208,7 +209,7 @@ spec fn Survey.tells_what_was_listed(self, rules: Rules) -> Bool {
 
 spec fn has_unreadable_names(unreadable: [Unreadable], folder: Str, listing: [Listed]) -> Bool {
   every listed in listing {
-    path = record.join(folder, listed.name)
+    path = join(folder, listed.name)
     if is_checked(listed) {
       if not is_utf8(system.raw_name_bytes(listed.name)) {
         unreadable.has(:name(path))
@@ -234,7 +235,7 @@ fn Survey.note_names(edit self, book: io.Folder, folder: Str, listing: [Listed])
 
   for listed in listing {
     if not is_checked(listed) { continue }
-    path = record.join(folder, listed.name)
+    path = join(folder, listed.name)
     @name_count += 1
     if listed.stat?.kind == :link { @links.push(Link { path, target: link_target(book, path) }) }
     if system.raw_name_bytes(listed.name).utf8() is none {
@@ -247,13 +248,11 @@ fn Survey.note_names(edit self, book: io.Folder, folder: Str, listing: [Listed])
 
 fn subfolders(folder: Str, listing: [Listed]) -> List<Text> {
   claim every listed in listing {
-    if is_checked(listed) and listed.stat?.kind == :folder {
-      result.has(record.join(folder, listed.name))
-    }
+    if is_checked(listed) and listed.stat?.kind == :folder { result.has(join(folder, listed.name)) }
   }
 
   listing.filter_map(listed => if is_checked(listed) and listed.stat?.kind == :folder {
-    record.join(folder, listed.name)
+    join(folder, listed.name)
   } else {
     none
   })
@@ -262,7 +261,7 @@ fn subfolders(folder: Str, listing: [Listed]) -> List<Text> {
 fn paths_to_measure(folder: Str, listing: [Listed]) -> List<Text> {
   listing
     .filter(listed => is_checked(listed) and listed.stat is not none)
-    .map(listed => record.join(folder, listed.name))
+    .map(listed => join(folder, listed.name))
 }
 
 fn findings_in(
@@ -299,7 +298,7 @@ spec fn has_path(paths: Set<Text>, folder: [u8], name: [u8]) -> Bool {
 fn is_kept(folder: Str, name: Str, kept_paths: Set<Text>) -> Bool {
   claim result == has_path(kept_paths, folder, system.escaped_name(name))
 
-  kept_paths.has(record.join(folder, system.decode_file_name(name)))
+  kept_paths.has(join(folder, system.decode_file_name(name)))
 }
 
 fn entries_in(folder: Str, listing: [Listed], kept_paths: Set<Text>) -> List<Entry> {
