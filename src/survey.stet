@@ -159,16 +159,31 @@ pub fn of(book: io.Folder, rules: Rules) -> Survey {
   survey
 }
 
+// Returns the editor's names in a folder. The program's own are left out here, once and for all.
 fn list(book: io.Folder, folder: Str) -> List<Listed> {
   claim if succeeds {
-    any look_up_names returned listing { listing == result }
+    any look_up_names returned all { result == all.filter(listed => is_checked(listed)) }
   }
 
   claim if succeeds {
     folder.is_empty() or io.Folder.subfolder(path: folder) returned _
   }
 
-  if folder.is_empty() { look_up_names(book) } else { look_up_names(book.subfolder(folder)) }
+  var listing = if folder.is_empty() {
+    look_up_names(book)
+  } else {
+    look_up_names(book.subfolder(folder))
+  }
+
+  listing.retain(listed => is_checked(listed))
+  listing
+}
+
+fn is_checked(listed: Listed) -> Bool {
+  // The claims about the walk rest on this, so it mustn't leave out any of the editor's names.
+  claim result or listed.name is ".vnclash-undo" | ".vnclash-undo.new"
+
+  not record.own_names.has(listed.name)
 }
 
 // io.Folder.list would leave out a lost name without a word.
@@ -210,21 +225,12 @@ spec fn Survey.tells_what_was_listed(self, rules: Rules) -> Bool {
 spec fn has_unreadable_names(unreadable: [Unreadable], folder: Str, listing: [Listed]) -> Bool {
   every listed in listing {
     path = join(folder, listed.name)
-    if is_checked(listed) {
-      if not is_utf8(system.raw_name_bytes(listed.name)) {
-        unreadable.has(:name(path))
-      } else {
-        listed.stat is not none or unreadable.has(:lost(path))
-      }
+    if not is_utf8(system.raw_name_bytes(listed.name)) {
+      unreadable.has(:name(path))
+    } else {
+      listed.stat is not none or unreadable.has(:lost(path))
     }
   }
-}
-
-fn is_checked(listed: Listed) -> Bool {
-  // The claims about the walk rest on this, so it mustn't leave out any of the editor's names.
-  claim result or listed.name is ".vnclash-undo" | ".vnclash-undo.new"
-
-  not record.own_names.has(listed.name)
 }
 
 // Counts a folder's names, and notes its links and the names that can't be read.
@@ -234,7 +240,6 @@ fn Survey.note_names(edit self, book: io.Folder, folder: Str, listing: [Listed])
   claim has_unreadable_names(@unreadable, folder, listing)
 
   for listed in listing {
-    if not is_checked(listed) { continue }
     path = join(folder, listed.name)
     @name_count += 1
     if listed.stat?.kind == :link { @links.push(Link { path, target: link_target(book, path) }) }
@@ -248,10 +253,10 @@ fn Survey.note_names(edit self, book: io.Folder, folder: Str, listing: [Listed])
 
 fn subfolders(folder: Str, listing: [Listed]) -> List<Text> {
   claim every listed in listing {
-    if is_checked(listed) and listed.stat?.kind == :folder { result.has(join(folder, listed.name)) }
+    if listed.stat?.kind == :folder { result.has(join(folder, listed.name)) }
   }
 
-  listing.filter_map(listed => if is_checked(listed) and listed.stat?.kind == :folder {
+  listing.filter_map(listed => if listed.stat?.kind == :folder {
     join(folder, listed.name)
   } else {
     none
@@ -259,9 +264,7 @@ fn subfolders(folder: Str, listing: [Listed]) -> List<Text> {
 }
 
 fn paths_to_measure(folder: Str, listing: [Listed]) -> List<Text> {
-  listing
-    .filter(listed => is_checked(listed) and listed.stat is not none)
-    .map(listed => join(folder, listed.name))
+  listing.filter(listed => listed.stat is not none).map(listed => join(folder, listed.name))
 }
 
 fn findings_in(
@@ -305,15 +308,13 @@ fn entries_in(folder: Str, listing: [Listed], kept_paths: Set<Text>) -> List<Ent
   // The plan is given exactly the names that are UTF-8, byte for byte.
   claim every listed in listing {
     name = system.raw_name_bytes(listed.name)
-    if is_checked(listed) and is_utf8(name) {
+    if is_utf8(name) {
       any entry in result { entry.name.bytes == name }
     }
   }
 
   claim every entry in result {
-    any listed in listing {
-      is_checked(listed) and entry.name.bytes == system.raw_name_bytes(listed.name)
-    }
+    any listed in listing { entry.name.bytes == system.raw_name_bytes(listed.name) }
   }
 
   claim every entry in result {
@@ -321,7 +322,6 @@ fn entries_in(folder: Str, listing: [Listed], kept_paths: Set<Text>) -> List<Ent
   }
 
   listing.filter_map(listed => {
-    if not is_checked(listed) { return none }
     name = try system.raw_name_bytes(listed.name).into_text()
     Entry { name, kind: kind_of(listed.stat), is_kept: is_kept(folder, name, kept_paths) }
   })
