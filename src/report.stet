@@ -5,7 +5,7 @@ import ./record { Rename }
 import ./renaming { Applied, Undone }
 import ./rules { Rules }
 import ./spelling
-import ./survey { FolderFindings, Link, Survey }
+import ./survey { FolderFindings, Link, Survey, Unreadable }
 import ./windows { Flaw }
 
 pub fn of(found: Survey, rules: Rules) -> Text {
@@ -17,7 +17,12 @@ pub fn of(found: Survey, rules: Rules) -> Text {
 
   claim every rename in found.renames() { shows(result, rename, rules) }
 
-  describe_folders(found.folders, rules) + describe_rest(found)
+  renames = found.renames()
+  var text = describe_folders(found.folders, rules)
+  text.add(describe_links(found.links, renames))
+  for unreadable in found.unreadable { text.add(describe_unreadable(unreadable)) }
+  for path in found.long_paths { text.add(describe_long_path(path)) }
+  text + sum_up(found, renames.size)
 }
 
 // The text has a finding for the rename's folder, with a line that gives both of its names.
@@ -70,29 +75,6 @@ spec fn has_rename_lines(finding: Finding, rules: Rules) -> Bool {
   }
 }
 
-// Lists the links, what couldn't be read and the long paths, and sums up.
-fn describe_rest(found: Survey) -> Text {
-  var text = ""
-  renames = found.renames()
-  changing = Set.of(renames.map(rename => Text(rename.old_name)))
-  for link in found.links { text.add(describe_link(link, changing)) }
-  for unreadable in found.unreadable {
-    text.add(match unreadable {
-      :name(path) => "Unreadable name, which isn't UTF-8: {quote_path(path)}\n"
-      :lost(path) => "Unreadable name, which the disk lists but can't find: {quote_path(path)}\n"
-      :folder(path, reason) => "Unreadable folder, not checked: {quote_path(path)}: {reason}\n"
-    })
-  }
-
-  for path in found.long_paths { text.add(describe_long_path(path)) }
-  text.add("Found {found.name_count.with_noun("name", "names")}: ")
-  if found.is_clean() { return text + "nothing to rename.\n" }
-  text.add("{renames.size.with_noun("rename", "renames")} proposed")
-  by_hand = found.stuck_count() + found.unreadable.size + found.long_paths.size
-  if by_hand > 0 { text.add(", {by_hand.with_commas()} to mend by hand") }
-  text + ".\n"
-}
-
 fn describe_finding(folder: Str, finding: Finding, rules: Rules) -> Text {
   // It's a heading that names the folder, and then a line for each verdict.
   claim result.bytes.ends_with(
@@ -143,8 +125,9 @@ fn describe_verdict(verdict: Verdict, rules: Rules) -> Text {
   }
 }
 
-fn describe_long_path(path: Str) -> Text {
-  "Path too long: {quote(path)} ({path.utf16_size()} characters)\n"
+fn describe_links(links: [Link], renames: [Rename]) -> Text {
+  changing = Set.of(renames.map(rename => Text(rename.old_name)))
+  links.map(link => describe_link(link, changing)).join("")
 }
 
 // `changing` has the names that the plan renames, in any folder.
@@ -153,6 +136,27 @@ fn describe_link(link: Link, changing: Set<Text>) -> Text {
   target = link.target else return "{start}, whose target can't be read\n"
   may_break = target.split('/').any(name => changing.has(name))
   "{start} -> {quote_path(target)}{if may_break { " (a rename may break it)" } else { "" }}\n"
+}
+
+fn describe_unreadable(unreadable: Unreadable) -> Text {
+  match unreadable {
+    :name(path) => "Unreadable name, which isn't UTF-8: {quote_path(path)}\n"
+    :lost(path) => "Unreadable name, which the disk lists but can't find: {quote_path(path)}\n"
+    :folder(path, reason) => "Unreadable folder, not checked: {quote_path(path)}: {reason}\n"
+  }
+}
+
+fn describe_long_path(path: Str) -> Text {
+  "Path too long: {quote(path)} ({path.utf16_size()} characters)\n"
+}
+
+fn sum_up(found: Survey, rename_count: Int) -> Text {
+  var text = "Found {found.name_count.with_noun("name", "names")}: "
+  if found.is_clean() { return text + "nothing to rename.\n" }
+  text.add("{rename_count.with_noun("rename", "renames")} proposed")
+  by_hand = found.stuck_count() + found.unreadable.size + found.long_paths.size
+  if by_hand > 0 { text.add(", {by_hand.with_commas()} to mend by hand") }
+  text + ".\n"
 }
 
 pub fn of_applied(rename_count: Int, applied: Applied) -> Text {
