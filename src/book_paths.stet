@@ -1,15 +1,25 @@
-// Paths inside the book. They're relative to its folder, whose own path is "".
+// Names and paths inside the book. A path is relative to the book's folder, whose own path is "".
+import system
 
-pub fn join(folder: Str, name: Str) -> Text {
-  if folder.is_empty() { name } else { "{folder}/{name}" }
+// A name or a path as io.Folder spells it, with an escape for each byte that isn't UTF-8. The names
+// in a plan have no escapes, and are plain Text, so neither can be taken for the other.
+pub type Escaped = distinct Text
+
+pub fn escape(raw: [u8]) -> Escaped { Escaped(system.decode_file_name(raw)) }
+
+// Returns the bytes that are stored on the disk.
+pub fn Escaped.raw(self) -> List<u8> { system.raw_name_bytes(Str(self)) }
+
+pub fn join(folder: Escaped, name: Escaped) -> Escaped {
+  if folder == "" { name } else { Escaped("{folder}/{name}") }
 }
 
 // Returns the folders inside the book on the way to `folder`, from the top down to that one.
-pub fn way_to(folder: Str) -> List<Text> {
-  if folder.is_empty() { return [] }
-  var paths = List<Text>(), path = ""
-  for name in folder.split('/') {
-    path = join(path, name)
+pub fn way_to(folder: Escaped) -> List<Escaped> {
+  if folder == "" { return [] }
+  var paths = List<Escaped>(), path: Escaped = ""
+  for name in Str(folder).split('/') {
+    path = join(path, Escaped(name))
     paths.push(path)
   }
 

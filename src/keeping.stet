@@ -4,11 +4,11 @@
 // So case matters on any disk, and a path can't lead out of the book.
 import io
 import system
-import ./book_paths { join }
+import ./book_paths { Escaped, join }
 import ./record
 import ./spelling { compose }
 
-pub data BadPath { given: Text, problem: Problem }
+pub data BadPath { given: Escaped, problem: Problem }
 pub type Problem = no_match(name: Text) | several(name: Text) | own_name | unreadable(io.Error)
 
 pub BadPath is Shown {
@@ -21,26 +21,26 @@ pub BadPath is Shown {
     }
 
     // Quoting the path would cut a long one short.
-    "can't keep {system.unquoted_line(@given)}: {why}"
+    "can't keep {system.unquoted_line(Str(@given))}: {why}"
   }
 }
 
-// The names in a folder, grouped by how they're spelled once composed.
+// The names in a folder, grouped by how they're spelled once composed. They keep their escapes,
+// since a name on the command line has the same ones.
 type Spellings = Map<Text, List<Text>>
 
-// Returns the path that each given one means, and those of the folders on the way to it. They're
-// relative to the book's folder, and spelled as io.Folder spells them.
-pub fn find(book: io.Folder, given_paths: [Text]) -> Set<Text> {
-  var kept = Set<Text>(), folders = Map<Text, Spellings>()
+// Returns the path that each given one means, and those of the folders on the way to it.
+pub fn find(book: io.Folder, given_paths: [Escaped]) -> Set<Escaped> {
+  var kept = Set<Escaped>(), folders = Map<Escaped, Spellings>()
   for given in given_paths {
-    var path = ""
-    for typed in given.trim_prefix("./").trim_suffix("/").split('/') {
+    var path: Escaped = ""
+    for typed in Str(given).trim_prefix("./").trim_suffix("/").split('/') {
       edit spellings = folders.get_or_insert_by(path, () => spellings_in(book, path)) catch cause {
         fail BadPath { given, problem: :unreadable(cause) }
       }
 
       name = match_name(typed, spellings) catch problem { fail BadPath { given, problem } }
-      path = join(path, name)
+      path = join(path, Escaped(name))
       kept.add(path)
     }
   }
@@ -48,8 +48,8 @@ pub fn find(book: io.Folder, given_paths: [Text]) -> Set<Text> {
   kept
 }
 
-fn spellings_in(book: io.Folder, folder: Str) -> Spellings {
-  book.list_names(folder).group_by(name => compose(name))
+fn spellings_in(book: io.Folder, folder: Escaped) -> Spellings {
+  book.list_names(Str(folder)).group_by(name => compose(name))
 }
 
 fn match_name(typed: Str, spellings: Spellings) -> Text {

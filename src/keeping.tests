@@ -4,11 +4,15 @@ import ./fake_book { book_with }
 
 with Fs, Disk, FileInfo, FileControl = FakeDisk.new()
 
+fn kept_by(book: io.Folder, given: [Text]) -> List<Text> {
+  find(book, given.map(path => Escaped(path))).map(path => Text(path))
+}
+
 test "a path keeps the folders on its way, and nothing inside it" {
   book = book_with(["a/b/c", "a/b/d", "a/e", "f"])
-  expect find(book, [each("a/b", "./a/b", "a/b/", "./a/b/")]).keys() == ["a", "a/b"]
-  expect find(book, ["a/b/c", "f/", "a/b/c"]).keys() == ["a", "a/b", "a/b/c", "f"]
-  expect find(book, []).is_empty()
+  expect kept_by(book, [each("a/b", "./a/b", "a/b/", "./a/b/")]) == ["a", "a/b"]
+  expect kept_by(book, ["a/b/c", "f/", "a/b/c"]) == ["a", "a/b", "a/b/c", "f"]
+  expect kept_by(book, []).is_empty()
 }
 
 // These are all the ways to store one letter.
@@ -25,21 +29,21 @@ test "a name means the one that's stored so, or else the only other spelling of 
   book = book_with(stored + ["Ệ", "ề", "ê", "e"])
   for typed in spellings_of_e {
     if stored.has(typed) {
-      expect find(book, [typed]).keys() == [typed]
+      expect kept_by(book, [typed]) == [typed]
     } else if stored.size == 1 {
-      expect find(book, [typed]).keys() == stored
+      expect kept_by(book, [typed]) == stored
     } else if stored.is_empty() {
-      expect find(book, [typed]) fails BadPath { problem: :no_match(_), .. }
+      expect kept_by(book, [typed]) fails BadPath { problem: :no_match(_), .. }
     } else {
-      expect find(book, [typed]) fails BadPath { problem: :several(_), .. }
+      expect kept_by(book, [typed]) fails BadPath { problem: :several(_), .. }
     }
   }
 }
 
 test "a folder is chosen by its own name, whatever is inside it" {
   book = book_with(["ệ/a", "ê\u{323}/b"])
-  expect find(book, ["ệ/b"]) fails BadPath { problem: :no_match("b"), .. }
-  expect find(book, ["ẹ\u{302}/b"]) fails BadPath { problem: :several(_), .. }
+  expect kept_by(book, ["ệ/b"]) fails BadPath { problem: :no_match("b"), .. }
+  expect kept_by(book, ["ẹ\u{302}/b"]) fails BadPath { problem: :several(_), .. }
 }
 
 test "nothing else about a path is ignored" {
@@ -60,7 +64,7 @@ test "nothing else about a path is ignored" {
     "../book/a",
     "book/a",
   )
-  expect find(book, ["a", given]) fails BadPath { problem: :no_match(_), .. }
+  expect kept_by(book, ["a", given]) fails BadPath { problem: :no_match(_), .. }
 }
 
 test "a path may end at a file, a link or a closed folder, but not go through one" {
@@ -68,11 +72,11 @@ test "a path may end at a file, a link or a closed folder, but not go through on
   file_details.make_symlink("open", "book/link")
   file_details.chmod("book/closed", 0)
   name = each("file", "link", "closed")
-  expect find(book, ["{name}/"]).keys() == [name]
-  expect find(book, ["{name}/x"]) fails BadPath { problem: :unreadable(_), .. }
+  expect kept_by(book, ["{name}/"]) == [name]
+  expect kept_by(book, ["{name}/x"]) fails BadPath { problem: :unreadable(_), .. }
 }
 
 test "the undo record and its draft can't be kept" {
   path = each(".vnclash-undo", ".vnclash-undo.new", "a/.vnclash-undo/b")
-  expect find(book_with([path]), [path]) fails BadPath { problem: :own_name, .. }
+  expect kept_by(book_with([path]), [path]) fails BadPath { problem: :own_name, .. }
 }

@@ -5,23 +5,23 @@
 // found no record in any. Locks are always taken from the top down, so no two commands deadlock.
 import io
 import system
-import ./book_paths { way_to }
+import ./book_paths { Escaped, way_to }
 import ./record
 
 // The folders inside the book that are locked, from the top down. Only those on the way to one
 // folder are, since a book may have more folders than a program may keep open.
 pub type Locks { held: List<Held> }
-type Held { path: Text, lock: io.Lock }
+type Held { path: Escaped, lock: io.Lock }
 
 pub type Access =
   | granted
-  | has_record(folder: Text)  // That folder on the way was fixed by itself.
-  | refused(system.FsError)   // A folder on the way couldn't be opened or locked.
+  | has_record(folder: Escaped)  // That folder on the way was fixed by itself.
+  | refused(system.FsError)      // A folder on the way couldn't be opened or locked.
 
 pub fn Locks.new() -> Locks { Locks { held: [] } }
 
 // Lets go of the folders that aren't on the way to `folder`, and waits for those that are.
-pub fn Locks.move_to(edit self, book: io.Folder, folder: Str) -> Access {
+pub fn Locks.move_to(edit self, book: io.Folder, folder: Escaped) -> Access {
   if @held.last()?.path == folder { return :granted }
   way = way_to(folder)
   while @held.last() is some(deepest) and not way.has(deepest.path) { @release_deepest(book) }
@@ -42,11 +42,11 @@ pub fn Locks.release(edit self, book: io.Folder) {
 
 // The sync has to come first, since whoever locks the folder next may change the paths in it.
 fn Locks.release_deepest(edit self, book: io.Folder) {
-  if @held.pop() is some(deepest) { book.sync(deepest.path) }
+  if @held.pop() is some(deepest) { book.sync(Str(deepest.path)) }
 }
 
-fn lock_unless_recorded(book: io.Folder, path: Str) -> Held? {
-  folder = book.subfolder(path)
+fn lock_unless_recorded(book: io.Folder, path: Escaped) -> Held? {
+  folder = book.subfolder(Str(path))
   lock = folder.lock()
   if record.is_in(folder) { none } else { Held { path, lock } }
 }

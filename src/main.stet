@@ -2,7 +2,7 @@ import cli
 import error
 import io
 import system
-import ./book_paths
+import ./book_paths { Escaped, join }
 import ./length { Limit }
 import ./locking
 import ./record
@@ -37,7 +37,7 @@ claim before record.save(_, _) { has_found_no_inner_record() }
 // One may appear after that search, so each rename also needs the locks on the way to its folder.
 claim before io.Folder.rename_new(_, from, _) {
   last locking.Locks.move_to(_, _, folder) returned :granted
-    and any name: record.Name { from == book_paths.join(folder, name) }
+    and any name: record.Name { from == Str(join(folder, name)) }
 }
 
 spec fn has_found_no_inner_record() -> Bool {
@@ -94,7 +94,7 @@ fn RuleOptions.rules(self) -> Rules {
     limit: Limit { maximum: @limit, unit: @unit },
     is_for_windows: @windows,
     path_limit: @path_limit else default_path_limit,
-    keep: @keep.map(path => path.text()),
+    keep: @keep.map(path => Escaped(path.text())),
   }
 }
 
@@ -195,7 +195,7 @@ fn fix(folder: Path, rules: Rules, is_preapproved: Bool) -> Outcome {
 }
 
 // `inner_records` has the folders whose own records are in the way, if that's the reason.
-fn rename_nothing(inner_records: [Text] = []) -> Outcome {
+fn rename_nothing(inner_records: [Escaped] = []) -> Outcome {
   io.write_stdout(report.of_inner_records(inner_records, :first) + "Nothing was renamed.\n")
   :problems_left
 }

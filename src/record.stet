@@ -1,17 +1,16 @@
 // The undo record, which is a hidden file in the book's folder.
 import io
 import json { Json }
-import ./book_paths { join }
+import ./book_paths { Escaped, join }
 
 pub const file_name = ".vnclash-undo"
 const draft_name = ".vnclash-undo.new"
 pub const own_names: List<Text> = [file_name, draft_name]
 
-// Names and paths are spelled as io.Folder spells them.
-pub type Name = Text where is_name(it), "must be one name"
+pub type Name = Escaped where is_name(Str(it)), "must be one name"
 
-pub type FolderPath = Text
-  where it.is_empty() or it.split('/').all(name => is_name(name)), "must be inside the folder"
+pub type FolderPath = Escaped
+  where it == "" or Str(it).split('/').all(name => is_name(name)), "must be inside the folder"
 
 fn is_name(text: Str) -> Bool { text is not "" | "." | ".." and not text.has('/') }
 
@@ -32,8 +31,8 @@ pub Damaged is Shown {
   fn text(self) -> LogLine { "the undo record {@path} can't be understood: {@cause}" }
 }
 
-pub fn Rename.old_path(self) -> Text { join(@folder, @old_name) }
-pub fn Rename.new_path(self) -> Text { join(@folder, @new_name) }
+pub fn Rename.old_path(self) -> Escaped { join(@folder, @old_name) }
+pub fn Rename.new_path(self) -> Escaped { join(@folder, @new_name) }
 
 pub fn load(book: io.Folder) -> Record {
   // It's what the file says. Only a missing file is taken for an empty record.
@@ -95,15 +94,15 @@ pub fn is_in(folder: io.Folder) -> Bool {
 
 // Returns the folders below the book's that were fixed by themselves, and so have their own record.
 // It passes over a folder that the editor may not open, such as lost+found.
-pub fn find_inner(book: io.Folder) -> List<Text> {
+pub fn find_inner(book: io.Folder) -> List<Escaped> {
   entries = book.walk(enter: _ => true, on_failure: (_, e) => {
     if e.reason is not :denied | :missing { fail e }
   })
 
-  var folders = Set<Text>()
+  var folders = Set<Escaped>()
   for entry in entries {
     (folder, some(name)) = entry.name.cut_last('/') else continue
-    if counts_as_record(name, entry.stat) { folders.add(folder) }
+    if counts_as_record(name, entry.stat) { folders.add(Escaped(folder)) }
   }
 
   folders.keys()

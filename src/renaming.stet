@@ -1,7 +1,7 @@
 // Makes and undoes the renames on the disk. The caller holds the lock on the book's folder.
 import io
 import system
-import ./book_paths { way_to }
+import ./book_paths { Escaped, way_to }
 import ./locking { Locks }
 import ./record { Record, Rename, Run }
 
@@ -10,7 +10,7 @@ pub data Refusal { rename: Rename, reason: system.FsError }
 pub data Applied {
   renamed_count: Int = 0,
   refusals: List<Refusal> = [],
-  stopped_at: List<Text> = [],  // This has the folder, if one turned out to have its own record.
+  stopped_at: List<Escaped> = [],  // This has the folder, if one turned out to have its own record.
 }
 
 // Records the renames and then makes them.
@@ -61,7 +61,7 @@ pub fn apply(book: io.Folder, renames: [Rename]) -> Applied {
       }
     }
 
-    book.rename_new(rename.old_path(), rename.new_path(), durable: false) catch e {
+    book.rename_new(Str(rename.old_path()), Str(rename.new_path()), durable: false) catch e {
       applied.refusals.push(Refusal { rename, reason: e.reason })
 
       // After `other`, the rename may have been made, so it stays in the record.
@@ -98,11 +98,11 @@ spec fn has_move(renames: [Rename], from: Str, to: Str) -> Bool {
 
 spec fn moves(rename: Rename, from: Str, to: Str) -> Bool {
   opaque
-  from == rename.old_path() and to == rename.new_path()
+  from == Str(rename.old_path()) and to == Str(rename.new_path())
 }
 
 spec fn was_tried(rename: Rename) -> Bool {
-  io.Folder.rename_new(from: rename.old_path(), to: rename.new_path()) called
+  io.Folder.rename_new(from: Str(rename.old_path()), to: Str(rename.new_path())) called
 }
 
 spec fn was_shut_out(rename: Rename) -> Bool {
@@ -114,8 +114,8 @@ spec fn was_shut_out(rename: Rename) -> Bool {
 pub data Undone {
   restored_count: Int = 0,
   skipped: List<Rename> = [],
-  refusals: List<Refusal> = [],  // These stay in the record, for another try.
-  stopped_at: List<Text> = [],   // These folders have their own records, which are undone first.
+  refusals: List<Refusal> = [],    // These stay in the record, for another try.
+  stopped_at: List<Escaped> = [],  // These folders have their own records, which are undone first.
 }
 
 pub fn Undone.is_held_up(self) -> Bool { not @refusals.is_empty() or not @stopped_at.is_empty() }
@@ -140,7 +140,9 @@ pub fn undo(book: io.Folder, skips_missing: Bool) -> Undone {
   // It only reverses what's in the record.
   claim before io.Folder.rename_new(_, from, to) {
     last record.load returned loaded and any run in loaded.runs {
-      any rename in run.renames { from == rename.new_path() and to == rename.old_path() }
+      any rename in run.renames {
+        from == Str(rename.new_path()) and to == Str(rename.old_path())
+      }
     }
   }
 
@@ -189,9 +191,9 @@ spec fn was_missing(rename: Rename) -> Bool {
 }
 
 spec fn is_back(rename: Rename) -> Bool {
-  io.Folder.rename_new(from: rename.new_path(), to: rename.old_path()) returned _
-    or (io.Folder.exists(path: rename.old_path()) returned true
-      and io.Folder.exists(path: rename.new_path()) returned false)
+  io.Folder.rename_new(from: Str(rename.new_path()), to: Str(rename.old_path())) returned _
+    or (io.Folder.exists(path: Str(rename.old_path())) returned true
+      and io.Folder.exists(path: Str(rename.new_path())) returned false)
 }
 
 // Returns the renames that are still to be undone. The others are durably undone, or skipped.
@@ -202,7 +204,7 @@ fn undo_run(book: io.Folder, run: Run, skips_missing: Bool, edit undone: Undone)
 
   claim if succeeds and not result.is_empty() { undone.is_held_up() }
 
-  var left = List<Rename>(), refused_paths = Set<Text>(), locks = Locks.new()
+  var left = List<Rename>(), refused_paths = Set<Escaped>(), locks = Locks.new()
   for index, rename in run.renames {
     invariant if undone.refusals.is_empty() { left.is_empty() and refused_paths.is_empty() }
     invariant every earlier in run.renames[..index] {
@@ -246,15 +248,18 @@ fn undo_run(book: io.Folder, run: Run, skips_missing: Bool, edit undone: Undone)
 type Attempt = restored | back_already | refused(system.FsError)
 
 fn restore(book: io.Folder, rename: Rename) -> Attempt {
-  if not book.exists(rename.new_path()) and book.exists(rename.old_path()) { return :back_already }
-  book.rename_new(rename.new_path(), rename.old_path(), durable: false)
+  if not book.exists(Str(rename.new_path())) and book.exists(Str(rename.old_path())) {
+    return :back_already
+  }
+
+  book.rename_new(Str(rename.new_path()), Str(rename.old_path()), durable: false)
   :restored
 }
 
 // Makes the names durable in each rename's folder, and in the folders above it.
 fn sync_folders(book: io.Folder, renames: [Rename]) {
   book.sync()
-  var folders = Set<Text>()
+  var folders = Set<Escaped>()
   for rename in renames { folders.extend(way_to(rename.folder)) }
-  for folder in folders { book.sync(folder) }
+  for folder in folders { book.sync(Str(folder)) }
 }

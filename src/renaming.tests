@@ -3,7 +3,9 @@ import ./fake_book { editable_book_with }
 
 with Fs, Disk, FileInfo, FileControl = FakeDisk.new()
 
-fn numbered(name: Str) -> Rename { Rename { folder: "", old_name: name, new_name: "{name}_2" } }
+fn numbered(name: Str) -> Rename {
+  Rename { folder: "", old_name: Escaped(name), new_name: Escaped("{name}_2") }
+}
 
 // Returns the old names of each run in the record.
 fn recorded(book: io.Folder) -> List<Text> {

@@ -1,5 +1,5 @@
 // Words a survey for the editor.
-import system
+import ./book_paths { Escaped }
 import ./plan { Finding, Verdict }
 import ./record { Rename }
 import ./renaming { Applied, Undone }
@@ -32,8 +32,8 @@ pub spec fn shows(text: [u8], rename: Rename, rules: Rules) -> Bool {
       and any verdict in finding.verdicts {
         is_rename_line(
           describe_verdict(verdict, rules),
-          system.raw_name_bytes(rename.old_name),
-          system.raw_name_bytes(rename.new_name),
+          rename.old_name.raw(),
+          rename.new_name.raw(),
         )
       }
   }
@@ -63,7 +63,7 @@ fn describe_folders(folders: [FolderFindings], rules: Rules) -> Text {
   text
 }
 
-spec fn describes(text: Str, folder: Str, finding: Finding, rules: Rules) -> Bool {
+spec fn describes(text: Str, folder: Escaped, finding: Finding, rules: Rules) -> Bool {
   text.bytes.contains(describe_finding(folder, finding, rules)) and has_rename_lines(finding, rules)
 }
 
@@ -75,10 +75,10 @@ spec fn has_rename_lines(finding: Finding, rules: Rules) -> Bool {
   }
 }
 
-fn describe_finding(folder: Str, finding: Finding, rules: Rules) -> Text {
+fn describe_finding(folder: Escaped, finding: Finding, rules: Rules) -> Text {
   // It's a heading that names the folder, and then a line for each verdict.
   claim result.bytes.ends_with(
-    " in {quote_path(if folder.is_empty() { "." } else { folder })}:\n".bytes
+    " in {quote_escaped(if folder == "" { "." } else { folder })}:\n".bytes
       + finding.verdicts.flat_map(
         verdict => "  ".bytes + describe_verdict(verdict, rules).bytes + "\n".bytes
       )
@@ -87,7 +87,7 @@ fn describe_finding(folder: Str, finding: Finding, rules: Rules) -> Text {
   claim has_rename_lines(finding, rules)
 
   problem = name_problem(finding, rules)
-  var text = "{problem} in {quote_path(if folder.is_empty() { "." } else { folder })}:\n"
+  var text = "{problem} in {quote_escaped(if folder == "" { "." } else { folder })}:\n"
   for verdict in finding.verdicts { text.add("  {describe_verdict(verdict, rules)}\n") }
   text
 }
@@ -126,23 +126,23 @@ fn describe_verdict(verdict: Verdict, rules: Rules) -> Text {
 }
 
 fn describe_links(links: [Link], renames: [Rename]) -> Text {
-  changing = Set.of(renames.map(rename => Text(rename.old_name)))
+  changing = Set.of(renames.map(rename => Escaped(rename.old_name)))
   links.map(link => describe_link(link, changing)).join("")
 }
 
 // `changing` has the names that the plan renames, in any folder.
-fn describe_link(link: Link, changing: Set<Text>) -> Text {
-  start = "Link, not followed: {quote_path(link.path)}"
+fn describe_link(link: Link, changing: Set<Escaped>) -> Text {
+  start = "Link, not followed: {quote_escaped(link.path)}"
   target = link.target else return "{start}, whose target can't be read\n"
-  may_break = target.split('/').any(name => changing.has(name))
-  "{start} -> {quote_path(target)}{if may_break { " (a rename may break it)" } else { "" }}\n"
+  may_break = Str(target).split('/').any(name => changing.has(Escaped(name)))
+  "{start} -> {quote_escaped(target)}{if may_break { " (a rename may break it)" } else { "" }}\n"
 }
 
 fn describe_unreadable(unreadable: Unreadable) -> Text {
   match unreadable {
-    :name(path) => "Unreadable name, which isn't UTF-8: {quote_path(path)}\n"
-    :lost(path) => "Unreadable name, which the disk lists but can't find: {quote_path(path)}\n"
-    :folder(path, reason) => "Unreadable folder, not checked: {quote_path(path)}: {reason}\n"
+    :name(path) => "Unreadable name, which isn't UTF-8: {quote_escaped(path)}\n"
+    :lost(path) => "Unreadable name, which the disk lists but can't find: {quote_escaped(path)}\n"
+    :folder(path, reason) => "Unreadable folder, not checked: {quote_escaped(path)}: {reason}\n"
   }
 }
 
@@ -162,7 +162,7 @@ fn sum_up(found: Survey, rename_count: Int) -> Text {
 pub fn of_applied(rename_count: Int, applied: Applied) -> Text {
   var text = ""
   for refusal in applied.refusals {
-    (from, to) = (quote_path(refusal.rename.old_path()), quote_path(refusal.rename.new_name))
+    (from, to) = (quote_escaped(refusal.rename.old_path()), quote_escaped(refusal.rename.new_name))
     text.add("Couldn't rename {from} to {to}: {refusal.reason}\n")
   }
 
@@ -178,11 +178,11 @@ pub fn of_applied(rename_count: Int, applied: Applied) -> Text {
 pub fn of_undone(undone: Undone) -> Text {
   var text = ""
   for rename in undone.skipped {
-    text.add("Skipped {quote_path(rename.new_path())}, which is gone.\n")
+    text.add("Skipped {quote_escaped(rename.new_path())}, which is gone.\n")
   }
 
   for refusal in undone.refusals {
-    (from, to) = (quote_path(refusal.rename.new_path()), quote_path(refusal.rename.old_name))
+    (from, to) = (quote_escaped(refusal.rename.new_path()), quote_escaped(refusal.rename.old_name))
     why = match refusal.reason {
       :exists => "both names are in use, so move one of them away"
       :missing => "it's gone, so put it back or pass --skip-missing"
@@ -205,12 +205,12 @@ pub fn of_undone(undone: Undone) -> Text {
 // Whether a folder inside has to be dealt with before this one, or just as well as it.
 pub type When = first | too
 
-pub fn of_inner_records(folders: [Text], when: When) -> Text {
+pub fn of_inner_records(folders: [Escaped], when: When) -> Text {
   advice = "has its own undo record, so run `vnclash undo` or `vnclash forget` on it {when.name}."
-  folders.map(folder => "{quote_path(folder)} {advice}\n").join("")
+  folders.map(folder => "{quote_escaped(folder)} {advice}\n").join("")
 }
 
-fn quote_path(path: Str) -> Text { quote(system.raw_name_bytes(path)) }
+fn quote_escaped(path: Escaped) -> Text { quote(path.raw()) }
 
 // Writes \xNN for each byte that isn't UTF-8, or that could move the cursor or forge a line.
 fn quote(name: [u8]) -> Text {

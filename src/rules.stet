@@ -1,4 +1,5 @@
 // What the editor asks of a book's names.
+import ./book_paths { Escaped }
 import ./length { Limit }
 import ./spelling
 import ./windows
@@ -10,7 +11,7 @@ pub data Rules {
   limit: Limit = Limit {},
   is_for_windows: Bool = false,
   path_limit: length.Maximum = default_path_limit,  // This only applies for Windows.
-  keep: List<Text> = [],                            // These paths are as the editor typed them.
+  keep: List<Escaped> = [],                         // These paths are as the editor typed them.
 }
 
 // A name that's allowed may stay, unless it clashes.

@@ -1,35 +1,32 @@
 // Walks the book's folder, and plans the renames in each folder of it. It changes nothing.
-//
-// A path here is relative to the book's folder, which is "". It's spelled as io.Folder spells it,
-// with an escape for each byte that isn't UTF-8.
 import file_details
 import io
 import system
-import ./book_paths { join }
+import ./book_paths { Escaped, escape, join }
 import ./keeping
 import ./long_paths
 import ./plan { Entry, Finding, Verdict }
 import ./record { Rename }
 import ./rules { Rules }
 
-pub data FolderFindings { path: Text, findings: List<Finding> }
-pub data Link { path: Text, target: Text? }
+pub data FolderFindings { path: Escaped, findings: List<Finding> }
+pub data Link { path: Escaped, target: Escaped? }
 
 pub type Unreadable =
-  | name(path: Text)  // It isn't UTF-8.
-  | lost(path: Text)  // The disk lists it, and then says that it doesn't exist.
-  | folder(path: Text, reason: system.FsError)
+  | name(path: Escaped)  // It isn't UTF-8.
+  | lost(path: Escaped)  // The disk lists it, and then says that it doesn't exist.
+  | folder(path: Escaped, reason: system.FsError)
 
 // A name in a folder. It has no `stat` if it's lost.
-data Listed { name: Text, stat: io.Stat? }
+data Listed { name: Escaped, stat: io.Stat? }
 
 pub data Survey {
-  kept_paths: Set<Text> = Set(),
+  kept_paths: Set<Escaped> = Set(),
   name_count: Int = 0,
   folders: List<FolderFindings> = [],  // A folder comes before those inside it.
   links: List<Link> = [],
   unreadable: List<Unreadable> = [],
-  long_paths: List<Text> = [],  // These are as planned, and have no escapes.
+  long_paths: List<Text> = [],  // These are as they will be after the renames.
 }
 
 pub fn Survey.is_clean(self) -> Bool {
@@ -71,18 +68,18 @@ pub fn Survey.renames(self) -> List<Rename> {
   })
 }
 
-pub spec fn carries_out(rename: Rename, folder: Str, verdict: Verdict) -> Bool {
+pub spec fn carries_out(rename: Rename, folder: Escaped, verdict: Verdict) -> Bool {
   verdict.fate is :becomes(proposed)
     and rename.folder == folder
-    and rename.old_name.bytes == system.escaped_name(verdict.entry.name)
-    and rename.new_name.bytes == system.escaped_name(proposed)
+    and Str(rename.old_name).bytes == system.escaped_name(verdict.entry.name)
+    and Str(rename.new_name).bytes == system.escaped_name(proposed)
 }
 
-pub spec fn moves_any(rename: Rename, paths: Set<Text>) -> Bool {
-  has_path(paths, rename.folder, rename.old_name)
+pub spec fn moves_any(rename: Rename, paths: Set<Escaped>) -> Bool {
+  has_path(paths, rename.folder, Str(rename.old_name))
 }
 
-fn rename_for(folder: Str, verdict: Verdict) -> Rename? {
+fn rename_for(folder: Escaped, verdict: Verdict) -> Rename? {
   claim if result is some(rename) {
     carries_out(rename, folder, verdict)
   } else {
@@ -90,11 +87,7 @@ fn rename_for(folder: Str, verdict: Verdict) -> Rename? {
   }
 
   :becomes(proposed) = verdict.fate else return none
-  Rename {
-    folder,
-    old_name: system.decode_file_name(verdict.entry.name),
-    new_name: system.decode_file_name(proposed),
-  }
+  Rename { folder, old_name: escape(verdict.entry.name), new_name: escape(proposed) }
 }
 
 pub fn Survey.stuck_count(self) -> Int {
@@ -126,7 +119,7 @@ pub fn of(book: io.Folder, rules: Rules) -> Survey {
   claim if succeeds { result.spares_kept_paths() }
 
   var survey = Survey { kept_paths: keeping.find(book, rules.keep) }
-  var waiting: List<Text> = [""], paths = List<Text>()
+  var waiting: List<Escaped> = [""], paths = List<Escaped>()
   while waiting.pop() is some(folder) {
     invariant waiting.has("") or list(folder: "") called
     invariant every list(_, parent) returned listing {
@@ -137,7 +130,7 @@ pub fn of(book: io.Folder, rules: Rules) -> Survey {
     invariant survey.spares_kept_paths()
 
     listing = list(book, folder) catch e {
-      if folder.is_empty() { fail e }
+      if folder == "" { fail e }
       survey.unreadable.push(:folder(folder, e.reason))
       continue
     }
@@ -160,19 +153,19 @@ pub fn of(book: io.Folder, rules: Rules) -> Survey {
 }
 
 // Returns the editor's names in a folder. The program's own are left out here, once and for all.
-fn list(book: io.Folder, folder: Str) -> List<Listed> {
+fn list(book: io.Folder, folder: Escaped) -> List<Listed> {
   claim if succeeds {
     any look_up_names returned all { result == all.filter(listed => is_checked(listed)) }
   }
 
   claim if succeeds {
-    folder.is_empty() or io.Folder.subfolder(path: folder) returned _
+    folder == "" or io.Folder.subfolder(path: Str(folder)) returned _
   }
 
-  var listing = if folder.is_empty() {
+  var listing = if folder == "" {
     look_up_names(book)
   } else {
-    look_up_names(book.subfolder(folder))
+    look_up_names(book.subfolder(Str(folder)))
   }
 
   listing.retain(listed => is_checked(listed))
@@ -181,9 +174,9 @@ fn list(book: io.Folder, folder: Str) -> List<Listed> {
 
 fn is_checked(listed: Listed) -> Bool {
   // The claims about the walk rest on this, so it mustn't leave out any of the editor's names.
-  claim result or listed.name is ".vnclash-undo" | ".vnclash-undo.new"
+  claim result or Str(listed.name) is ".vnclash-undo" | ".vnclash-undo.new"
 
-  not record.own_names.has(listed.name)
+  not record.own_names.has(Str(listed.name))
 }
 
 // io.Folder.list would leave out a lost name without a word.
@@ -191,18 +184,21 @@ fn look_up_names(folder: io.Folder) -> List<Listed> {
   // It has every name that the disk lists, with what the disk says of that name.
   claim if succeeds {
     any io.Folder.list_names(_, path) returned names {
-      path.is_empty() and result.map(listed => listed.name) == names
+      path.is_empty() and result.map(listed => Text(listed.name)) == names
     }
   }
 
   claim if succeeds {
     every listed in result {
-      any io.Folder.stat(_, name) returned stat { name == listed.name and stat == listed.stat }
+      any io.Folder.stat(_, name) returned stat { name == Str(listed.name) and stat == listed.stat }
     }
   }
 
   var listing = List<Listed>()
-  for name in folder.list_names() { listing.push(Listed { name, stat: folder.stat(name) }) }
+  for name in folder.list_names() {
+    listing.push(Listed { name: Escaped(name), stat: folder.stat(name) })
+  }
+
   listing
 }
 
@@ -222,10 +218,10 @@ spec fn Survey.tells_what_was_listed(self, rules: Rules) -> Bool {
     and every list(_, path) failed e { @unreadable.has(:folder(path, e.reason)) }
 }
 
-spec fn has_unreadable_names(unreadable: [Unreadable], folder: Str, listing: [Listed]) -> Bool {
+spec fn has_unreadable_names(unreadable: [Unreadable], folder: Escaped, listing: [Listed]) -> Bool {
   every listed in listing {
     path = join(folder, listed.name)
-    if not is_utf8(system.raw_name_bytes(listed.name)) {
+    if not is_utf8(listed.name.raw()) {
       unreadable.has(:name(path))
     } else {
       listed.stat is not none or unreadable.has(:lost(path))
@@ -234,7 +230,7 @@ spec fn has_unreadable_names(unreadable: [Unreadable], folder: Str, listing: [Li
 }
 
 // Counts a folder's names, and notes its links and the names that can't be read.
-fn Survey.note_names(edit self, book: io.Folder, folder: Str, listing: [Listed]) {
+fn Survey.note_names(edit self, book: io.Folder, folder: Escaped, listing: [Listed]) {
   claim @folders == old @folders and (old @unreadable).is_prefix_of(@unreadable)
   claim identical(@kept_paths, old @kept_paths)
   claim has_unreadable_names(@unreadable, folder, listing)
@@ -243,7 +239,7 @@ fn Survey.note_names(edit self, book: io.Folder, folder: Str, listing: [Listed])
     path = join(folder, listed.name)
     @name_count += 1
     if listed.stat?.kind == :link { @links.push(Link { path, target: link_target(book, path) }) }
-    if system.raw_name_bytes(listed.name).utf8() is none {
+    if listed.name.raw().utf8() is none {
       @unreadable.push(:name(path))
     } else if listed.stat is none {
       @unreadable.push(:lost(path))
@@ -251,7 +247,7 @@ fn Survey.note_names(edit self, book: io.Folder, folder: Str, listing: [Listed])
   }
 }
 
-fn subfolders(folder: Str, listing: [Listed]) -> List<Text> {
+fn subfolders(folder: Escaped, listing: [Listed]) -> List<Escaped> {
   claim every listed in listing {
     if listed.stat?.kind == :folder { result.has(join(folder, listed.name)) }
   }
@@ -263,14 +259,14 @@ fn subfolders(folder: Str, listing: [Listed]) -> List<Text> {
   })
 }
 
-fn paths_to_measure(folder: Str, listing: [Listed]) -> List<Text> {
+fn paths_to_measure(folder: Escaped, listing: [Listed]) -> List<Escaped> {
   listing.filter(listed => listed.stat is not none).map(listed => join(folder, listed.name))
 }
 
 fn findings_in(
-  folder: Str,
+  folder: Escaped,
   listing: [Listed],
-  kept_paths: Set<Text>,
+  kept_paths: Set<Escaped>,
   rules: Rules,
 ) -> List<Finding> {
   claim spares_kept(folder, result, kept_paths)
@@ -282,7 +278,7 @@ spec fn Survey.spares_kept_paths(self) -> Bool {
   every folder in @folders { spares_kept(folder.path, folder.findings, @kept_paths) }
 }
 
-spec fn spares_kept(folder: Str, findings: [Finding], kept_paths: Set<Text>) -> Bool {
+spec fn spares_kept(folder: Escaped, findings: [Finding], kept_paths: Set<Escaped>) -> Bool {
   every finding in findings {
     every verdict in finding.verdicts {
       if verdict.fate is :becomes(_) {
@@ -292,29 +288,29 @@ spec fn spares_kept(folder: Str, findings: [Finding], kept_paths: Set<Text>) -> 
   }
 }
 
-spec fn has_path(paths: Set<Text>, folder: [u8], name: [u8]) -> Bool {
+spec fn has_path(paths: Set<Escaped>, folder: Escaped, name: [u8]) -> Bool {
   any path in paths {
-    path.bytes == if folder.is_empty() { name } else { folder + ['/'] + name }
+    Str(path).bytes == if folder == "" { name } else { Str(folder).bytes + ['/'] + name }
   }
 }
 
-fn is_kept(folder: Str, name: Str, kept_paths: Set<Text>) -> Bool {
+fn is_kept(folder: Escaped, name: Str, kept_paths: Set<Escaped>) -> Bool {
   claim result == has_path(kept_paths, folder, system.escaped_name(name))
 
-  kept_paths.has(join(folder, system.decode_file_name(name)))
+  kept_paths.has(join(folder, escape(name)))
 }
 
-fn entries_in(folder: Str, listing: [Listed], kept_paths: Set<Text>) -> List<Entry> {
+fn entries_in(folder: Escaped, listing: [Listed], kept_paths: Set<Escaped>) -> List<Entry> {
   // The plan is given exactly the names that are UTF-8, byte for byte.
   claim every listed in listing {
-    name = system.raw_name_bytes(listed.name)
+    name = listed.name.raw()
     if is_utf8(name) {
       any entry in result { entry.name.bytes == name }
     }
   }
 
   claim every entry in result {
-    any listed in listing { entry.name.bytes == system.raw_name_bytes(listed.name) }
+    any listed in listing { entry.name.bytes == listed.name.raw() }
   }
 
   claim every entry in result {
@@ -322,7 +318,7 @@ fn entries_in(folder: Str, listing: [Listed], kept_paths: Set<Text>) -> List<Ent
   }
 
   listing.filter_map(listed => {
-    name = try system.raw_name_bytes(listed.name).into_text()
+    name = try listed.name.raw().into_text()
     Entry { name, kind: kind_of(listed.stat), is_kept: is_kept(folder, name, kept_paths) }
   })
 }
@@ -336,7 +332,7 @@ fn kind_of(stat: io.Stat?) -> plan.Kind {
 }
 
 // Returns none if the link can't be read, which the report says.
-fn link_target(book: io.Folder, path: Str) -> Text? {
-  target = file_details.link_target_in(book, path) catch _ { return none }
-  system.decode_file_name(target)
+fn link_target(book: io.Folder, path: Escaped) -> Escaped? {
+  target = file_details.link_target_in(book, Str(path)) catch _ { return none }
+  escape(target)
 }

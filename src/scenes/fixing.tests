@@ -1,7 +1,6 @@
 // `fix` makes the renames that it has shown, records them first, and overwrites nothing.
 import sim
 import server/scenarios { CommandResult, main_host, read_file, run_command, write_file }
-import ../book_paths
 import ../reading
 import ../record
 import ../samples { LimitUpTo10, unicode_key }
@@ -40,7 +39,7 @@ test "a fix makes exactly the renames that it shows, and undo reverses them" (
       var old_path = ".", new_path = ""
       for name in path.split('/') {
         old_path = "{old_path}/{name}"
-        new_path = book_paths.join(new_path, shown.get(old_path) else name)
+        new_path = "{new_path}/{shown.get(old_path) else name}".trim_prefix("/")
         final_paths.add(new_path)
       }
 
