@@ -10,6 +10,10 @@ pub fn escape(raw: [u8]) -> Escaped { Escaped(system.decode_file_name(raw)) }
 // Returns the bytes that are stored on the disk.
 pub fn Escaped.raw(self) -> List<u8> { system.raw_name_bytes(Str(self)) }
 
+pub spec fn stands_for(escaped: Escaped, raw: [u8]) -> Bool {
+  Str(escaped).bytes == system.escaped_name(raw) and escaped.raw() == raw
+}
+
 pub fn join(folder: Escaped, name: Escaped) -> Escaped {
   if folder == "" { name } else { Escaped("{folder}/{name}") }
 }

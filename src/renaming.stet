@@ -248,11 +248,9 @@ fn undo_run(book: io.Folder, run: Run, skips_missing: Bool, edit undone: Undone)
 type Attempt = restored | back_already | refused(system.FsError)
 
 fn restore(book: io.Folder, rename: Rename) -> Attempt {
-  if not book.exists(Str(rename.new_path())) and book.exists(Str(rename.old_path())) {
-    return :back_already
-  }
-
-  book.rename_new(Str(rename.new_path()), Str(rename.old_path()), durable: false)
+  (from, to) = (Text(rename.new_path()), Text(rename.old_path()))
+  if not book.exists(from) and book.exists(to) { return :back_already }
+  book.rename_new(from, to, durable: false)
   :restored
 }
 

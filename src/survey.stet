@@ -2,7 +2,7 @@
 import file_details
 import io
 import system
-import ./book_paths { Escaped, escape, join }
+import ./book_paths { Escaped, escape, join, stands_for }
 import ./keeping
 import ./long_paths
 import ./plan { Entry, Finding, Verdict }
@@ -71,8 +71,8 @@ pub fn Survey.renames(self) -> List<Rename> {
 pub spec fn carries_out(rename: Rename, folder: Escaped, verdict: Verdict) -> Bool {
   verdict.fate is :becomes(proposed)
     and rename.folder == folder
-    and Str(rename.old_name).bytes == system.escaped_name(verdict.entry.name)
-    and Str(rename.new_name).bytes == system.escaped_name(proposed)
+    and stands_for(rename.old_name, verdict.entry.name)
+    and stands_for(rename.new_name, proposed)
 }
 
 pub spec fn moves_any(rename: Rename, paths: Set<Escaped>) -> Bool {
