@@ -94,25 +94,30 @@ fn cut_for_number(parts: Parts, number: Int, limit: Limit) -> Size? {
   claim if result is some(end) {
     may_end_at(parts, end)
       and has_room(limit, parts.name(end, number))
-      and not cuts_to_device(parts, end, number)
+      and not is_reserved_cut(parts, end, number)
   }
 
   claim if result is none { has_no_cut_for(parts, number, limit) }
 
   longest = try cut_to_fit(parts, number, limit)
-  if not cuts_to_device(parts, longest, number) { return longest }
+  if not is_reserved_cut(parts, longest, number) { return longest }
   parts.cuts.last_where(end => can_number(parts, end, number, limit))
 }
 
 fn can_number(parts: Parts, end: Size, number: Int, limit: Limit) -> Bool {
-  has_room(limit, parts.name(end, number)) and not cuts_to_device(parts, end, number)
+  has_room(limit, parts.name(end, number)) and not is_reserved_cut(parts, end, number)
 }
 
-// A number doesn't mend a reserved name if the serial has a dot, as in con.1_2.txt.
-fn cuts_to_device(parts: Parts, end: Size, number: Int) -> Bool {
+// Returns true if this cut can't take the number, because of the names that Windows reserves. A
+// number doesn't mend one if the serial has a dot, as in con.1_2.txt.
+fn is_reserved_cut(parts: Parts, end: Size, number: Int) -> Bool {
   numbered = parts.name(end, number)
-  looks_like_device(numbered)
-    and (windows.is_reserved(numbered) or not looks_like_device(parts.name(parts.stem.size, none)))
+  if not windows.looks_reserved(numbered) { return false }
+  if windows.is_reserved(numbered) { return true }
+
+  // Windows can store a name that only looks reserved. So if the editor's own name looked that way,
+  // it needn't lose letters to take a number, and "con\t.1.txt" becomes "con\t.1_2.txt".
+  not windows.looks_reserved(parts.name(parts.stem.size, none))
 }
 
 // Names that clash once they're cut are one family, and compete for the same numbers.
@@ -157,16 +162,9 @@ fn find_shorter(parts: Parts, limit: Limit, taken_keys: Set<Text>) -> Text? {
   none
 }
 
+// It's easy to reach a reserved name by cutting a title like "con mèo".
 fn is_free(name: Str, taken_keys: Set<Text>) -> Bool {
-  not taken_keys.has(clash_key(name)) and not looks_like_device(name)
-}
-
-// It's easy to reach a reserved name by cutting a title like "con mèo". A cut also avoids one that
-// only a closing tab or line break tells from a reserved name.
-fn looks_like_device(name: Str) -> Bool {
-  claim if windows.is_reserved(name) { result }
-
-  windows.is_reserved(name.cut('.').0.trim_end())
+  not taken_keys.has(clash_key(name)) and not windows.looks_reserved(name)
 }
 
 // Every cut that fits is taken, and so is every number, up to one that leaves no room for a letter.
@@ -182,7 +180,7 @@ spec fn is_out_of_cuts(parts: Parts, limit: Limit, taken_keys: Set<Text>) -> Boo
 }
 
 spec fn is_ruled_out(name: Str, limit: Limit, taken_keys: Set<Text>) -> Bool {
-  not has_room(limit, name) or taken_keys.has(clash_key(name)) or looks_like_device(name)
+  not has_room(limit, name) or taken_keys.has(clash_key(name)) or windows.looks_reserved(name)
 }
 
 spec fn is_out_of_numbers(parts: Parts, limit: Limit, taken_keys: Set<Text>) -> Bool {

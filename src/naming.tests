@@ -60,6 +60,10 @@ test "a name is cut further if it would be reserved even with a number" {
   expect proposal("company1.2.txt", 12, ["compa1.2.txt"]) == "co1.2_2.txt"
 }
 
+test "a name that only looks reserved loses no letter to take a number" {
+  expect proposal("con\t.1.txt", none) == "con\t.1_2.txt"
+}
+
 test "no cut, serial and number add up to a name that Windows reserves" {
   name = each("con", "AUX", "lpt", "com1")
     + each(" ếch", "\t\tx", "ệ")
@@ -68,7 +72,7 @@ test "no cut, serial and number add up to a name that Windows reserves" {
     var namer = Namer.new(Limit { maximum }, Set())
     for _ in 0..11 {
       proposed = namer.propose("{name}.c", is_folder: false) else break
-      expect not looks_like_device(proposed)
+      expect not windows.looks_reserved(proposed)
     }
   }
 }

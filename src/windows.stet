@@ -28,7 +28,7 @@ fn is_forbidden(byte: u8) -> Bool {
   byte is '<' | '>' | ':' | '"' | '\\' | '|' | '?' | '*' | 0x01..=0x1f
 }
 
-// Windows takes these names for devices, whatever their extension.
+// Windows reserves these names for devices, whatever their extension.
 pub fn is_reserved(name: Str) -> Bool {
   word = name.cut('.').0.trim_end_chars(" ")
   match word.size {
@@ -36,6 +36,14 @@ pub fn is_reserved(name: Str) -> Bool {
     4 => word[3].is_digit() and word[..3].lower_ascii() is "com" | "lpt"
     else => false
   }
+}
+
+// Returns true if the name is reserved, or would be without the tabs and line breaks that close its
+// part before any dot. The editor can't see the difference, so a cut avoids making either.
+pub fn looks_reserved(name: Str) -> Bool {
+  claim if is_reserved(name) { result }
+
+  is_reserved(name.cut('.').0.trim_end())
 }
 
 pub fn unreserve(take name: Text) -> Text {
