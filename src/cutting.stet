@@ -8,6 +8,12 @@ const max_stored_bytes = 255
 // After a last dot, anything longer is taken for part of a title.
 const max_extension_letters = 10
 
+// These may come just before a Roman number, and between the numbers of a serial.
+const separators = ascii_set(" .-_")
+
+// These may come just after a Roman number.
+const space_or_punctuation = ascii_set(" !\"#$%&'()*+,-./:;<=>?@[\\]^_`\{|}~")
+
 // A tidied name. Only the stem is ever cut.
 pub type Parts {
   pub readonly stem: Text,
@@ -95,7 +101,7 @@ fn serial_start(title: Str) -> Size {
 
   if not is_in_number(title, title.size - 1) { return title.size }
   for at in reverse 0..title.size {
-    if not is_separator(title[at]) and not is_in_number(title, at) { return at + 1 }
+    if not separators.has(title[at]) and not is_in_number(title, at) { return at + 1 }
   }
 
   0
@@ -111,12 +117,11 @@ fn is_in_number(title: [u8], at: Int) -> Bool {
   var from = at, to = at + 1
   while from > 0 and is_roman_letter(title[from - 1]) { from -= 1 }
   while to < title.size and is_roman_letter(title[to]) { to += 1 }
-  (from == 0 or is_separator(title[from - 1]))
-    and (to == title.size or title[to] is ' '..='/' | ':'..='@' | '['..='`' | '{'..='~')
+  (from == 0 or separators.has(title[from - 1]))
+    and (to == title.size or space_or_punctuation.has(title[to]))
 }
 
 fn is_roman_letter(byte: u8) -> Bool { byte is 'I' | 'V' | 'X' }
-fn is_separator(byte: u8) -> Bool { byte is ' ' | '.' | '-' | '_' }
 
 // Returns where an ending such as .docx or .tar.gz starts, or else the name's size.
 fn extension_start(name: Str) -> Size {
@@ -175,6 +180,25 @@ spec fn has_numeral_at(title: [u8], at: Int) -> Bool {
 
 spec fn has_digit_at(text: [u8], at: Int) -> Bool { 0 <= at < text.size and text[at] is '0'..='9' }
 
+spec fn is_digit_run(text: [u8], from: Int, to: Int) -> Bool {
+  0 <= from < to <= text.size
+    and (every at in from..to { has_digit_at(text, at) })
+    and not has_digit_at(text, from - 1)
+    and not has_digit_at(text, to)
+}
+
+// A run of unmarked capitals I, V and X that stands by itself in a name without its extension.
+spec fn is_roman_number(title: [u8], from: Int, to: Int) -> Bool {
+  0 <= from < to <= title.size
+    and (every at in from..to { title[at] is 'I' | 'V' | 'X' })
+    and (from == 0 or title[from - 1] is ' ' | '.' | '-' | '_')
+    and (to == title.size or is_space_or_punctuation(title[to]))
+}
+
+spec fn is_space_or_punctuation(byte: u8) -> Bool {
+  ' ' <= byte <= '~' and byte is not '0'..='9' | 'A'..='Z' | 'a'..='z'
+}
+
 // If the two together end in a numeral, the serial is their longest ending of numerals and
 // separators.
 spec fn is_serial_after(stem: [u8], serial: [u8]) -> Bool {
@@ -219,7 +243,7 @@ spec fn is_first_cut(stem: Str, serial: Str, end: Int) -> Bool {
 }
 
 // Wherever a name is cut, each run of digits that's left was a whole run in the old name.
-pub proof fn a_cut_makes_up_no_number(parts: Parts, end: Size, from: Size, to: Size) {
+pub proof fn a_cut_makes_up_no_run_of_digits(parts: Parts, end: Size, from: Size, to: Size) {
   require is_serial_after(parts.stem, parts.serial), may_end_at(parts, end)
 
   spec whole = parts.stem.bytes + parts.serial.bytes
@@ -229,25 +253,6 @@ pub proof fn a_cut_makes_up_no_number(parts: Parts, end: Size, from: Size, to: S
     is_digit_run(whole, from + shift, to + shift)
       and cut[from..to] == whole[from + shift..to + shift]
   }
-}
-
-spec fn is_digit_run(text: [u8], from: Int, to: Int) -> Bool {
-  0 <= from < to <= text.size
-    and (every at in from..to { has_digit_at(text, at) })
-    and not has_digit_at(text, from - 1)
-    and not has_digit_at(text, to)
-}
-
-// A run of unmarked capitals I, V and X that stands by itself in a name without its extension.
-spec fn is_roman_number(title: [u8], from: Int, to: Int) -> Bool {
-  0 <= from < to <= title.size
-    and (every at in from..to { title[at] is 'I' | 'V' | 'X' })
-    and (from == 0 or title[from - 1] is ' ' | '.' | '-' | '_')
-    and (to == title.size or is_space_or_punctuation(title[to]))
-}
-
-spec fn is_space_or_punctuation(byte: u8) -> Bool {
-  ' ' <= byte <= '~' and byte is not '0'..='9' | 'A'..='Z' | 'a'..='z'
 }
 
 // Wherever a name is cut, each Roman number is dropped whole, or is kept whole and touches no
