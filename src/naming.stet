@@ -1,4 +1,6 @@
 // Makes up new names that are short enough, and that clash with nothing in their folder.
+part proofs/naming
+
 import ./cutting { Parts, cut_to_fit, has_room, is_cut, is_made_from, leaves_no_room, may_end_at }
 import ./length { Limit }
 import ./spelling { clash_key }
@@ -206,14 +208,5 @@ spec fn family_has(family: Str, number: Int, taken_keys: Set<Text>) -> Bool {
     any end in 0..=member.stem.size {
       family_of(member, end) == family and taken_keys.has(clash_key(member.name(end, number)))
     }
-  }
-}
-
-proof fn a_cut_keeps_characters_fit(parts: Parts, name: Str) {
-  require is_made_from(parts, name)
-  claim if windows.has_fit_characters(
-    parts.stem.bytes + parts.serial.bytes + parts.extension.bytes
-  ) {
-    windows.has_fit_characters(name)
   }
 }
