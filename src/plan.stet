@@ -173,69 +173,11 @@ fn rank(entry: Entry) -> (Int, Bool, Text) {
 // order, and stopping halfway leaves no new clash.
 fn decide(entries: [Entry], rules: Rules, own_names: [Text]) -> List<Fate> {
   claim result.size == entries.size
-
-  // The names that stay are allowed, and no two of them clash.
-  claim every i in 0..entries.size {
-    if result[i] is :stays { rules.allows(entries[i].name) }
-  }
-
-  claim every i in 0..entries.size {
-    every j in 0..i {
-      if result[i] is :stays and result[j] is :stays {
-        not clash(rules, entries[i].name, entries[j].name)
-      }
-    }
-  }
-
-  // A name that's allowed gives way only to one that stays or, unless it's kept itself, to one
-  // that's kept. So no plan could keep more.
-  claim every i in 0..entries.size {
-    if rules.allows(entries[i].name) {
-      any j in 0..entries.size {
-        (result[j] is :stays or (entries[j].is_kept and not entries[i].is_kept))
-          and clash(rules, entries[i].name, entries[j].name)
-      }
-    }
-  }
-
-  // A kept name never changes. Afterward, whatever clashes with it is stuck or is kept too.
-  claim every i in 0..entries.size {
-    if entries[i].is_kept { result[i] is not :becomes(_) }
-  }
-
-  claim every i in 0..entries.size {
-    every j in 0..entries.size {
-      if entries[i].is_kept and clash(rules, entries[i].name, final_name(entries[j], result[j])) {
-        result[j] is :stuck or entries[j].is_kept
-      }
-    }
-  }
-
-  // A new name is allowed. Afterward, it clashes only with a name that's stuck, and that the old
-  // name clashed with too.
-  claim every i in 0..entries.size {
-    if result[i] is :becomes(name) { rules.allows(name) }
-  }
-
-  claim every i in 0..entries.size {
-    every j in 0..entries.size {
-      if i != j
-          and result[i] is :becomes(name)
-          and clash(rules, name, final_name(entries[j], result[j])) {
-        result[j] is :stuck and clash(rules, entries[i].name, entries[j].name)
-      }
-    }
-  }
-
-  // Even without --windows, no new name is reserved.
-  claim every i in 0..entries.size {
-    if result[i] is :becomes(name) { not windows.is_reserved(name) }
-  }
-
-  // A new name keeps each of its letters whole.
-  claim every i in 0..entries.size {
-    if result[i] is :becomes(name) { has_whole_letters(entries[i], name, rules) }
-  }
+  claim lets_only_good_names_stay(entries, result, rules)
+  claim changes_the_fewest(entries, result, rules)
+  claim protects_kept_names(entries, result, rules)
+  claim gives_good_names(entries, result, rules)
+  claim makes_no_new_clash(entries, result, rules)
 
   // A name is stuck only if it's kept, or the names in use leave none for it.
   claim any taken_keys: Set<Text> {
@@ -244,152 +186,55 @@ fn decide(entries: [Entry], rules: Rules, own_names: [Text]) -> List<Fate> {
   }
 
   keys = entries.map(entry => rules.key(entry.name))
-  prove every i in 0..entries.size { rules.key(entries[i].name) == keys[i] }
-  kept_keys = Set.of(entries.filter(entry => entry.is_kept).map(entry => rules.key(entry.name)))
-  prove every i in 0..entries.size {
-    if entries[i].is_kept { kept_keys.has(keys[i]) }
-  }
-
-  prove every key in kept_keys {
-    any i in 0..entries.size { entries[i].is_kept and keys[i] == key }
-  }
-
-  keepers = first_allowed(entries, keys, kept_keys, rules)
   own_keys = own_names.map(name => rules.key(name))
-  var namer = Namer.new(rules.limit, Set.of(keys + own_keys))
-  var claimed_keys = Set.of(own_keys), fates = List<Fate>()
+  kept_keys = keys_of_kept(entries, rules)
+  stayers = find_stayers(entries, keys, kept_keys, rules)
+
+  // The key of every name that's here now is taken, so the namer never proposes it. Some of those
+  // are also vacant, and only a name that has such a key already may have it again, once tidied.
+  var namer = Namer.new(rules.limit, find_taken(keys, own_keys))
+  var vacant_keys = find_vacant(keys, stayers, kept_keys, own_keys)
+  spec vacant_at_first = vacant_keys
+  var fates = List<Fate>()
   for index, entry in entries {
     invariant fates.size == index and namer.limit == rules.limit
-    invariant every i in 0..entries.size { namer.taken_keys.has(keys[i]) }
-    invariant every i in 0..index { (fates[i] is :stays) == (keepers.get(keys[i]) == i) }
-    invariant every i in 0..index {
-      if fates[i] is :becomes(name) { rules.allows(name) and namer.taken_keys.has(rules.key(name)) }
-    }
-
-    invariant every i in 0..index {
-      every j in 0..entries.size {
-        if fates[i] is :becomes(name) and rules.key(name) == keys[j] {
-          keys[i] == keys[j]
-            and claimed_keys.has(keys[j])
-            and not keepers.has(keys[j])
-            and not kept_keys.has(keys[j])
-        }
-      }
-    }
-
-    invariant every i in 0..index {
-      every j in 0..index {
-        if i != j and fates[i] is :becomes(a) and fates[j] is :becomes(b) { not clash(rules, a, b) }
-      }
-    }
-
-    invariant every i in 0..index {
-      if fates[i] is :becomes(name) { has_whole_letters(entries[i], name, rules) }
-    }
-
-    invariant every i in 0..index {
-      if fates[i] is :becomes(name) { not windows.is_reserved(name) }
-    }
-
-    invariant every i in 0..index {
-      if entries[i].is_kept { fates[i] is not :becomes(_) }
-    }
-
+    invariant every i in 0..index { (fates[i] is :stays) == (stayers.get(keys[i]) == i) }
+    invariant gives_good_names(entries, fates, rules) and renames_no_kept(entries, fates)
+    invariant has_every_key(namer.taken_keys, keys, fates, rules) and has_no_new_twins(fates, rules)
+    invariant reuses_only_vacant_keys(keys, fates, rules, vacant_at_first, vacant_keys)
     invariant every taken in namer.taken_keys { is_in_use(taken, entries, rules, own_names, fates) }
     invariant are_rightly_stuck(entries, fates, rules, namer.taken_keys)
 
     spec taken_before = namer.taken_keys
-    key = keys[index]
-    if keepers.get(key) == index {
-      proof stuck_names_stay_stuck(entries, fates, entry, :stays, rules, taken_before, taken_before)
-      fates.push(:stays)
-      continue
+    fate: Fate = if stayers.get(keys[index]) == index {
+      :stays
+    } else {
+      change(entry, keys[index], rules, edit vacant_keys, edit namer)
     }
 
-    has_keeper = keepers.has(key) or kept_keys.has(key)
-    fate = change(entry, key, has_keeper, rules, edit claimed_keys, edit namer)
     proof stuck_names_stay_stuck(entries, fates, entry, fate, rules, taken_before, namer.taken_keys)
     fates.push(fate)
-  }
-
-  prove every i in 0..entries.size {
-    if keepers.get(keys[i]) is some(j) {
-      fates[j] is :stays and clash(rules, entries[i].name, entries[j].name)
-    }
   }
 
   fates
 }
 
-// Once a plan with nothing stuck has been carried out, the same rules let every name stay.
-pub proof fn a_mended_folder_needs_no_rename(
-  before: [Entry],
-  after: [Entry],
-  rules: Rules,
-  own_names: [Text],
-) {
-  require decide(before, rules, own_names) returns _, decide(after, rules, own_names) returns _
-
-  spec fates = decide(before, rules, own_names)
-
-  require every i in 0..before.size { fates[i] is not :stuck }
-  require every entry in after {
-    any i in 0..before.size { entry.name == final_name(before[i], fates[i]) }
+// Returns the keys of the names that --keep protects.
+fn keys_of_kept(entries: [Entry], rules: Rules) -> Set<Text> {
+  claim every i in 0..entries.size {
+    if entries[i].is_kept { result.has(rules.key(entries[i].name)) }
   }
 
-  require every i in 0..after.size {
-    every j in 0..i { after[i].name != after[j].name }
+  claim every key in result {
+    any i in 0..entries.size { entries[i].is_kept and rules.key(entries[i].name) == key }
   }
 
-  claim every fate in decide(after, rules, own_names) { fate is :stays }
+  Set.of(entries.filter(entry => entry.is_kept).map(entry => rules.key(entry.name)))
 }
 
-// Returns the fate of an entry that can't stay. Its tidied name may claim the old one's key, unless
-// that has a keeper or has been claimed. Otherwise it needs a key that isn't taken.
-fn change(
-  entry: Entry,
-  key: Str,
-  has_keeper: Bool,
-  rules: Rules,
-  edit claimed_keys: Set<Text>,
-  edit namer: Namer,
-) -> Fate {
-  proved require namer.limit == rules.limit and namer.taken_keys.has(key)
-  claim result is not :stays and namer.limit == rules.limit
-  claim every claimed in old claimed_keys { claimed_keys.has(claimed) }
-  claim every taken in old namer.taken_keys { namer.taken_keys.has(taken) }
-  claim every taken in namer.taken_keys {
-    (old namer.taken_keys).has(taken) or (result is :becomes(name) and taken == rules.key(name))
-  }
-
-  claim if result is :becomes(name) { rules.allows(name) and not windows.is_reserved(name) }
-  claim if result is :becomes(name) { has_whole_letters(entry, name, rules) }
-  claim if result is :becomes(name) { namer.taken_keys.has(rules.key(name)) }
-  claim if result is :becomes(name) and (old namer.taken_keys).has(rules.key(name)) {
-    rules.key(name) == key
-      and not has_keeper
-      and not (old claimed_keys).has(key)
-      and claimed_keys.has(key)
-  }
-
-  claim if entry.is_kept { result is :stuck }
-  claim if result is :stuck { has_no_free_name(entry, rules, namer.taken_keys) }
-
-  if entry.is_kept { return :stuck }
-  tidied = rules.tidy(entry.name)
-  is_key_free = not has_keeper and not claimed_keys.has(key)
-  if is_key_free and has_room(rules.limit, tidied) and rules.key(tidied) == key {
-    claimed_keys.add(key)
-    return :becomes(tidied)
-  }
-
-  proposed = namer.propose(tidied, is_folder: entry.kind is :folder) else return :stuck
-  :becomes(proposed)
-}
-
-// Returns, for each key that has one, the index of its first entry that's allowed. For one of the
-// `kept_keys`, only a kept entry counts.
-fn first_allowed(
+// Returns, for each key that has one, the index of the entry that stays. That's the first that's
+// allowed, but for one of the `kept_keys`, only a kept entry counts.
+fn find_stayers(
   entries: [Entry],
   keys: [Text],
   kept_keys: Set<Text>,
@@ -416,6 +261,133 @@ fn first_allowed(
   }
 
   first
+}
+
+fn find_taken(keys: [Text], own_keys: [Text]) -> Set<Text> {
+  var taken = Set.of(keys)
+  taken.extend(own_keys)
+  taken
+}
+
+// Returns the keys whose names are all going, other than those of the program's own names.
+fn find_vacant(
+  keys: [Text],
+  stayers: Map<Text, Int>,
+  kept_keys: Set<Text>,
+  own_keys: [Text],
+) -> Set<Text> {
+  claim every key in result { not stayers.has(key) and not kept_keys.has(key) }
+
+  var vacant = Set<Text>()
+  for key in keys {
+    if not stayers.has(key) and not kept_keys.has(key) and not own_keys.has(key) { vacant.add(key) }
+  }
+
+  vacant
+}
+
+// Returns the fate of an entry that can't stay. Its tidied name may have the old one's key if
+// that's vacant. Otherwise it needs a key that isn't taken.
+fn change(
+  entry: Entry,
+  key: Str,
+  rules: Rules,
+  edit vacant_keys: Set<Text>,
+  edit namer: Namer,
+) -> Fate {
+  proved require namer.limit == rules.limit and namer.taken_keys.has(key)
+  claim result is not :stays and namer.limit == rules.limit
+  claim every vacant in vacant_keys { (old vacant_keys).has(vacant) }
+  claim every taken in old namer.taken_keys { namer.taken_keys.has(taken) }
+  claim every taken in namer.taken_keys {
+    (old namer.taken_keys).has(taken) or (result is :becomes(name) and taken == rules.key(name))
+  }
+
+  claim if result is :becomes(name) { rules.allows(name) and not windows.is_reserved(name) }
+  claim if result is :becomes(name) { has_whole_letters(entry, name, rules) }
+  claim if result is :becomes(name) { namer.taken_keys.has(rules.key(name)) }
+  claim if result is :becomes(name) and (old namer.taken_keys).has(rules.key(name)) {
+    rules.key(name) == key and (old vacant_keys).has(key) and not vacant_keys.has(key)
+  }
+
+  claim if entry.is_kept { result is :stuck }
+  claim if result is :stuck { has_no_free_name(entry, rules, namer.taken_keys) }
+
+  if entry.is_kept { return :stuck }
+  tidied = rules.tidy(entry.name)
+  if has_room(rules.limit, tidied) and vacant_keys.has(key) and rules.key(tidied) == key {
+    vacant_keys.swap_remove(key)
+    return :becomes(tidied)
+  }
+
+  proposed = namer.propose(tidied, is_folder: entry.kind is :folder) else return :stuck
+  :becomes(proposed)
+}
+
+// The names that stay are allowed, and no two of them clash.
+spec fn lets_only_good_names_stay(entries: [Entry], fates: [Fate], rules: Rules) -> Bool {
+  fates.size == entries.size and every i in 0..entries.size {
+    if fates[i] is :stays {
+      rules.allows(entries[i].name) and every j in 0..i {
+        if fates[j] is :stays { not clash(rules, entries[i].name, entries[j].name) }
+      }
+    }
+  }
+}
+
+// A name that's allowed gives way only to one that stays or, unless it's kept itself, to one that's
+// kept. So no plan could change fewer.
+spec fn changes_the_fewest(entries: [Entry], fates: [Fate], rules: Rules) -> Bool {
+  fates.size == entries.size and every i in 0..entries.size {
+    if rules.allows(entries[i].name) {
+      any j in 0..entries.size {
+        (fates[j] is :stays or (entries[j].is_kept and not entries[i].is_kept))
+          and clash(rules, entries[i].name, entries[j].name)
+      }
+    }
+  }
+}
+
+// A kept name never changes. Afterward, whatever clashes with it is stuck or is kept too.
+spec fn protects_kept_names(entries: [Entry], fates: [Fate], rules: Rules) -> Bool {
+  fates.size == entries.size and renames_no_kept(entries, fates) and every i in 0..entries.size {
+    every j in 0..entries.size {
+      if entries[i].is_kept and clash(rules, entries[i].name, final_name(entries[j], fates[j])) {
+        fates[j] is :stuck or entries[j].is_kept
+      }
+    }
+  }
+}
+
+spec fn renames_no_kept(entries: [Entry], fates: [Fate]) -> Bool {
+  fates.size <= entries.size and every i in 0..fates.size {
+    if entries[i].is_kept { fates[i] is not :becomes(_) }
+  }
+}
+
+// A new name is allowed, and keeps each of its letters whole. Even without --windows, it isn't
+// reserved.
+spec fn gives_good_names(entries: [Entry], fates: [Fate], rules: Rules) -> Bool {
+  fates.size <= entries.size and every i in 0..fates.size {
+    if fates[i] is :becomes(name) {
+      rules.allows(name)
+        and has_whole_letters(entries[i], name, rules)
+        and not windows.is_reserved(name)
+    }
+  }
+}
+
+// Afterward, a new name clashes only with one that's stuck, and that the old name clashed with too.
+spec fn makes_no_new_clash(entries: [Entry], fates: [Fate], rules: Rules) -> Bool {
+  fates.size == entries.size and every i in 0..entries.size {
+    every j in 0..entries.size {
+      if i != j
+          and fates[i] is :becomes(name)
+          and clash(rules, name, final_name(entries[j], fates[j])) {
+        fates[j] is :stuck and clash(rules, entries[i].name, entries[j].name)
+      }
+    }
+  }
 }
 
 spec fn clash(rules: Rules, a: Str, b: Str) -> Bool { rules.key(a) == rules.key(b) }
@@ -452,4 +424,27 @@ spec fn is_in_use(
 
 spec fn final_name(entry: Entry, fate: Fate) -> Str {
   if fate is :becomes(name) { name } else { entry.name }
+}
+
+// Once a plan with nothing stuck has been carried out, the same rules let every name stay.
+pub proof fn a_mended_folder_needs_no_rename(
+  before: [Entry],
+  after: [Entry],
+  rules: Rules,
+  own_names: [Text],
+) {
+  require decide(before, rules, own_names) returns _, decide(after, rules, own_names) returns _
+
+  spec fates = decide(before, rules, own_names)
+
+  require every i in 0..before.size { fates[i] is not :stuck }
+  require every entry in after {
+    any i in 0..before.size { entry.name == final_name(before[i], fates[i]) }
+  }
+
+  require every i in 0..after.size {
+    every j in 0..i { after[i].name != after[j].name }
+  }
+
+  claim every fate in decide(after, rules, own_names) { fate is :stays }
 }
