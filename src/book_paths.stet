@@ -8,7 +8,12 @@ pub type Escaped = distinct Text
 pub fn escape(raw: [u8]) -> Escaped { Escaped(system.decode_file_name(raw)) }
 
 // Returns the bytes that are stored on the disk.
-pub fn Escaped.raw(self) -> List<u8> { system.raw_name_bytes(Str(self)) }
+pub fn Escaped.raw(self) -> List<u8> {
+  // The claims about what's planned and shown rest on this.
+  claim result == system.raw_name_bytes(Str(self))
+
+  system.raw_name_bytes(Str(self))
+}
 
 pub spec fn stands_for(escaped: Escaped, raw: [u8]) -> Bool {
   Str(escaped).bytes == system.escaped_name(raw) and escaped.raw() == raw
