@@ -22,64 +22,50 @@
 12. The program never looks above the folder that it's given.
 
 ## Other rules
-- Names are compared only within one folder. The name of the book's own folder isn't checked.
-- Letters that aren't Vietnamese clash too, as in Müller and MÜLLER. Unicode's data decides those.
-- Case is ignored by full case folding, so ß clashes with ss. hòa and hoà don't clash, and nor do đ and d.
+- The name of the book's own folder isn't checked.
+- Case is ignored by full case folding, in any language, so Müller clashes with MÜLLER and ß with ss.
+  Unicode's data decides for letters that aren't Vietnamese. hòa and hoà don't clash, and nor do đ and d.
 - Of the names that clash and are neither too long nor unfit, a folder stays before a file, and a file
   before a link. Then a name in Unicode's composed form (NFC) stays, and then the first in byte order.
   Any other name, in any language, is listed after those and labelled `accents stored separately`.
-- A name is kept if it's given to `--keep`, or is a folder on the way to one that is. Every name that
-  clashes with it and isn't kept has to change, even if the kept one is stuck. Of kept names that clash,
-  the order above says which stays, and the rest are stuck.
+- Every name that clashes with a kept one, and isn't kept itself, has to change, even if the kept one is
+  stuck. Of kept names that clash, the order above says which stays.
 - In a path for `--keep`, an empty name, `.`, `..` and the record's names match nothing, and nor does a name
   under a link or in a folder that can't be opened. So `./` alone is an error. Only the first bad path is shown.
-- Keeping a link doesn't keep what it points to.
 - A name that the disk lists but can't find is planned for as a file. One that's deleted just as its
   folder is read is reported in the same way.
 - A name that has to change first has each Vietnamese letter stored as one character. With `--windows`
-  it's then tidied, in this order. Without it, the only tidying is a `_` in front of a reserved name.
-  1. Each longest run of spaces and forbidden characters that has a forbidden one is dropped if it's at
-     either end, or just before a dot. Otherwise it becomes one space if it has a space, and else a hyphen.
-  2. Closing dots and spaces are dropped.
-  3. `_` goes in front if the name is now empty or reserved, or newly starts with a dot.
+  it's then tidied in the order of README.md's table. Without it, the only tidying is a reserved name's `_`.
 - If the tidied name fits and still clashes with its old one, it's used as it is, unless one of its group
   stays, is kept or has already done this, or it clashes with the record's names.
 - Otherwise a new name avoids every name that's in its folder now, even one that's about to change.
   It takes the first free number of `_2`, `_3` and so on, if it needs one. If there's no room for
   that number, it's cut further, to the longest name that's free.
-- A new name keeps the tidied name's first letter, which may be that `_`, its serial and its extension,
-  and is at most 255 bytes. One that starts with a number, Roman or not, keeps all of it. If there's no such
-  name, the old one is reported as stuck, and the other renames go ahead.
+- A new name keeps the tidied name's first letter, which may be that `_`, and is at most 255 bytes. One that
+  starts with a number, Roman or not, keeps all of it.
 - An extension is a last dot and 1 to 10 ASCII letters or digits, with any `.tar` before it. A folder
   has none. So a file that's just called `Hình 3.12` has the serial ` 3`, and can become `Hình 3_2.12`.
-- A cut never ends on a space or a dot, and never makes a name that Windows reserves, such as con.txt.
-  If a number wouldn't mend that, as in con.1_2.txt, the name is cut further.
-- In the rules for Windows a space is U+0020 and a digit is 0 to 9, so con and a tab isn't reserved. A cut
-  avoids making that name all the same.
+- If a cut would be reserved even with a number, as con.1_2.txt is, the name is cut further. In the rules
+  for Windows a space is U+0020 and a digit is 0 to 9, so con and a tab isn't reserved. A cut avoids making
+  that name all the same.
 - A lone unfit name is headed `Not for Windows`, even if it's too long as well. Its reasons follow its
-  other details: forbidden character, closing dot or space, and then reserved name.
-- The paths of files, folders and links are all measured, and a stuck name counts as it is now. Long ones
-  are listed in byte order, and each is one to mend by hand, even if its name is stuck too.
-- A path isn't measured if any name in it isn't UTF-8 or is the record's, or if the disk lists it but
-  can't find it. The path of a folder that can't be opened is measured.
+  other details, in the order of README.md's table.
+- The paths of files, links and folders are all measured, even that of a folder that can't be opened, but
+  not one with the record's names in it. A stuck name counts as it is now. Long paths are listed in byte
+  order, and each is one to mend by hand, even if its name is stuck too.
 - Every count of names or renames has commas, as in 1,200. A length has none.
-- Approval is y, yes, c or có, in any case. Anything else, or the end of input, declines.
-- If the plan would be different by the time it's approved, nothing is renamed.
+- An answer may be in any case. Anything that isn't an approval declines, and so does the end of input.
 - On approval, even by `--yes`, the path that was given has to lead to the folder that it did at first,
-  through links or not. If it leads to another, even an exact copy, or to none, `fix` and `forget` change
-  nothing, say that `the folder has changed` and exit with 2.
-- If the system refuses one rename, it's reported and left out of the record, and the others go ahead.
-- The names `.vnclash-undo` and `.vnclash-undo.new` are the program's own, in any folder, and aren't
-  checked or renamed. Nor is anything in a folder of that name. The second is a draft, which is deleted
-  unread. A record that can't be understood stops `fix` and `undo`, and is left as it is.
-- Undo goes by name, so it also works on a file that has been edited, or a book that has been moved.
-  A rename counts as undone if anything has the old name and nothing has the new one.
-  If a name can't be put back, it leaves alone what's inside that folder, and all earlier fixes.
+  through links or not. If it leads to another, even an exact copy, or to none, `fix` and `forget` say that
+  `the folder has changed` and exit with 2.
+- If the system refuses one rename, or a folder on the way to it can't be opened or locked, it's reported,
+  and the others go ahead. `fix` leaves it out of the record.
+- A record that can't be understood stops `fix` and `undo`, and is left as it is.
+- If `undo` can't put a name back, it leaves alone what's inside that folder, and all earlier fixes.
 - A draft in a folder inside counts as that folder's own record. No command looks for a record in a
   folder that the editor may not open, so `--skip-missing` skips nothing there. Any other error in
   looking for one stops the command.
 - Commands on the same folder take turns. `fix` and `undo` also wait for any command on a folder inside,
-  before they rename in it or below it, and keep others waiting until they've left it. If that folder now
-  has its own record, they stop there, name it and exit with 1. The book's record then has just the
-  renames that are still to be undone, even with `--skip-missing`.
-- A rename counts as refused if a folder on the way to it can't be opened or locked.
+  before they rename in it or below it, and keep others waiting until they've left it. If they stop there
+  because it now has its own record, they exit with 1. The book's record then has just the renames that are
+  still to be undone, even with `--skip-missing`.
