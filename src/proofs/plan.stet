@@ -55,5 +55,4 @@ proof fn stuck_names_stay_stuck(
   }
 
   prove every i in 0..fates.size { (fates + [next])[i] == fates[i] }
-  prove (fates + [next])[fates.size] == next
 }
